@@ -1,0 +1,68 @@
+// Splits what people type into words and sentences, and puts it back together.
+import unicode
+
+// A word with the punctuation around it. Punctuation that stands alone has an empty spelling.
+pub type Word {
+  pub readonly opening: Text,
+  pub readonly spelling: Text,
+  pub readonly closing: Text,
+  pub readonly key: Text,  // What words are compared by. It ignores capitals.
+}
+
+pub type Question = List<Word>
+pub type Sentence = List<Word> where it.size > 0
+
+const abbreviations: Set<Text> = Set.of(split_list("dr mr mrs ms mx prof st a.m p.m e.g i.e"))
+const sentence_marks: List<Text> = [".", "!", "?", "…"]
+
+fn split_list(list: Str) -> List<Text> { list.words().map(word => "{word}") }
+
+// Symbols, such as the + in C++ or an emoji, are part of a word.
+fn is_punctuation(c: Char) -> Bool { unicode.category(c).label.starts_with("P") }
+
+fn Word.new(token: Str) -> Word {
+  (rest, closing) = unicode.split_suffix_where(token, is_punctuation)
+  (opening, spelling) = unicode.split_prefix_where(rest, is_punctuation)
+  Word { opening, spelling, closing, key: unicode.name_key(spelling).replace("’", "'") }
+}
+
+pub fn Word.text(self) -> Text { "{@opening}{@spelling}{@closing}" }
+
+fn Word.is_abbreviation(self) -> Bool { @closing == "." and abbreviations.has(@key) }
+
+pub fn Word.ends_sentence(self) -> Bool {
+  sentence_marks.any(mark => @closing.contains(mark)) and not @is_abbreviation()
+}
+
+pub fn parse(text: Str) -> List<Word> { unicode.words(text).map(token => Word(token)) }
+
+pub fn parse_sentences(text: Str) -> List<Sentence> {
+  var sentences = List<Sentence>(), current = List<Word>()
+  for word in parse(text) {
+    current.push(word)
+    if word.ends_sentence() { sentences.push(replace(edit current, [])) }
+  }
+
+  if not current.is_empty() { sentences.push(current) }
+  sentences
+}
+
+// Two questions are the same if they have the same keys.
+pub fn keys(words: [Word]) -> List<Text> {
+  words.filter(word => not word.key.is_empty()).map(word => word.key)
+}
+
+pub fn show(words: [Word]) -> Text { words.map(word => word.text()).join(" ") }
+
+// Adds a full stop to a sentence that would otherwise run into the next one.
+pub fn show_sentences(sentences: [Sentence]) -> Text {
+  var text = ""
+  for at, sentence in sentences {
+    text.add(show(sentence))
+    if at < sentences.size - 1 {
+      text.add(if sentence[sentence.size - 1].ends_sentence() { " " } else { ". " })
+    }
+  }
+
+  text
+}
