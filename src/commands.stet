@@ -1,0 +1,60 @@
+// Turns a typed line into a command.
+import unicode
+import ./lessons { Lesson }
+import ./words { Question }
+
+pub type Command = chat(Question) | teach(Lesson) | list_lessons | forget(Positive) | help | quit
+
+pub type Positive = Int where it >= 1
+
+// A line that can't be carried out, and what to tell the player. It changes nothing.
+pub data Refusal { message: Text }
+
+const arrow = "=>"
+
+pub const help = """
+  Anything that you type is said to the robot, unless it's one of these:
+    QUESTION => REPLY    teach Robot 1 a lesson
+    /lessons             list what this robot learned from
+    /forget N            take back your lesson N
+    /help, /quit
+  """
+
+pub fn parse(line: Str) -> Command {
+  command = unicode.trim(line).strip_prefix("/") else {
+    return if line.contains(arrow) { :teach(parse_lesson(line)) } else { :chat(words.parse(line)) }
+  }
+
+  (name, rest) = unicode.split_prefix_where(command, c => not c.is_space())
+  argument = unicode.trim(rest)
+  match name.lower_ascii() {
+    "teach" => :teach(parse_lesson(argument))
+    "lessons" => alone(:list_lessons, name, argument)
+    "forget" => :forget(parse_number(name, argument))
+    "help" => alone(:help, name, argument)
+    "quit" => alone(:quit, name, argument)
+    else => fail Refusal { message: "There's no /{name}. /help lists the commands." }
+  }
+}
+
+fn alone(take command: Command, name: Str, argument: Str) -> Command {
+  if not argument.is_empty() {
+    fail Refusal { message: "Type /{name} with nothing after it." }
+  }
+
+  command
+}
+
+fn parse_number(name: Str, argument: Str) -> Positive {
+  if argument.to_int() is some(number) and number >= 1 { return number }
+  fail Refusal { message: "/{name} needs a whole number from 1 up, as in /{name} 3." }
+}
+
+fn parse_lesson(text: Str) -> Lesson {
+  if text.cut_text(arrow) is (question, some(reply))
+      and lessons.parse(question, reply) is some(lesson) {
+    return lesson
+  }
+
+  fail Refusal { message: "A lesson needs a question and a reply, as in: Hello => Good day." }
+}

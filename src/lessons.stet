@@ -1,0 +1,21 @@
+// A lesson is a question and a reply. It's all that ever passes into a robot.
+import ./words { Question, Sentence }
+
+pub type Reply = List<Sentence> where it.size > 0
+pub data Lesson { question: Question, reply: Reply }
+
+// The position of one sentence in a robot's lessons.
+pub data Place { lesson: Size, sentence: Size }
+
+// Returns none unless the question has a word and the reply isn't blank.
+pub fn parse(question: Str, reply: Str) -> Lesson? {
+  asked = words.parse(question)
+  if words.keys(asked).is_empty() { return none }
+  Lesson { question: asked, reply: try Reply.of(words.parse_sentences(reply)) }
+}
+
+pub fn Lesson.is_about(self, question: Question) -> Bool {
+  words.keys(@question) == words.keys(question)
+}
+
+pub fn Lesson.text(self) -> Text { "{words.show(@question)} => {words.show_sentences(@reply)}" }
