@@ -13,6 +13,15 @@ pub type Question = List<Word>
 pub type Sentence = List<Word> where it.size > 0
 
 const abbreviations: Set<Text> = Set.of(split_list("dr mr mrs ms mx prof st a.m p.m e.g i.e"))
+
+// All the English that a robot is born with: these words say little, and never fill a blank.
+const little_words: Set<Text> = Set.of(split_list("""
+  a an the this that these those some any there here there's that's
+  i me my we us our you your he him his she her it its they them their
+  i'm i've i'd i'll we're you're it's am is are was were be been do does did have has had
+  can could may might will would shall should must don't can't isn't not no yes please
+  to of in on at for from with by about as and or but if so
+  """))
 const sentence_marks: List<Text> = [".", "!", "?", "…"]
 
 fn split_list(list: Str) -> List<Text> { list.words().map(word => "{word}") }
@@ -27,6 +36,30 @@ fn Word.new(token: Str) -> Word {
 }
 
 pub fn Word.text(self) -> Text { "{@opening}{@spelling}{@closing}" }
+
+pub fn Word.is_little(self) -> Bool { @key.is_empty() or little_words.has(@key) }
+
+pub fn Word.is_capitalized(self) -> Bool {
+  @spelling.chars.first() is some(first) and unicode.is_upper(first)
+}
+
+pub fn Word.capitalized(self) -> Word {
+  first = @spelling.chars.first() else return self
+  Word { ..self, spelling: "{unicode.title_char(first)}{@spelling[first.utf8_size()..]}" }
+}
+
+// Undoes the capital that starts a sentence. A word with other capitals, such as ATM, keeps them.
+pub fn Word.uncapitalized(self) -> Word {
+  lowered = Word { ..self, spelling: unicode.lower(@spelling) }
+  if lowered.capitalized() == self { lowered } else { self }
+}
+
+pub fn Word.punctuated(self, opening: Str, closing: Str) -> Word {
+  Word { ..self, opening, closing }
+}
+
+// Whether punctuation, such as a comma, separates this word from the next.
+pub fn Word.ends_phrase(self) -> Bool { not @closing.is_empty() and not @is_abbreviation() }
 
 fn Word.is_abbreviation(self) -> Bool { @closing == "." and abbreviations.has(@key) }
 

@@ -1,0 +1,148 @@
+// Finds the words that a reply copies from its question, and swaps in another question's words.
+import ./words { Question, Sentence, Word }
+
+// The words from `start` up to, but not including, `end`.
+pub data Span { start: Size, end: Size } where start < end
+
+// The words at `said` in a reply's sentence are the ones at `asked` in its question.
+pub data Blank { asked: Span, said: Span }
+
+// Returns the blanks from left to right. Words whose keys are `fixed` aren't taken for copies.
+pub fn find(question: Question, sentence: Sentence, fixed: Set<Text>) -> List<Blank> {
+  var positions = Map<Text, Size>()
+  for at, word in reverse question { positions[word.key] = at }
+
+  var found = List<Blank>()
+  for at, word in sentence {
+    if word.is_little() or fixed.has(word.key) { continue }
+    position = positions.get(word.key) else continue
+    if edit found.last() is some(last)
+        and last.said.end == at
+        and question.get(last.asked.end)?.key == word.key
+        and not sentence[at - 1].ends_phrase() {
+      last = Blank { asked: last.asked.longer(), said: last.said.longer() }
+    } else {
+      found.push(Blank { asked: one_word(position), said: one_word(at) })
+    }
+  }
+
+  found
+}
+
+fn one_word(at: Size) -> Span { Span { start: at, end: at + 1 } }
+fn Span.longer(self) -> Span { Span { ..self, end: @end + 1 } }
+pub fn Span.has(self, at: Int) -> Bool { @start <= at < @end }
+
+// Shows a sentence as in "The ___ is down the hall."
+pub fn pattern(sentence: Sentence, blanks: [Blank]) -> Text {
+  var pieces = List<Text>(), done = 0
+  for blank in blanks {
+    for word in sentence[done..blank.said.start] { pieces.push(word.text()) }
+    pieces.push("{sentence[blank.said.start].opening}___{sentence[blank.said.end - 1].closing}")
+    done = blank.said.end
+  }
+
+  for word in sentence[done..] { pieces.push(word.text()) }
+  pieces.join(" ")
+}
+
+// Rewrites a sentence that answered `original` so that it answers `question`. A blank that nothing
+// fits keeps its old words, which is how one visitor's name ends up being said to everybody.
+pub fn fill(
+  sentence: Sentence,
+  blanks: [Blank],
+  original: Question,
+  question: Question,
+) -> Sentence {
+  var filled = List<Word>(), done = 0
+  for (said, filler) in choose_fillers(blanks, original, question) {
+    filled.extend(sentence[done..said.start])
+    filled.extend(transplant(question, filler, sentence, said))
+    done = said.end
+  }
+
+  filled.extend(sentence[done..])
+  filled
+}
+
+// Returns the words at `from` in `source`, with the punctuation and capitals to replace the words
+// at `into` in `target`.
+pub fn transplant(source: [Word], from: Span, target: [Word], into: Span) -> List<Word> {
+  var moved = copy source[from.start..from.end]
+  replaced = target[into.start]
+  if starts_sentence(target, into.start) and replaced.is_capitalized() {
+    moved[0] = moved[0].capitalized()
+  } else if starts_sentence(source, from.start) and not replaced.is_capitalized() {
+    moved[0] = moved[0].uncapitalized()
+  }
+
+  last = moved.size - 1
+  moved[0] = moved[0].punctuated(replaced.opening, moved[0].closing)
+  moved[last] = moved[last].punctuated(moved[last].opening, target[into.end - 1].closing)
+  moved
+}
+
+fn starts_sentence(text: [Word], at: Size) -> Bool { at == 0 or text[at - 1].ends_sentence() }
+
+pub fn is_name(text: [Word], span: Span) -> Bool {
+  text[span.start].is_capitalized() and not starts_sentence(text, span.start)
+}
+
+// Pairs a blank's place in its sentence with the words of `question` that go there. A run of words
+// is only offered to the blanks that it fits best, so that it doesn't fill them all.
+fn choose_fillers(blanks: [Blank], original: Question, question: Question) -> List<(Span, Span)> {
+  var frame = Set.of(words.keys(original))
+  for blank in blanks {
+    for word in original[blank.asked.start..blank.asked.end] { _ = frame.swap_remove(word.key) }
+  }
+
+  offers = unfamiliar_runs(question, frame).map(run => {
+    (run, blanks.map(blank => fit(original, blank.asked, question, run)).max() else 0)
+  })
+
+  blanks.filter_map(blank => {
+    (run, _) = try offers
+      .filter(((run, best)) => best > 0 and fit(original, blank.asked, question, run) == best)
+      .max_by(((_, best)) => best)
+    (blank.said, run)
+  })
+}
+
+fn unfamiliar_runs(question: Question, familiar: Set<Text>) -> List<Span> {
+  var runs = List<Span>()
+  for at, word in question {
+    if word.is_little() or familiar.has(word.key) { continue }
+    if edit runs.last() is some(last) and last.end == at and not question[at - 1].ends_phrase() {
+      last = last.longer()
+    } else {
+      runs.push(one_word(at))
+    }
+  }
+
+  runs
+}
+
+// How much `run` looks like the words that were copied before. It's 0 if there's no likeness.
+fn fit(original: Question, copied: Span, question: Question, run: Span) -> Int {
+  shares_a_word = question[run.start..run.end].any(word => {
+    original[copied.start..copied.end].any(other => other.key == word.key)
+  })
+
+  var score = 0
+  if shares_a_word { score += 4 }
+  if key_before(original, copied) == key_before(question, run) { score += 2 }
+  if is_name(original, copied) and is_name(question, run) { score += 2 }
+  if key_after(original, copied) == key_after(question, run) { score += 1 }
+  score
+}
+
+// These two return none at the edge of a phrase.
+fn key_before(text: [Word], span: Span) -> Text? {
+  if span.start == 0 or text[span.start - 1].ends_phrase() { return none }
+  text[span.start - 1].key
+}
+
+fn key_after(text: [Word], span: Span) -> Text? {
+  if span.end == text.size or text[span.end - 1].ends_phrase() { return none }
+  text[span.end].key
+}

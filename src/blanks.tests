@@ -1,0 +1,42 @@
+import ./helpers { lessons_in }
+
+fn pattern_of(taught: Str, fixed: List<Text> = []) -> Text {
+  lesson = lessons_in(taught)[0]
+  pattern(lesson.reply[0], find(lesson.question, lesson.reply[0], Set.of(fixed)))
+}
+
+fn refill(taught: Str, question: Str) -> Text {
+  lesson = lessons_in(taught)[0]
+  found = find(lesson.question, lesson.reply[0], Set())
+  words.show(fill(lesson.reply[0], found, lesson.question, words.parse(question)))
+}
+
+const parcel = "I have a parcel for Dr. Lee. => I will take the parcel to Dr. Lee!"
+
+test "copied words become blanks, unless they're little or fixed" {
+  expect pattern_of("Where is the cafe? => The cafe is upstairs.") == "The ___ is upstairs."
+  expect pattern_of(parcel) == "I will take the ___ to ___!"
+  expect pattern_of(parcel, ["dr"]) == "I will take the ___ to Dr. ___!"
+  expect pattern_of("Hello => Good day.") == "Good day."
+}
+
+test "each blank takes the words that stand where its old ones stood" {
+  expect refill(parcel, "I have a birthday cake for Sam") == "I will take the birthday cake to Sam!"
+  expect refill(parcel, "For Sam, I have a cake.") == "I will take the cake to Sam!"
+  expect refill("When do you close? => We close at six.", "Where's the cafe?") == "We cafe at six."
+}
+
+test "a blank that nothing fits keeps its old words" {
+  expect refill(parcel, "I have a cake") == "I will take the cake to Dr. Lee!"
+  expect refill(parcel, "") == "I will take the parcel to Dr. Lee!"
+}
+
+test "words copied twice are replaced twice" {
+  expect refill("I am Bo => Bo, dear Bo.", "I am Al") == "Al, dear Al."
+}
+
+test "capitals suit the new position" {
+  expect refill("Any tea? => Tea is free.", "Any éclairs?") == "Éclairs is free."
+  expect refill("Tea, please => Here is your tea.", "Soup, please") == "Here is your soup."
+  expect refill("Tea, please => Here is your tea.", "ATM, please") == "Here is your ATM."
+}
