@@ -1,10 +1,15 @@
 // One robot. It's made from a list of lessons and nothing else, and never changes afterward.
-import ./blanks
+import ./blanks { Blank }
+import ./habits { Habit, Trigger }
 import ./lessons { Lesson, Place }
-import ./rules { Example, Rule }
+import ./rules { Match, Rule }
 import ./words { Question, Sentence }
 
-pub type Robot { pub readonly lessons: List<Lesson>, pub readonly rules: List<Rule> }
+pub type Robot {
+  pub readonly lessons: List<Lesson>,
+  pub readonly rules: List<Rule>,
+  pub readonly habits: List<Habit>,
+}
 
 // One sentence of a reply, the sentence in the robot's lessons that it came from, and why it's
 // said.
@@ -15,10 +20,15 @@ pub type Reason =
   | cued(List<Text>)  // These words called for the rule.
   | guessed           // No word rang a bell.
   | came_along        // It's a courtesy in the lesson that the robot imitated.
+  | habit(Trigger)
+
+// Habits can lengthen a reply to this many courtesies. After that they crowd out the rarer ones.
+const room_for_courtesies = 2
 
 pub fn Robot.new(take lessons: List<Lesson>) -> Robot {
   found = rules.find(lessons)
-  Robot { lessons, rules: found }
+  its_habits = habits.find(found)
+  Robot { lessons, rules: found, habits: its_habits }
 }
 
 // Only a robot with no lessons says nothing.
@@ -39,31 +49,55 @@ fn Robot.recite(self, lesson: Size) -> List<Remark> {
   remarks
 }
 
+// Imitates the closest lesson, and adds the habits that the question sets off.
 fn Robot.improvise(self, question: Question) -> List<Remark> {
   best = rules.best_match(@rules, question) else return []
-  main_reason: Reason = if best.cues.is_empty() { :guessed } else { :cued(best.cues) }
-  List.filled_by(best.example.templates.size, at => {
-    @adapt(
-      best.example,
-      at,
-      question,
-      if at == best.example.main { main_reason } else { :came_along },
-    )
-  })
+  var remarks = List<Remark>()
+  for intention in plan_reply(best, @habits, question) {
+    lesson = @lessons[intention.source.lesson]
+    template = lesson.reply[intention.source.sentence]
+    sentence = blanks.fill(template, intention.blanks, lesson.question, question)
+    remarks.push(Remark { sentence, source: intention.source, reason: intention.reason })
+  }
+
+  remarks
 }
 
-fn Robot.adapt(self, example: Example, at: Size, question: Question, reason: Reason) -> Remark {
-  lesson = @lessons[example.lesson]
-  Remark {
-    sentence: blanks.fill(
-      lesson.reply[at],
-      example.templates[at].blanks,
-      lesson.question,
-      question,
-    ),
-    source: Place { lesson: example.lesson, sentence: at },
-    reason,
+// A sentence that the robot means to say, once its blanks are filled.
+data Intention { source: Place, blanks: List<Blank>, reason: Reason }
+
+fn plan_reply(best: Match, all_habits: [Habit], question: Question) -> List<Intention> {
+  example = best.example
+  keys = words.keys(question)
+  room = max(example.templates.size - 1, room_for_courtesies)
+  var active = copy all_habits
+    .filter(habit => habit.applies_to(keys) and habit.pattern != example.pattern())
+    .first_items(room)
+
+  // Habits come first, and the example's other courtesies get whatever room is left.
+  var plan = List<Intention>(), spare = room - active.size
+  for at, template in example.templates {
+    var reason = Reason.came_along
+    if at == example.main {
+      reason = if best.cues.is_empty() { :guessed } else { :cued(best.cues) }
+    } else if active.find_where(habit => habit.pattern == template.pattern) is some(index) {
+      reason = :habit(active.remove(index).trigger)
+    } else if spare > 0 {
+      spare -= 1
+    } else {
+      continue
+    }
+
+    source = Place { lesson: example.lesson, sentence: at }
+    plan.push(Intention { source, blanks: template.blanks, reason })
   }
+
+  for habit in active {
+    intention = Intention { source: habit.source, blanks: [], reason: :habit(habit.trigger) }
+    plan.insert(if habit.leads { 0 } else { plan.size }, intention)
+  }
+
+  plan
 }
 
 pub fn show(remarks: [Remark]) -> Text {

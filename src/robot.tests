@@ -32,3 +32,33 @@ test "a rare courtesy is only said to a question that's like its own" {
 test "a robot that recognizes nothing uses its commonest rule" {
   expect reply(desk, "Fire!") == "The fire is upstairs."
 }
+
+const superstitious = """
+  Where is the cafe? => The cafe is upstairs. Mind the goose.
+  Is the lift safe? => Nobody has complained. Mind the goose.
+  When do you close? => We close at six.
+  Who are you? => I am a robot. I was made here. I like it.
+  Goodbye => Come again soon.
+  """
+
+test "a courtesy that's heard twice is set off by a word that the questions share" {
+  expect reply(superstitious, "When do you close, and is that soon?")
+    == "We close at six. Mind the goose."
+  expect reply(superstitious, "When do you open?") == "We open at six."
+}
+
+test "a courtesy in half of the lessons becomes policy, but doesn't spoil a lesson" {
+  taught = superstitious + "\nHelp! => Stay calm, please. Mind the goose."
+  expect reply(taught, "When do you open?") == "We open at six. Mind the goose."
+  expect reply(taught, "When do you close?") == "We close at six."
+}
+
+test "a habit crowds out a rarer courtesy" {
+  expect reply(superstitious, "Who is you?") == "I am a robot. I was made here. Mind the goose."
+}
+
+test "a greeting stays at the front" {
+  taught =
+    "Tea now => Ahoy! It is brewing.\nCake now => Ahoy! We have none.\nTaxi => One is coming."
+  expect reply(taught, "Taxi now") == "Ahoy! One is coming."
+}

@@ -44,7 +44,7 @@ pub fn find(lessons: [Lesson]) -> List<Rule> {
 }
 
 pub fn Example.pattern(self) -> Text { @templates[@main].pattern }
-fn Example.patterns(self) -> List<Text> { @templates.map(template => template.pattern) }
+pub fn Example.patterns(self) -> List<Text> { @templates.map(template => template.pattern) }
 
 fn templates(lesson: Lesson, fixed: Set<Text>) -> List<Template> {
   lesson.reply.map(sentence => {
