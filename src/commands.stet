@@ -3,7 +3,15 @@ import unicode
 import ./lessons { Lesson }
 import ./words { Question }
 
-pub type Command = chat(Question) | teach(Lesson) | list_lessons | forget(Positive) | help | quit
+pub type Command =
+  | chat(Question)
+  | teach(Lesson)
+  | teach_samples
+  | list_lessons
+  | show_mind
+  | forget(Positive)
+  | help
+  | quit
 
 pub type Positive = Int where it >= 1
 
@@ -15,7 +23,9 @@ const arrow = "=>"
 pub const help = """
   Anything that you type is said to the robot, unless it's one of these:
     QUESTION => REPLY    teach Robot 1 a lesson
+    /samples             teach Robot 1 ten ready-made lessons
     /lessons             list what this robot learned from
+    /mind                show the words, blanks and habits that it has worked out
     /forget N            take back your lesson N
     /help, /quit
   """
@@ -30,6 +40,8 @@ pub fn parse(line: Str) -> Command {
   match name.lower_ascii() {
     "teach" => :teach(parse_lesson(argument))
     "lessons" => alone(:list_lessons, name, argument)
+    "samples" => alone(:teach_samples, name, argument)
+    "mind" => alone(:show_mind, name, argument)
     "forget" => :forget(parse_number(name, argument))
     "help" => alone(:help, name, argument)
     "quit" => alone(:quit, name, argument)

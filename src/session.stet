@@ -1,7 +1,9 @@
 // The state of one game, and what each command does to it.
 import ./commands { Command, Positive, Refusal }
 import ./lessons { Lesson }
+import ./reports
 import ./robot { Robot }
+import ./samples
 import ./words { Question }
 
 pub type Session { first: Robot }
@@ -10,7 +12,7 @@ pub const welcome = """
   THE ROBOT TRAINS ITS REPLACEMENT
   Robot 1 is your new receptionist, and it knows nothing. Teach it a few lessons like this one:
     Where is the cafe? => The cafe is down the hall. Have a lovely day.
-  Then talk to it. /help lists the commands.
+  Or type /samples for ready-made ones. Then talk to it. /help lists the commands.
   """
 
 pub fn Session.new() -> Session { Session { first: Robot([]) } }
@@ -21,6 +23,8 @@ pub fn Session.run(edit self, take command: Command) -> List<Text> {
     :chat(question) => @chat(question)
     :teach(lesson) => @teach(lesson)
     :list_lessons => @list_lessons()
+    :teach_samples => @teach_samples()
+    :show_mind => reports.mind("Robot 1", @first)
     :forget(number) => @forget(number)
     :help => [commands.help]
     :quit => ["The lobby lights go out."]
@@ -44,11 +48,17 @@ fn Session.teach(edit self, take lesson: Lesson) -> List<Text> {
   lines
 }
 
+// A sample never overrules a lesson that the player has given.
+fn Session.teach_samples(edit self) -> List<Text> {
+  taught = @first.lessons
+  added = samples.all().filter(sample => not taught.any(lesson => lesson.is_about(sample.question)))
+  @first = Robot(taught + added)
+  @list_lessons()
+}
+
 fn Session.list_lessons(self) -> List<Text> {
   if @first.lessons.is_empty() { return ["You haven't taught Robot 1 anything yet."] }
-  var lines: List<Text> = ["You taught Robot 1:"]
-  for at, lesson in @first.lessons { lines.push("  {at + 1}. {lesson.text()}") }
-  lines
+  reports.under("You taught Robot 1:", reports.numbered(@first.lessons))
 }
 
 fn Session.forget(edit self, number: Positive) -> List<Text> {
