@@ -1,0 +1,26 @@
+import ./helpers { lessons_in }
+
+fn questions(taught: Str) -> Set<Text> {
+  var rng = random.new(1)
+  Set.of(draw(lessons_in(taught), 500, edit rng).map(visit => words.show(visit.question)))
+}
+
+test "visitors repeat questions, swap their subjects and run them together" {
+  expect questions("Any tea? => No tea.\nI lost a hat. => Poor hat.") == Set.of([
+    "Any tea?",
+    "I lost a hat.",
+    "Any hat?",
+    "I lost a tea.",
+    "Any tea? I lost a hat.",
+    "I lost a hat. Any tea?",
+  ])
+}
+
+test "a name isn't swapped with a thing" {
+  expect not questions("Any tea? => No tea.\nIs Sam in? => Sam is out.").has("Any Sam?")
+}
+
+test "with one lesson there's one question, and with none there are no visitors" {
+  expect questions("Any tea? => No tea.") == Set.of(["Any tea?"])
+  expect questions("").is_empty()
+}
