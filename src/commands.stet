@@ -7,9 +7,14 @@ pub type Command =
   | chat(Question)
   | teach(Lesson)
   | teach_samples
+  | forget(Positive)
+  | train(Positive)
+  | talk_to(Positive)
+  | ask_all(Question)
   | list_lessons
   | show_mind
-  | forget(Positive)
+  | set_demonstrations(Positive)
+  | reroll
   | help
   | quit
 
@@ -19,14 +24,20 @@ pub type Positive = Int where it >= 1
 pub data Refusal { message: Text }
 
 const arrow = "=>"
+const usual_successors = 5
 
 pub const help = """
   Anything that you type is said to the robot, unless it's one of these:
     QUESTION => REPLY    teach Robot 1 a lesson
     /samples             teach Robot 1 ten ready-made lessons
+    /forget N            take back your lesson N
+    /train [N]           add N successors (5 if you don't say), each trained by the one before
+    /talk N              talk to Robot N
+    /all QUESTION        ask every robot
     /lessons             list what this robot learned from
     /mind                show the words, blanks and habits that it has worked out
-    /forget N            take back your lesson N
+    /demos N             let each successor overhear N conversations (10 at first)
+    /reroll              train the successors again, with different visitors
     /help, /quit
   """
 
@@ -43,6 +54,15 @@ pub fn parse(line: Str) -> Command {
     "samples" => alone(:teach_samples, name, argument)
     "mind" => alone(:show_mind, name, argument)
     "forget" => :forget(parse_number(name, argument))
+    "train" =>
+      :train(if argument.is_empty() { usual_successors } else { parse_number(name, argument) })
+    "talk" => :talk_to(parse_number(name, argument))
+    "all" if argument.is_empty() => fail Refusal {
+      message: "/all needs a question, as in /all Hello",
+    }
+    "all" => :ask_all(words.parse(argument))
+    "demos" => :set_demonstrations(parse_number(name, argument))
+    "reroll" => alone(:reroll, name, argument)
     "help" => alone(:help, name, argument)
     "quit" => alone(:quit, name, argument)
     else => fail Refusal { message: "There's no /{name}. /help lists the commands." }

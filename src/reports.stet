@@ -1,24 +1,55 @@
 // Words what the robots know and say, for the player to read.
 import ./habits { Habit }
-import ./lessons { Lesson }
-import ./robot { Robot }
+import ./lineage { Lineage }
+import ./robot
 import ./rules { Rule }
+import ./words { Question }
 
 const cues_shown = 4
 
-pub fn under(heading: Str, lines: [Text]) -> List<Text> {
+fn under(heading: Str, lines: [Text]) -> List<Text> {
   var all: List<Text> = [heading]
   for line in lines { all.push("  {line}") }
   all
 }
 
-pub fn numbered(lessons: [Lesson]) -> List<Text> {
-  List.filled_by(lessons.size, at => "{at + 1}. {lessons[at].text()}")
+pub fn name(generation: Size) -> Text { "Robot {generation + 1}" }
+
+pub fn reply(line: Lineage, generation: Size, question: Question) -> Text {
+  remarks = line.generations[generation].robot.answer(question)
+  if remarks.is_empty() { return "{name(generation)} blinks at you." }
+  "{name(generation)}: {robot.show(remarks)}"
 }
 
-pub fn mind(name: Str, bot: Robot) -> List<Text> {
-  if bot.rules.is_empty() { return ["{name} hasn't a thought in its head."] }
-  under("{name} has worked out:", bot.rules.map(describe_rule) + bot.habits.map(describe_habit))
+pub fn all_replies(line: Lineage, question: Question, from: Size) -> List<Text> {
+  var lines = List<Text>()
+  for generation in from..line.generations.size { lines.push(reply(line, generation, question)) }
+  lines
+}
+
+pub fn handover(line: Lineage, generation: Size) -> Text {
+  conversations = line.generations[generation].heard.size.with_noun("conversation", "conversations")
+  "{name(generation)} overhears {conversations}, and replaces {name(generation - 1)}."
+}
+
+pub fn lessons_of(line: Lineage, generation: Size) -> List<Text> {
+  known = line.generations[generation].robot.lessons
+  if known.is_empty() { return ["You haven't taught Robot 1 anything yet."] }
+
+  heading = if generation == 0 {
+    "You taught Robot 1:"
+  } else {
+    "{name(generation)} overheard {name(generation - 1)}:"
+  }
+
+  under(heading, List.filled_by(known.size, at => "{at + 1}. {known[at].text()}"))
+}
+
+pub fn mind(line: Lineage, generation: Size) -> List<Text> {
+  bot = line.generations[generation].robot
+  if bot.rules.is_empty() { return ["{name(generation)} hasn't a thought in its head."] }
+  thoughts = bot.rules.map(describe_rule) + bot.habits.map(describe_habit)
+  under("{name(generation)} has worked out:", thoughts)
 }
 
 fn describe_rule(rule: Rule) -> Text {

@@ -1,73 +1,109 @@
 // The state of one game, and what each command does to it.
 import ./commands { Command, Positive, Refusal }
 import ./lessons { Lesson }
+import ./lineage { Lineage, Plan }
 import ./reports
-import ./robot { Robot }
 import ./samples
 import ./words { Question }
 
-pub type Session { first: Robot }
+// `current` is the generation that the player is talking to.
+pub type Session { line: Lineage, current: Size = 0 }
 
 pub const welcome = """
   THE ROBOT TRAINS ITS REPLACEMENT
   Robot 1 is your new receptionist, and it knows nothing. Teach it a few lessons like this one:
     Where is the cafe? => The cafe is down the hall. Have a lovely day.
-  Or type /samples for ready-made ones. Then talk to it. /help lists the commands.
+  Or type /samples for ready-made ones. Talk to it, then /train its successors. /help has the rest.
   """
 
-pub fn Session.new() -> Session { Session { first: Robot([]) } }
+pub fn Session.new() -> Session { Session { line: Lineage(Plan {}) } }
 
 // Returns the lines to print.
 pub fn Session.run(edit self, take command: Command) -> List<Text> {
   match take command {
-    :chat(question) => @chat(question)
+    :chat(question) => [@chat(question)]
     :teach(lesson) => @teach(lesson)
-    :list_lessons => @list_lessons()
     :teach_samples => @teach_samples()
-    :show_mind => reports.mind("Robot 1", @first)
     :forget(number) => @forget(number)
+    :train(count) => @train(count)
+    :talk_to(number) => @talk_to(number)
+    :ask_all(question) => reports.all_replies(@line, question, 0)
+    :list_lessons => reports.lessons_of(@line, @current)
+    :show_mind => reports.mind(@line, @current)
+    :set_demonstrations(count) => @set_demonstrations(count)
+    :reroll => @reroll()
     :help => [commands.help]
     :quit => ["The lobby lights go out."]
   }
 }
 
-fn Session.chat(self, question: Question) -> List<Text> {
-  remarks = @first.answer(question)
-  if remarks.is_empty() { return ["Robot 1 blinks at you."] }
-  ["Robot 1: {robot.show(remarks)}"]
-}
+fn Session.chat(self, question: Question) -> Text { reports.reply(@line, @current, question) }
 
 fn Session.teach(edit self, take lesson: Lesson) -> List<Text> {
-  var lines: List<Text> = ["Robot 1 learns lesson {@first.lessons.size + 1}."]
-  if @first.lessons.find_last_where(earlier => earlier.is_about(lesson.question)) is some(at)
-      and @first.lessons[at].reply != lesson.reply {
+  taught = @line.plan.taught
+  var lines: List<Text> = ["Robot 1 learns lesson {taught.size + 1}."]
+  if taught.find_last_where(earlier => earlier.is_about(lesson.question)) is some(at)
+      and taught[at].reply != lesson.reply {
     lines.push("It conflicts with lesson {at + 1}. The later one wins.")
   }
 
-  @first = Robot(@first.lessons + [lesson])
-  lines
+  lines + @adopt(Plan { ..@line.plan, taught: taught + [lesson] })
 }
 
 // A sample never overrules a lesson that the player has given.
 fn Session.teach_samples(edit self) -> List<Text> {
-  taught = @first.lessons
+  taught = @line.plan.taught
   added = samples.all().filter(sample => not taught.any(lesson => lesson.is_about(sample.question)))
-  @first = Robot(taught + added)
-  @list_lessons()
-}
-
-fn Session.list_lessons(self) -> List<Text> {
-  if @first.lessons.is_empty() { return ["You haven't taught Robot 1 anything yet."] }
-  reports.under("You taught Robot 1:", reports.numbered(@first.lessons))
+  notice = @adopt(Plan { ..@line.plan, taught: taught + added })
+  reports.lessons_of(@line, 0) + notice
 }
 
 fn Session.forget(edit self, number: Positive) -> List<Text> {
-  var taught = @first.lessons
-  if number > taught.size {
+  var plan = @line.plan
+  if number > plan.taught.size {
     fail Refusal { message: "You haven't taught a lesson {number}." }
   }
 
-  lesson = taught.remove(number - 1)
-  @first = Robot(taught)
-  ["Robot 1 forgets: {lesson.text()}"]
+  lesson = plan.taught.remove(number - 1)
+  ["Robot 1 forgets: {lesson.text()}"] + @adopt(plan)
+}
+
+fn Session.set_demonstrations(edit self, count: Positive) -> List<Text> {
+  ["Each successor overhears {count.with_noun("conversation", "conversations")}."]
+    + @adopt(Plan { ..@line.plan, demonstrations: count })
+}
+
+fn Session.reroll(edit self) -> List<Text> {
+  ["Different visitors come to the desk."]
+    + @adopt(Plan { ..@line.plan, seed: @line.plan.seed + 1 })
+}
+
+// Changes the plan, and returns a notice if that retrains any successors.
+fn Session.adopt(edit self, take plan: Plan) -> List<Text> {
+  @line = @line.retrained(plan)
+  if @line.generations.size == 1 { return [] }
+  ["The successors are trained again. You're talking to {reports.name(@current)}."]
+}
+
+fn Session.train(edit self, count: Positive) -> List<Text> {
+  if @line.plan.taught.is_empty() {
+    fail Refusal { message: "Robot 1 has nothing to pass on. Teach it first, or type /samples." }
+  }
+
+  var lines = List<Text>()
+  for _ in 0..count {
+    @line.add_successor()
+    lines.push(reports.handover(@line, @line.generations.size - 1))
+  }
+
+  lines + @talk_to(@line.generations.size)
+}
+
+fn Session.talk_to(edit self, number: Positive) -> List<Text> {
+  if number > @line.generations.size {
+    fail Refusal { message: "There's no Robot {number} yet. /train makes more." }
+  }
+
+  @current = number - 1
+  ["You're talking to {reports.name(@current)}."]
 }

@@ -27,3 +27,29 @@ test "/mind shows cues, blanks and habits" {
         habit: on hearing "the", say "Mind the goose."
       """
 }
+
+const one_lesson = "Hello => Good day.\n/demos 2\n/train 2"
+
+test "the player can talk to any generation, and see what it overheard" {
+  expect last_output("{one_lesson}\nHello") == "Robot 3: Good day."
+  expect last_output("{one_lesson}\n/talk 2\n/lessons")
+    == "Robot 2 overheard Robot 1:\n  1. Hello => Good day.\n  2. Hello => Good day."
+  expect last_output("{one_lesson}\n/talk 4") == "There's no Robot 4 yet. /train makes more."
+}
+
+test "changing the lessons retrains the successors" {
+  expect last_output("{one_lesson}\nHello => Shoo.\n/all Hello")
+    == "Robot 1: Shoo.\nRobot 2: Shoo.\nRobot 3: Shoo."
+  expect last_output("{one_lesson}\n/forget 1\nHello") == "Robot 3 blinks at you."
+}
+
+test "a robot with no lessons can't train a successor" {
+  expect last_output("/train")
+    == "Robot 1 has nothing to pass on. Teach it first, or type /samples."
+}
+
+test "the same game gives the same robots, until it's rerolled" {
+  usual = last_output("/samples\n/train 4\n/lessons")
+  expect last_output("/samples\n/train 1\nHello\n/all Achoo\n/train 3\n/lessons") == usual
+  expect last_output("/samples\n/train 4\n/reroll\n/lessons") != usual
+}
