@@ -112,7 +112,7 @@ fn unfamiliar_runs(question: Question, familiar: Set<Text>) -> List<Span> {
   var runs = List<Span>()
   for at, word in question {
     if word.is_little() or familiar.has(word.key) { continue }
-    if edit runs.last() is some(last) and last.end == at and not question[at - 1].ends_phrase() {
+    if edit runs.last() is some(last) and last.end == at and goes_with_previous(question, at) {
       last = last.longer()
     } else {
       runs.push(one_word(at))
@@ -120,6 +120,12 @@ fn unfamiliar_runs(question: Question, familiar: Set<Text>) -> List<Span> {
   }
 
   runs
+}
+
+// A name starts a run of its own, so "see Sam" is two.
+fn goes_with_previous(question: Question, at: Size) -> Bool {
+  previous = question[at - 1]
+  not previous.ends_phrase() and (previous.is_capitalized() or not question[at].is_capitalized())
 }
 
 // How much `run` looks like the words that were copied before. It's 0 if there's no likeness.

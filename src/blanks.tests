@@ -31,6 +31,10 @@ test "a blank that nothing fits keeps its old words" {
   expect refill(parcel, "") == "I will take the parcel to Dr. Lee!"
 }
 
+test "a name is copied without the word before it" {
+  expect refill("I am with Bo => Bo is out.", "I came to see Dr Al") == "Dr Al is out."
+}
+
 test "words copied twice are replaced twice" {
   expect refill("I am Bo => Bo, dear Bo.", "I am Al") == "Al, dear Al."
 }

@@ -36,7 +36,7 @@ pub const help = """
     /all QUESTION        ask every robot
     /lessons             list what this robot learned from
     /mind                show the words, blanks and habits that it has worked out
-    /demos N             let each successor overhear N conversations (10 at first)
+    /demos N             let each successor overhear N conversations
     /reroll              train the successors again, with different visitors
     /help, /quit
   """

@@ -6,11 +6,11 @@ import ./robot { Remark, Robot }
 import ./visitors { Visit }
 
 // Everything that the player decides. The same plan always gives the same robots.
-pub data Plan {
-  taught: List<Lesson> = [],
-  demonstrations: Int = 10,  // How many conversations each successor overhears.
-  seed: Int = 1,
-}
+pub data Plan { taught: List<Lesson> = [], demonstrations: Int? = none, seed: Int = 1 }
+
+// How many conversations each successor overhears. Unless the player chooses, it's three for every
+// two lessons, so that about one lesson in five is missed each time, however many there are.
+pub fn Plan.limit(self) -> Int { @demonstrations else (3 * @taught.size).ceil_div(2) }
 
 // The remarks' sources are for tracing. The successor only gets the words, as a Lesson.
 pub data Demonstration { visit: Visit, remarks: List<Remark> }
@@ -30,7 +30,7 @@ pub fn Lineage.add_successor(edit self) {
 
   // Each generation has its own stream, so that its visitors don't depend on what any robot says.
   var rng = random.stream(@plan.seed, @generations.size)
-  heard = visitors.draw(@plan.taught, @plan.demonstrations, edit rng).map(visit => {
+  heard = visitors.draw(@plan.taught, @plan.limit(), edit rng).map(visit => {
     Demonstration { visit, remarks: teacher.answer(visit.question) }
   })
 

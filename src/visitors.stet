@@ -13,7 +13,8 @@ pub type Basis =
   | joined(Size, Size)   // One question, and then the other.
 
 // Words in one of the player's questions that its reply copies.
-data Subject { lesson: Size, span: Span, is_name: Bool }
+data Subject { lesson: Size, span: Span, kind: Kind }
+type Kind = name | thing | other
 
 // Visitors try a swap this often, and otherwise a join this often.
 const swap_chance = 0.5
@@ -37,18 +38,27 @@ fn draw_one(taught: [Lesson], all_subjects: [Subject], edit rng: Rng) -> Visit {
 
   other = rng.below(taught.size)
   if other != lesson and rng.chance(join_chance) {
-    question = taught[lesson].question + taught[other].question
+    question = finished(taught[lesson].question) + taught[other].question
     return Visit { question, basis: :joined(lesson, other) }
   }
 
   Visit { question: taught[lesson].question, basis: :repeated(lesson) }
 }
 
-// Swaps a name for a name, or a thing for a thing.
+// Adds a question mark if there's nothing to keep this question's words apart from the next one's.
+fn finished(take question: Question) -> Question {
+  if edit question.last() is some(last) and not last.ends_phrase() {
+    last = last.punctuated(last.opening, "{last.closing}?")
+  }
+
+  question
+}
+
+// Only swaps like for like, such as a name for a name.
 fn swap_subject(taught: [Lesson], lesson: Size, all_subjects: [Subject], edit rng: Rng) -> Visit? {
   own = try rng.choice(all_subjects.filter(subject => subject.lesson == lesson))
   donor = try rng.choice(
-    all_subjects.filter(subject => subject.lesson != lesson and subject.is_name == own.is_name)
+    all_subjects.filter(subject => subject.lesson != lesson and subject.kind == own.kind)
   )
 
   original = taught[lesson].question
@@ -62,10 +72,18 @@ fn subjects(taught: [Lesson]) -> List<Subject> {
   var found = List<Subject>()
   for at, lesson in taught {
     for blank in lesson.reply.flat_map(sentence => blanks.find(lesson.question, sentence, Set())) {
-      is_name = blanks.is_name(lesson.question, blank.asked)
-      found.push(Subject { lesson: at, span: blank.asked, is_name })
+      found.push(Subject {
+        lesson: at,
+        span: blank.asked,
+        kind: kind_of(lesson.question, blank.asked),
+      })
     }
   }
 
   found
+}
+
+fn kind_of(question: Question, span: Span) -> Kind {
+  if blanks.is_name(question, span) { return :name }
+  if span.start > 0 and question[span.start - 1].is_determiner() { :thing } else { :other }
 }

@@ -16,11 +16,16 @@ test "visitors repeat questions, swap their subjects and run them together" {
   ])
 }
 
-test "a name isn't swapped with a thing" {
+test "a thing isn't swapped with a name or a verb" {
+  expect not questions("Any tea? => No tea.\nDo you close? => We close.").has("Any close?")
   expect not questions("Any tea? => No tea.\nIs Sam in? => Sam is out.").has("Any Sam?")
 }
 
 test "with one lesson there's one question, and with none there are no visitors" {
   expect questions("Any tea? => No tea.") == Set.of(["Any tea?"])
   expect questions("").is_empty()
+}
+
+test "joined questions don't run together" {
+  expect questions("hello => hi\nthanks => not at all").has("hello? thanks")
 }

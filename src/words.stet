@@ -22,6 +22,7 @@ const little_words: Set<Text> = Set.of(split_list("""
   can could may might will would shall should must don't can't isn't not no yes please
   to of in on at for from with by about as and or but if so
   """))
+const determiners: Set<Text> = Set.of(split_list("a an the some any my your our his her their"))
 const sentence_marks: List<Text> = [".", "!", "?", "…"]
 
 fn split_list(list: Str) -> List<Text> { list.words().map(word => "{word}") }
@@ -38,6 +39,8 @@ fn Word.new(token: Str) -> Word {
 pub fn Word.text(self) -> Text { "{@opening}{@spelling}{@closing}" }
 
 pub fn Word.is_little(self) -> Bool { @key.is_empty() or little_words.has(@key) }
+
+pub fn Word.is_determiner(self) -> Bool { determiners.has(@key) }
 
 pub fn Word.is_capitalized(self) -> Bool {
   @spelling.chars.first() is some(first) and unicode.is_upper(first)
