@@ -11,6 +11,7 @@ pub type Command =
   | train(Positive)
   | talk_to(Positive)
   | ask_all(Question)
+  | explain(Positive?)
   | list_lessons
   | show_mind
   | set_demonstrations(Positive)
@@ -34,6 +35,7 @@ pub const help = """
     /train [N]           add N successors (5 if you don't say), each trained by the one before
     /talk N              talk to Robot N
     /all QUESTION        ask every robot
+    /why [N]             trace this robot's reply to your last question, or Robot N's
     /lessons             list what this robot learned from
     /mind                show the words, blanks and habits that it has worked out
     /demos N             let each successor overhear N conversations
@@ -61,6 +63,8 @@ pub fn parse(line: Str) -> Command {
       message: "/all needs a question, as in /all Hello",
     }
     "all" => :ask_all(words.parse(argument))
+    "why" if argument.is_empty() => :explain(none)
+    "why" => :explain(parse_number(name, argument))
     "demos" => :set_demonstrations(parse_number(name, argument))
     "reroll" => alone(:reroll, name, argument)
     "help" => alone(:help, name, argument)

@@ -8,3 +8,26 @@ pub fn lessons_in(text: Str) -> List<Lesson> {
     lessons.parse(question, reply) else panic("not a lesson: {line}")
   })
 }
+
+// Generated text has few words, so that questions and replies overlap, echo and conflict.
+pub table Token | text: Str {
+  the           | "the"
+  place         | "Where"
+  cafe          | "cafe"
+  cafe_asked    | "Cafe?"
+  goose         | "goose."
+  title         | "Dr."
+  surname       | "Lee,"
+  greeting      | "hello!"
+  dash          | "-"
+}
+
+pub type Tokens = List<Token> where it.size <= 6
+pub type Exchanges = List<(Tokens, Tokens)> where it.size <= 6
+
+pub fn spoken(tokens: Tokens) -> Text { tokens.map(token => token.text).join(" ") }
+
+// Leaves out the exchanges that the game refuses as lessons.
+pub fn lessons_from(exchanges: Exchanges) -> List<Lesson> {
+  exchanges.filter_map(((question, reply)) => lessons.parse(spoken(question), spoken(reply)))
+}

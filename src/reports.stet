@@ -7,7 +7,7 @@ import ./words { Question }
 
 const cues_shown = 4
 
-fn under(heading: Str, lines: [Text]) -> List<Text> {
+pub fn under(heading: Str, lines: [Text]) -> List<Text> {
   var all: List<Text> = [heading]
   for line in lines { all.push("  {line}") }
   all

@@ -1,5 +1,6 @@
 // The state of one game, and what each command does to it.
 import ./commands { Command, Positive, Refusal }
+import ./explaining
 import ./lessons { Lesson }
 import ./lineage { Lineage, Plan }
 import ./reports
@@ -7,7 +8,7 @@ import ./samples
 import ./words { Question }
 
 // `current` is the generation that the player is talking to.
-pub type Session { line: Lineage, current: Size = 0 }
+pub type Session { line: Lineage, current: Size = 0, last_question: Question? = none }
 
 pub const welcome = """
   THE ROBOT TRAINS ITS REPLACEMENT
@@ -21,13 +22,14 @@ pub fn Session.new() -> Session { Session { line: Lineage(Plan {}) } }
 // Returns the lines to print.
 pub fn Session.run(edit self, take command: Command) -> List<Text> {
   match take command {
-    :chat(question) => [@chat(question)]
+    :chat(question) => @chat(question)
     :teach(lesson) => @teach(lesson)
     :teach_samples => @teach_samples()
     :forget(number) => @forget(number)
     :train(count) => @train(count)
     :talk_to(number) => @talk_to(number)
-    :ask_all(question) => reports.all_replies(@line, question, 0)
+    :ask_all(question) => @ask_all(question)
+    :explain(number) => @explain(number)
     :list_lessons => reports.lessons_of(@line, @current)
     :show_mind => reports.mind(@line, @current)
     :set_demonstrations(count) => @set_demonstrations(count)
@@ -37,7 +39,21 @@ pub fn Session.run(edit self, take command: Command) -> List<Text> {
   }
 }
 
-fn Session.chat(self, question: Question) -> Text { reports.reply(@line, @current, question) }
+fn Session.chat(edit self, question: Question) -> List<Text> {
+  @last_question = question
+  [reports.reply(@line, @current, question)]
+}
+
+fn Session.ask_all(edit self, question: Question) -> List<Text> {
+  @last_question = question
+  reports.all_replies(@line, question, 0)
+}
+
+fn Session.explain(self, number: Positive?) -> List<Text> {
+  generation = if number is some(chosen) { @generation_of(chosen) } else { @current }
+  question = @last_question else fail Refusal { message: "Ask a robot something first." }
+  explaining.explain(@line, generation, question)
+}
 
 fn Session.teach(edit self, take lesson: Lesson) -> List<Text> {
   taught = @line.plan.taught
@@ -100,10 +116,14 @@ fn Session.train(edit self, count: Positive) -> List<Text> {
 }
 
 fn Session.talk_to(edit self, number: Positive) -> List<Text> {
+  @current = @generation_of(number)
+  ["You're talking to {reports.name(@current)}."]
+}
+
+fn Session.generation_of(self, number: Positive) -> Size {
   if number > @line.generations.size {
     fail Refusal { message: "There's no Robot {number} yet. /train makes more." }
   }
 
-  @current = number - 1
-  ["You're talking to {reports.name(@current)}."]
+  number - 1
 }
