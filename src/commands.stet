@@ -12,8 +12,12 @@ pub type Command =
   | talk_to(Positive)
   | ask_all(Question)
   | explain(Positive?)
+  | correct(Lesson)
+  | correct_last(reply: Text)
+  | uncorrect
   | list_lessons
   | show_mind
+  | show_history
   | set_demonstrations(Positive)
   | reroll
   | help
@@ -36,8 +40,12 @@ pub const help = """
     /talk N              talk to Robot N
     /all QUESTION        ask every robot
     /why [N]             trace this robot's reply to your last question, or Robot N's
+    /correct REPLY       slip this robot your one correction, for your last question
+    /correct Q => REPLY  the same, for any question
+    /uncorrect           take the correction back
     /lessons             list what this robot learned from
     /mind                show the words, blanks and habits that it has worked out
+    /history             show what was lost and what took hold at each handover
     /demos N             let each successor overhear N conversations
     /reroll              train the successors again, with different visitors
     /help, /quit
@@ -55,6 +63,7 @@ pub fn parse(line: Str) -> Command {
     "lessons" => alone(:list_lessons, name, argument)
     "samples" => alone(:teach_samples, name, argument)
     "mind" => alone(:show_mind, name, argument)
+    "history" => alone(:show_history, name, argument)
     "forget" => :forget(parse_number(name, argument))
     "train" =>
       :train(if argument.is_empty() { usual_successors } else { parse_number(name, argument) })
@@ -65,6 +74,9 @@ pub fn parse(line: Str) -> Command {
     "all" => :ask_all(words.parse(argument))
     "why" if argument.is_empty() => :explain(none)
     "why" => :explain(parse_number(name, argument))
+    "correct" if argument.contains(arrow) => :correct(parse_lesson(argument))
+    "correct" => :correct_last(argument)
+    "uncorrect" => alone(:uncorrect, name, argument)
     "demos" => :set_demonstrations(parse_number(name, argument))
     "reroll" => alone(:reroll, name, argument)
     "help" => alone(:help, name, argument)

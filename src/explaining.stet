@@ -50,6 +50,10 @@ fn overheard_saying(line: Lineage, link: Link) -> Saying {
 
 fn describe_origin(line: Lineage, origin: Link) -> Text {
   lesson = line.generations[origin.generation].robot.lessons[origin.place.lesson]
+  if line.is_correction(origin.generation, origin.place.lesson) {
+    return "Your correction to {name(origin.generation)}: {lesson.text()}"
+  }
+
   "Your lesson {origin.place.lesson + 1}: {lesson.text()}"
 }
 
@@ -100,6 +104,7 @@ fn describe_reason(reason: Reason) -> Text {
 fn describe_asker(basis: Basis?) -> Text {
   match basis {
     none => "your question"
+    some(:correction) => "that visitor, whose words are from your correction"
     some(:repeated(lesson)) => "that visitor, whose words are from your lesson {lesson + 1}"
     some(:swapped(first, second)) | some(:joined(first, second)) =>
       "that visitor, whose words are from your lessons {first + 1} and {second + 1}"

@@ -70,6 +70,8 @@ fn best_predictor(heard_in: [Example], examples_with_key: Map<Text, Int>) -> Tex
   key
 }
 
+pub fn Habit.is_policy(self) -> Bool { @trigger is :always }
+
 pub fn Habit.applies_to(self, keys: [Text]) -> Bool {
   match @trigger {
     :always => true

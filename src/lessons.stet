@@ -8,11 +8,12 @@ pub data Lesson { question: Question, reply: Reply }
 pub data Place { lesson: Size, sentence: Size }
 
 // Returns none unless the question has a word and the reply isn't blank.
-pub fn parse(question: Str, reply: Str) -> Lesson? {
-  asked = words.parse(question)
-  if words.keys(asked).is_empty() { return none }
-  Lesson { question: asked, reply: try Reply.of(words.parse_sentences(reply)) }
+pub fn answering(question: Question, reply: Str) -> Lesson? {
+  if words.keys(question).is_empty() { return none }
+  Lesson { question, reply: try Reply.of(words.parse_sentences(reply)) }
 }
+
+pub fn parse(question: Str, reply: Str) -> Lesson? { answering(words.parse(question), reply) }
 
 pub fn Lesson.is_about(self, question: Question) -> Bool {
   words.keys(@question) == words.keys(question)

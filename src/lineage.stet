@@ -6,11 +6,47 @@ import ./robot { Remark, Robot }
 import ./visitors { Visit }
 
 // Everything that the player decides. The same plan always gives the same robots.
-pub data Plan { taught: List<Lesson> = [], demonstrations: Int? = none, seed: Int = 1 }
+pub data Plan {
+  taught: List<Lesson> = [],
+  demonstrations: Int? = none,
+  seed: Int = 1,
+  correction: Correction? = none,
+}
+
+pub data Correction { generation: Size, lesson: Lesson }
+
+// The lessons that the player gives this generation in person. The correction is last, so it wins.
+pub fn Plan.given_to(self, generation: Int) -> List<Lesson> {
+  var given: List<Lesson> = if generation == 0 { @taught } else { [] }
+  if @correction is some(correction) and correction.generation == generation {
+    given.push(correction.lesson)
+  }
+
+  given
+}
 
 // How many conversations each successor overhears. Unless the player chooses, it's three for every
 // two lessons, so that about one lesson in five is missed each time, however many there are.
 pub fn Plan.limit(self) -> Int { @demonstrations else (3 * @taught.size).ceil_div(2) }
+
+// The corrected robot always shows off its correction. This is the chance that a later robot is
+// asked the same question.
+const correction_chance = 0.75
+
+// The visitors whom this generation overhears. It has its own random numbers, so a correction
+// changes no visitor but the last, and the player sees just what the correction did.
+fn Plan.visits(self, generation: Size) -> List<Visit> {
+  var rng = random.stream(@seed, generation)
+  var visits = visitors.draw(@taught, @limit(), edit rng)
+  if @correction is some(correction)
+      and correction.generation < generation
+      and (correction.generation == generation - 1 or rng.chance(correction_chance))
+      and edit visits.last() is some(last) {
+    last = Visit { question: correction.lesson.question, basis: :correction }
+  }
+
+  visits
+}
 
 // The remarks' sources are for tracing. The successor only gets the words, as a Lesson.
 pub data Demonstration { visit: Visit, remarks: List<Remark> }
@@ -21,28 +57,31 @@ pub type Lineage { pub readonly plan: Plan, pub readonly generations: List<Gener
   where generations.size > 0
 
 pub fn Lineage.new(take plan: Plan) -> Lineage {
-  first = Generation { heard: [], robot: Robot(plan.taught) }
+  first = Generation { heard: [], robot: Robot(plan.given_to(0)) }
   Lineage { plan, generations: [first] }
 }
 
 pub fn Lineage.add_successor(edit self) {
   teacher = @generations[@generations.size - 1].robot
-
-  // Each generation has its own stream, so that its visitors don't depend on what any robot says.
-  var rng = random.stream(@plan.seed, @generations.size)
-  heard = visitors.draw(@plan.taught, @plan.limit(), edit rng).map(visit => {
+  heard = @plan.visits(@generations.size).map(visit => {
     Demonstration { visit, remarks: teacher.answer(visit.question) }
   })
 
-  successor = Robot(heard.map(demonstration => demonstration.lesson()))
+  successor =
+    Robot(heard.map(demonstration => demonstration.lesson()) + @plan.given_to(@generations.size))
   @generations.push(Generation { heard, robot: successor })
 }
 
 // Trains the same number of robots again, from the first, under a new plan.
-pub fn Lineage.retrained(self, take plan: Plan) -> Lineage {
+pub fn Lineage.retrain(edit self, take plan: Plan) {
   var line = Lineage(plan)
   for _ in 1..@generations.size { line.add_successor() }
-  line
+  self = line
+}
+
+pub fn Lineage.is_correction(self, generation: Size, lesson: Size) -> Bool {
+  @plan.correction?.generation == generation
+    and lesson == @generations[generation].robot.lessons.size - 1
 }
 
 pub fn Demonstration.lesson(self) -> Lesson {

@@ -27,11 +27,6 @@ pub fn all_replies(line: Lineage, question: Question, from: Size) -> List<Text> 
   lines
 }
 
-pub fn handover(line: Lineage, generation: Size) -> Text {
-  conversations = line.generations[generation].heard.size.with_noun("conversation", "conversations")
-  "{name(generation)} overhears {conversations}, and replaces {name(generation - 1)}."
-}
-
 pub fn lessons_of(line: Lineage, generation: Size) -> List<Text> {
   known = line.generations[generation].robot.lessons
   if known.is_empty() { return ["You haven't taught Robot 1 anything yet."] }
@@ -42,7 +37,15 @@ pub fn lessons_of(line: Lineage, generation: Size) -> List<Text> {
     "{name(generation)} overheard {name(generation - 1)}:"
   }
 
-  under(heading, List.filled_by(known.size, at => "{at + 1}. {known[at].text()}"))
+  under(heading, List.filled_by(known.size, at => {
+    label: Text = if line.is_correction(generation, at) {
+      "And your correction:"
+    } else {
+      "{at + 1}."
+    }
+
+    "{label} {known[at].text()}"
+  }))
 }
 
 pub fn mind(line: Lineage, generation: Size) -> List<Text> {
@@ -57,7 +60,7 @@ fn describe_rule(rule: Rule) -> Text {
   "[{cues.join(" ")}] => {rule.pattern}"
 }
 
-fn describe_habit(habit: Habit) -> Text {
+pub fn describe_habit(habit: Habit) -> Text {
   match habit.trigger {
     :always => "policy: tell everyone \"{habit.pattern}\""
     :word(key) => "habit: on hearing \"{key}\", say \"{habit.pattern}\""

@@ -1,8 +1,9 @@
 // The state of one game, and what each command does to it.
 import ./commands { Command, Positive, Refusal }
 import ./explaining
+import ./history
 import ./lessons { Lesson }
-import ./lineage { Lineage, Plan }
+import ./lineage { Correction, Lineage, Plan }
 import ./reports
 import ./samples
 import ./words { Question }
@@ -30,8 +31,12 @@ pub fn Session.run(edit self, take command: Command) -> List<Text> {
     :talk_to(number) => @talk_to(number)
     :ask_all(question) => @ask_all(question)
     :explain(number) => @explain(number)
+    :correct(lesson) => @correct(lesson)
+    :correct_last(reply) => @correct(@answer_to_last_question(reply))
+    :uncorrect => @uncorrect()
     :list_lessons => reports.lessons_of(@line, @current)
     :show_mind => reports.mind(@line, @current)
+    :show_history => @show_history()
     :set_demonstrations(count) => @set_demonstrations(count)
     :reroll => @reroll()
     :help => [commands.help]
@@ -63,6 +68,12 @@ fn Session.teach(edit self, take lesson: Lesson) -> List<Text> {
     lines.push("It conflicts with lesson {at + 1}. The later one wins.")
   }
 
+  if @line.plan.correction is some(correction)
+      and correction.generation == 0
+      and correction.lesson.is_about(lesson.question) {
+    lines.push("Your correction still has the last word on that question.")
+  }
+
   lines + @adopt(Plan { ..@line.plan, taught: taught + [lesson] })
 }
 
@@ -84,6 +95,36 @@ fn Session.forget(edit self, number: Positive) -> List<Text> {
   ["Robot 1 forgets: {lesson.text()}"] + @adopt(plan)
 }
 
+fn Session.answer_to_last_question(self, reply: Str) -> Lesson {
+  if @last_question is some(question) and lessons.answering(question, reply) is some(lesson) {
+    return lesson
+  }
+
+  fail Refusal {
+    message: "Ask a question and type /correct REPLY, or type /correct QUESTION => REPLY.",
+  }
+}
+
+fn Session.correct(edit self, take lesson: Lesson) -> List<Text> {
+  if @line.plan.correction is some(used) {
+    fail Refusal {
+      message: "You gave your one correction to {reports.name(used.generation)}. /uncorrect takes it back.",
+    }
+  }
+
+  question = lesson.question
+  heading = "You slip {reports.name(@current)} a note: {lesson.text()}"
+  @line.retrain(Plan { ..@line.plan, correction: Correction { generation: @current, lesson } })
+  @last_question = question
+  reports.under(heading, reports.all_replies(@line, question, @current))
+}
+
+fn Session.uncorrect(edit self) -> List<Text> {
+  used = @line.plan.correction else fail Refusal { message: "You haven't corrected any robot." }
+  ["{reports.name(used.generation)} never got your note."]
+    + @adopt(Plan { ..@line.plan, correction: none })
+}
+
 fn Session.set_demonstrations(edit self, count: Positive) -> List<Text> {
   ["Each successor overhears {count.with_noun("conversation", "conversations")}."]
     + @adopt(Plan { ..@line.plan, demonstrations: count })
@@ -96,7 +137,7 @@ fn Session.reroll(edit self) -> List<Text> {
 
 // Changes the plan, and returns a notice if that retrains any successors.
 fn Session.adopt(edit self, take plan: Plan) -> List<Text> {
-  @line = @line.retrained(plan)
+  @line.retrain(plan)
   if @line.generations.size == 1 { return [] }
   ["The successors are trained again. You're talking to {reports.name(@current)}."]
 }
@@ -106,13 +147,15 @@ fn Session.train(edit self, count: Positive) -> List<Text> {
     fail Refusal { message: "Robot 1 has nothing to pass on. Teach it first, or type /samples." }
   }
 
-  var lines = List<Text>()
-  for _ in 0..count {
-    @line.add_successor()
-    lines.push(reports.handover(@line, @line.generations.size - 1))
-  }
+  first = @line.generations.size
+  for _ in 0..count { @line.add_successor() }
+  news = history.tell(@line, first)
+  news + @talk_to(@line.generations.size)
+}
 
-  lines + @talk_to(@line.generations.size)
+fn Session.show_history(self) -> List<Text> {
+  if @line.generations.size == 1 { return ["Robot 1 has no successor yet. /train makes some."] }
+  history.tell(@line, 1)
 }
 
 fn Session.talk_to(edit self, number: Positive) -> List<Text> {

@@ -77,3 +77,35 @@ test "/why shows the visitor who changed a sentence" {
         It copied "cafe" from that visitor, whose words are from your lesson 1.
     """)
 }
+
+test "a correction is passed on, and can be traced" {
+  corrected = "{one_lesson}\n/talk 2\nBye\n/correct Farewell."
+  expect last_output(corrected)
+    == "You slip Robot 2 a note: Bye => Farewell.\n  Robot 2: Farewell.\n  Robot 3: Farewell."
+  expect last_output("{corrected}\n/why 3").lines()[3..] == [
+    "  Your correction to Robot 2: Bye => Farewell.",
+    "  Robots 2 to 3 repeated that word for word.",
+  ]
+  expect last_output("{corrected}\n/lessons").ends_with("\n  And your correction: Bye => Farewell.")
+}
+
+test "there's one correction, until it's taken back" {
+  corrected = "{one_lesson}\n/correct Hello => Shoo."
+  expect last_output("{corrected}\n/talk 1\n/correct Hi => Ho.")
+    == "You gave your one correction to Robot 3. /uncorrect takes it back."
+  expect last_output("{corrected}\n/uncorrect\nHello") == "Robot 3: Good day."
+  expect last_output("{corrected}\n/uncorrect\n/correct Hello => Ho.\nHello") == "Robot 3: Ho."
+  expect last_output("/uncorrect") == "You haven't corrected any robot."
+}
+
+test "a correction needs a question and a reply" {
+  for script in ["/correct Shoo.", "Hello\n/correct", "???\n/correct Shoo."] {
+    expect last_output(script).starts_with("Ask a question and type /correct")
+  }
+}
+
+test "a correction to Robot 1 outranks a later lesson, and the player is told" {
+  script = "/correct Hello => Shoo.\nHello => Good day."
+  expect last_output(script).ends_with("Your correction still has the last word on that question.")
+  expect last_output("{script}\nHello") == "Robot 1: Shoo."
+}

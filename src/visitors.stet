@@ -11,6 +11,7 @@ pub type Basis =
   | repeated(Size)
   | swapped(Size, Size)  // The first one's question, with a blank filled from the second one's.
   | joined(Size, Size)   // One question, and then the other.
+  | correction
 
 // Words in one of the player's questions that its reply copies.
 data Subject { lesson: Size, span: Span, kind: Kind }

@@ -1,0 +1,54 @@
+import ./helpers { Exchanges, Tokens, lessons_from, spoken }
+import ./words
+
+type Early = Int where 0 <= it <= 3
+type Few = Int where 1 <= it <= 8
+
+fn five_robots(plan: Plan) -> Lineage {
+  var line = Lineage(plan)
+  for _ in 0..4 { line.add_successor() }
+  line
+}
+
+fn said(generation: Generation, question: Str) -> Text {
+  robot.show(generation.robot.answer(words.parse(question)))
+}
+
+test "a successor's lessons are a transcript of what its teacher says" (
+  exchanges: Exchanges,
+  limit: Few,
+  seed: Int,
+) {
+  taught = lessons_from(exchanges)
+  line = five_robots(Plan { taught, demonstrations: limit, seed })
+  for at in 1..5 {
+    transcript = line.generations[at].heard.filter_map(demonstration => {
+      question = words.show(demonstration.visit.question)
+      lessons.parse(question, said(line.generations[at - 1], question))
+    })
+
+    expect transcript.size == if taught.is_empty() { 0 } else { limit }
+    expect transcript.map(lesson => lesson.text())
+      == line.generations[at].robot.lessons.map(lesson => lesson.text())
+  }
+}
+
+test "a correction is obeyed, reaches the next robot, and changes no earlier one" (
+  exchanges: Exchanges,
+  question: Tokens,
+  reply: Tokens,
+  generation: Early,
+  seed: Int,
+) {
+  lesson = lessons.parse(spoken(question), spoken(reply)) else return
+  plan = Plan { taught: lessons_from(exchanges), seed }
+  before = five_robots(plan)
+  var after = copy before
+  after.retrain(Plan { ..plan, correction: Correction { generation, lesson } })
+
+  expect after.generations[..generation] == before.generations[..generation]
+  expect said(after.generations[generation], spoken(question)) == spoken(reply)
+  if not plan.taught.is_empty() {
+    expect said(after.generations[generation + 1], spoken(question)) == spoken(reply)
+  }
+}
