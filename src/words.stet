@@ -66,9 +66,9 @@ pub fn Word.ends_phrase(self) -> Bool { not @closing.is_empty() and not @is_abbr
 
 fn Word.is_abbreviation(self) -> Bool { @closing == "." and abbreviations.has(@key) }
 
-pub fn Word.ends_sentence(self) -> Bool {
-  sentence_marks.any(mark => @closing.contains(mark)) and not @is_abbreviation()
-}
+fn Word.has_sentence_mark(self) -> Bool { sentence_marks.any(mark => @closing.contains(mark)) }
+
+pub fn Word.ends_sentence(self) -> Bool { @has_sentence_mark() and not @is_abbreviation() }
 
 pub fn parse(text: Str) -> List<Word> { unicode.words(text).map(token => Word(token)) }
 
@@ -96,7 +96,7 @@ pub fn show_sentences(sentences: [Sentence]) -> Text {
   for at, sentence in sentences {
     text.add(show(sentence))
     if at < sentences.size - 1 {
-      text.add(if sentence[sentence.size - 1].ends_sentence() { " " } else { ". " })
+      text.add(if sentence[sentence.size - 1].has_sentence_mark() { " " } else { ". " })
     }
   }
 

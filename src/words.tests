@@ -13,6 +13,7 @@ test "a title doesn't end a sentence" {
 
 test "an unfinished sentence doesn't run into the next" {
   expect show_sentences(parse_sentences("upstairs") + parse_sentences("bye")) == "upstairs. bye"
+  expect show_sentences(parse_sentences("At 5 p.m.") + parse_sentences("Bye")) == "At 5 p.m. Bye"
 }
 
 test "only the spacing changes when text is taken apart and shown" (text: Text) {
