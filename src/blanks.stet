@@ -1,5 +1,5 @@
 // Finds the words that a reply copies from its question, and swaps in another question's words.
-import ./words { Question, Sentence, Word }
+import ./words { Question, Sentence, Word, occurs_in }
 
 // The words from `start` up to, but not including, `end`.
 pub data Span { start: Size, end: Size } where start < end
@@ -54,6 +54,8 @@ pub fn fill(
   original: Question,
   question: Question,
 ) -> Sentence {
+  claim every word in result { occurs_in(word, sentence) or occurs_in(word, question) }
+
   var filled = List<Word>(), done = 0
   for (said, filler) in choose_fillers(blanks, original, question) {
     filled.extend(sentence[done..said.start])
@@ -68,6 +70,8 @@ pub fn fill(
 // Returns the words at `from` in `source`, with the punctuation and capitals to replace the words
 // at `into` in `target`.
 pub fn transplant(source: [Word], from: Span, target: [Word], into: Span) -> List<Word> {
+  claim every word in result { occurs_in(word, source) }
+
   var moved = copy source[from.start..from.end]
   replaced = target[into.start]
   if starts_sentence(target, into.start) and replaced.is_capitalized() {

@@ -7,6 +7,10 @@ pub data Lesson { question: Question, reply: Reply }
 // The position of one sentence in a robot's lessons.
 pub data Place { lesson: Size, sentence: Size }
 
+pub spec fn Place.is_in(self, known: [Lesson]) -> Bool {
+  @lesson < known.size and @sentence < known[@lesson].reply.size
+}
+
 // Returns none unless the question has a word and the reply isn't blank.
 pub fn answering(question: Question, reply: Str) -> Lesson? {
   if words.keys(question).is_empty() { return none }

@@ -3,17 +3,31 @@ import ./blanks { Blank }
 import ./habits { Habit, Trigger }
 import ./lessons { Lesson, Place }
 import ./rules { Match, Rule }
-import ./words { Question, Sentence }
+import ./words { Question, Sentence, occurs_in }
 
 pub type Robot {
   pub readonly lessons: List<Lesson>,
   pub readonly rules: List<Rule>,
   pub readonly habits: List<Habit>,
 }
+  // All that it has worked out comes from its lessons.
+  claim identical(@rules, rules.find(@lessons)) and @habits == habits.find(@rules)
 
 // One sentence of a reply, the sentence in the robot's lessons that it came from, and why it's
 // said.
 pub data Remark { sentence: Sentence, source: Place, reason: Reason }
+
+// The remark's source is one of the lessons' sentences, and its words are that one's or the
+// asker's.
+pub spec fn Remark.is_drawn_from(self, known: [Lesson], question: Question) -> Bool {
+  @source.is_in(known) and every word in @sentence {
+    occurs_in(word, known[@source.lesson].reply[@source.sentence]) or occurs_in(word, question)
+  }
+}
+
+pub spec fn says(remarks: [Remark], reply: [Sentence]) -> Bool {
+  remarks.size == reply.size and every at, remark in remarks { remark.sentence == reply[at] }
+}
 
 pub type Reason =
   | recited           // The question is one of its lessons.
@@ -26,6 +40,8 @@ pub type Reason =
 const room_for_courtesies = 2
 
 pub fn Robot.new(take lessons: List<Lesson>) -> Robot {
+  claim result.lessons == old lessons
+
   found = rules.find(lessons)
   its_habits = habits.find(found)
   Robot { lessons, rules: found, habits: its_habits }
@@ -33,6 +49,17 @@ pub fn Robot.new(take lessons: List<Lesson>) -> Robot {
 
 // Only a robot with no lessons says nothing.
 pub fn Robot.answer(self, question: Question) -> List<Remark> {
+  // It repeats any lesson that no later one contradicts.
+  claim every at, lesson in @lessons {
+    if lesson.is_about(question) and every later in at + 1..@lessons.size {
+      if @lessons[later].is_about(question) { @lessons[later].reply == lesson.reply }
+    } {
+      says(result, lesson.reply)
+    }
+  }
+
+  claim every remark in result { remark.is_drawn_from(@lessons, question) }
+
   // The last lesson wins a conflict, so that a later lesson can correct an earlier one.
   at = @lessons.find_last_where(lesson => lesson.is_about(question))
     else return @improvise(question)
@@ -41,6 +68,8 @@ pub fn Robot.answer(self, question: Question) -> List<Remark> {
 }
 
 fn Robot.recite(self, lesson: Size) -> List<Remark> {
+  claim says(result, @lessons[lesson].reply)
+
   var remarks = List<Remark>()
   for at, sentence in @lessons[lesson].reply {
     remarks.push(Remark { sentence, source: Place { lesson, sentence: at }, reason: :recited })
@@ -51,6 +80,8 @@ fn Robot.recite(self, lesson: Size) -> List<Remark> {
 
 // Imitates the closest lesson, and adds the habits that the question sets off.
 fn Robot.improvise(self, question: Question) -> List<Remark> {
+  claim every remark in result { remark.is_drawn_from(@lessons, question) }
+
   best = rules.best_match(@rules, question) else return []
   var remarks = List<Remark>()
   for intention in plan_reply(best, @habits, question) {

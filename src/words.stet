@@ -47,12 +47,16 @@ pub fn Word.is_capitalized(self) -> Bool {
 }
 
 pub fn Word.capitalized(self) -> Word {
+  claim result.key == @key
+
   first = @spelling.chars.first() else return self
   Word { ..self, spelling: "{unicode.title_char(first)}{@spelling[first.utf8_size()..]}" }
 }
 
 // Undoes the capital that starts a sentence. A word with other capitals, such as ATM, keeps them.
 pub fn Word.uncapitalized(self) -> Word {
+  claim result.key == @key
+
   lowered = Word { ..self, spelling: unicode.lower(@spelling) }
   if lowered.capitalized() == self { lowered } else { self }
 }
@@ -86,6 +90,10 @@ pub fn parse_sentences(text: Str) -> List<Sentence> {
 // Two questions are the same if they have the same keys.
 pub fn keys(words: [Word]) -> List<Text> {
   words.filter(word => not word.key.is_empty()).map(word => word.key)
+}
+
+pub spec fn occurs_in(word: Word, text: [Word]) -> Bool {
+  any other in text { other.key == word.key }
 }
 
 pub fn show(words: [Word]) -> Text { words.map(word => word.text()).join(" ") }
