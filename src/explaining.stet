@@ -22,6 +22,9 @@ pub fn explain(line: Lineage, generation: Size, question: Question) -> List<Text
 }
 
 fn story(line: Lineage, last: Saying) -> List<Text> {
+  proved require last.generation < line.generations.size
+    and last.remark.source.is_in(line.generations[last.generation].robot.lessons)
+
   links = tracing.ancestry(line, Link { generation: last.generation, place: last.remark.source })
     .reversed()
   sayings = links[1..].map(link => overheard_saying(line, link)) + [last]

@@ -2,7 +2,7 @@
 // and from 1 for the player.
 import random
 import ./lessons { Lesson, Reply }
-import ./robot { Remark, Robot }
+import ./robot { Remark, Robot, says }
 import ./visitors { Visit }
 
 // Everything that the player decides. The same plan always gives the same robots.
@@ -17,6 +17,13 @@ pub data Correction { generation: Size, lesson: Lesson }
 
 // The lessons that the player gives this generation in person. The correction is last, so it wins.
 pub fn Plan.given_to(self, generation: Int) -> List<Lesson> {
+  // No successor is given one of the first robot's lessons, or another robot's correction.
+  claim if generation > 0 {
+    result.size <= 1 and every lesson in result {
+      @correction is some(meant) and meant.generation == generation and meant.lesson == lesson
+    }
+  }
+
   var given: List<Lesson> = if generation == 0 { @taught } else { [] }
   if @correction is some(correction) and correction.generation == generation {
     given.push(correction.lesson)
@@ -36,6 +43,8 @@ const correction_chance = 0.75
 // The visitors whom this generation overhears. It has its own random numbers, so a correction
 // changes no visitor but the last, and the player sees just what the correction did.
 fn Plan.visits(self, generation: Size) -> List<Visit> {
+  claim result.size == if @taught.is_empty() { 0 } else { max(@limit(), 0) }
+
   var rng = random.stream(@seed, generation)
   var visits = visitors.draw(@taught, @limit(), edit rng)
   if @correction is some(correction)
@@ -55,13 +64,44 @@ pub data Generation { heard: List<Demonstration>, robot: Robot }
 
 pub type Lineage { pub readonly plan: Plan, pub readonly generations: List<Generation> }
   where generations.size > 0
+  claim every at, generation in @generations { generation.knows_only(@plan.given_to(at)) }
+  claim @generations[0].heard.is_empty()
+  claim every at in 1..@generations.size {
+    @generations[at].overheard(@generations[at - 1].robot)
+      and @generations[at].heard.size <= max(@plan.limit(), 0)
+  }
+
+// The robot's lessons are the conversations that it heard, word for word, and then `given`.
+pub spec fn Generation.knows_only(self, given: [Lesson]) -> Bool {
+  known = @robot.lessons
+  known.size == @heard.size + given.size
+    and known[@heard.size..] == given
+    and every at, demonstration in @heard {
+      known[at].question == demonstration.visit.question
+        and says(demonstration.remarks, known[at].reply)
+    }
+}
+
+// Each reply that it heard is the teacher's own answer.
+pub spec fn Generation.overheard(self, teacher: Robot) -> Bool {
+  every demonstration in @heard {
+    demonstration.remarks == teacher.answer(demonstration.visit.question)
+      and every remark in demonstration.remarks {
+        remark.is_drawn_from(teacher.lessons, demonstration.visit.question)
+      }
+  }
+}
 
 pub fn Lineage.new(take plan: Plan) -> Lineage {
+  claim result.plan == old plan and result.generations.size == 1
+
   first = Generation { heard: [], robot: Robot(plan.given_to(0)) }
   Lineage { plan, generations: [first] }
 }
 
 pub fn Lineage.add_successor(edit self) {
+  claim @plan == old @plan and @generations.size == old @generations.size + 1
+
   teacher = @generations[@generations.size - 1].robot
   heard = @plan.visits(@generations.size).map(visit => {
     Demonstration { visit, remarks: teacher.answer(visit.question) }
@@ -74,6 +114,8 @@ pub fn Lineage.add_successor(edit self) {
 
 // Trains the same number of robots again, from the first, under a new plan.
 pub fn Lineage.retrain(edit self, take plan: Plan) {
+  claim @plan == old plan and @generations.size == old @generations.size
+
   var line = Lineage(plan)
   for _ in 1..@generations.size { line.add_successor() }
   self = line
@@ -85,6 +127,8 @@ pub fn Lineage.is_correction(self, generation: Size, lesson: Size) -> Bool {
 }
 
 pub fn Demonstration.lesson(self) -> Lesson {
+  claim result.question == @visit.question and says(@remarks, result.reply)
+
   sentences = @remarks.map(remark => remark.sentence)
   Lesson {
     question: @visit.question,

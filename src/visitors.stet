@@ -22,6 +22,8 @@ const swap_chance = 0.5
 const join_chance = 0.25
 
 pub fn draw(taught: [Lesson], count: Int, edit rng: Rng) -> List<Visit> {
+  claim result.size == if taught.is_empty() { 0 } else { max(count, 0) }
+
   var visits = List<Visit>()
   if taught.is_empty() { return visits }
 
