@@ -22,6 +22,10 @@ pub fn Session.new() -> Session { Session { line: Lineage(Plan {}) } }
 
 // Returns the lines to print.
 pub fn Session.run(edit self, take command: Command) -> List<Text> {
+  // Talking teaches a robot nothing, and a command that's refused changes nothing.
+  claim if old command is :chat(_) | :ask_all(_) | :explain(_) { identical(@line, old @line) }
+  claim if fails { identical(self, old self) }
+
   match take command {
     :chat(question) => @chat(question)
     :teach(lesson) => @teach(lesson)

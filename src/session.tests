@@ -1,3 +1,5 @@
+import ./helpers { Tokens, spoken }
+
 // Plays the lines in a new game, and returns what the last one prints.
 fn last_output(script: Str) -> Text {
   var game = Session(), output = ""
@@ -108,4 +110,50 @@ test "a correction to Robot 1 outranks a later lesson, and the player is told" {
   script = "/correct Hello => Shoo.\nHello => Good day."
   expect last_output(script).ends_with("Your correction still has the last word on that question.")
   expect last_output("{script}\nHello") == "Robot 1: Shoo."
+}
+
+type Small = Int where 0 <= it <= 4
+type Counted = forget | train | talk | why | demos
+type Bare = samples | uncorrect | lessons | mind | history | reroll | why
+
+type Move =
+  | say(Tokens)
+  | ask_all(Tokens)
+  | teach(Tokens, Tokens)
+  | correct(Tokens, Tokens)
+  | correct_last(Tokens)
+  | counted(Counted, Small)
+  | bare(Bare)
+
+type Moves = List<Move> where it.size <= 12
+
+fn Move.typed(self) -> Text {
+  match self {
+    :say(text) => spoken(text)
+    :ask_all(text) => "/all {spoken(text)}"
+    :teach(question, reply) => "{spoken(question)} => {spoken(reply)}"
+    :correct(question, reply) => "/correct {spoken(question)} => {spoken(reply)}"
+    :correct_last(reply) => "/correct {spoken(reply)}"
+    :counted(command, count) => "/{command.name} {count}"
+    :bare(command) => "/{command.name}"
+  }
+}
+
+test "after any moves, each sentence of a reply is traced to the player" (moves: Moves) {
+  script = moves.map(move => move.typed()) + ["Where is the goose?", "/why"]
+  lines = last_output(script.join("\n")).lines()
+  expect (lines.size == 2) == lines[1].ends_with("blinks at you.")
+  for at, line in lines {
+    if line.starts_with("Where ") { expect lines[at + 1].starts_with("  Your ") }
+  }
+}
+
+test "any text can be a lesson and a question" (question: Text, reply: Text, asked: Text) {
+  lesson = lessons.parse(question, reply) else return
+  var game = Session()
+  for command in [Command.teach(lesson), :teach_samples, :train(2), :chat(words.parse(asked))] {
+    _ = game.run(command)
+  }
+
+  expect game.run(:explain(none)).any(line => line.starts_with("  Your lesson "))
 }

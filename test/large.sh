@@ -1,0 +1,20 @@
+#!/bin/sh
+# Plays games that are far larger than a person would type.
+set -e
+
+# Replies mustn't snowball, however many generations there are.
+printf '/samples\n/train 1000\nWhere is the exit?\n/why\n' | "$PROGRAM" > out
+grep -q '^  Your lesson ' out
+[ "$(grep -m 1 '^Robot 1001: ' out | wc -w)" -le 40 ]
+grep -q '^Robot 1001: ' out
+
+{
+  seq 200 | sed 's/.*/Is room& free on day&? => Ask clerk& about room&. Mind the step./'
+  printf '/demos 1000\n/train 2\n/talk 1\nIs room77 free on day77?\n'
+} | "$PROGRAM" > out
+grep -qxF 'Robot 1: Ask clerk77 about room77. Mind the step.' out
+
+# The whole reply is one blank, so it becomes an echo of the question.
+long=$(seq 5000 | tr '\n' ' ')
+printf '%s => %s\n/train\nSay %s\n' "$long" "$long" "$long" | "$PROGRAM" > out
+[ "$(tail -n 1 out) " = "Robot 6: say $long" ]
