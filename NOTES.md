@@ -12,3 +12,17 @@
 4. Every sentence that a robot says can be traced, a generation at a time, to something that I taught. No robot makes up a word.
 5. There's at most one correction. The robot that gets it obeys it, and earlier robots don't change.
 6. Chatting with a robot teaches it nothing.
+
+## Other rules
+- A lesson's question needs at least one word, and its reply can't be blank. The first `=>` divides them.
+- A robot is born with a short list of little English words, such as "the" and "is". They never fill a blank, and count for less in choosing a reply.
+- A lesson that a later one contradicts still shows in `/lessons`, but plays no part in rules or habits.
+- Habits and policy only affect new questions, never a lesson that's repeated. A robot has one policy at most.
+- Habits can lengthen a reply to three sentences. Past that, they crowd out its other courtesies.
+- A robot that recognizes no word uses the kind of reply that it heard most. A blank that nothing fits keeps its old words.
+- Teaching, `/forget`, `/demos`, `/reroll`, `/correct` and `/uncorrect` retrain all of the successors. Lessons always go to Robot 1, whichever robot the player is talking to.
+- `/samples` skips any question that the player has already taught.
+- The correction outranks its robot's other lessons. It takes the place of that robot's last demonstration, and each later robot is asked its question with a chance of three in four.
+- `/why` explains what the chosen robot says now to the last question, even if another robot was asked it.
+- `/train` and `/demos` have no upper limit. With the samples, 10,000 generations take about 2 GB.
+- A blank line is ignored, a line that isn't UTF-8 is refused, and control characters become U+FFFD.
