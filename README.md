@@ -27,7 +27,7 @@ Robot 6 will tell you "The toilet is down the hall. Mind the goose. Sign here.",
 ## What's checked
 Proved, for every call that returns:
 - A robot that's asked one of its own lessons gives that lesson's reply, unless a later lesson contradicts it.
-- A successor's lessons are exactly the conversations that it heard, plus the correction if it was given that. All that it works out comes from those lessons.
+- A successor's lessons are the conversations that it heard, word for word, and nothing else but a correction that was meant for it. All that it works out comes from those lessons.
 - Each reply that it heard is its predecessor's own answer, and it heard no more of them than the limit.
 - Each sentence of a reply names a sentence in the robot's lessons, and has only that sentence's words and the asker's, apart from capitals and punctuation.
 - Following those sources back always ends, at one of your lessons or your correction.
