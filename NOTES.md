@@ -6,7 +6,7 @@
 - **When do lessons conflict?** Here it's when they give different replies to the same words, whatever the capitals and punctuation. The later lesson wins.
 
 ## Rules that must always hold
-1. A successor knows only the demonstrations that it heard, and my correction if I gave it one.
+1. A successor knows only the demonstrations that it heard, and my correction if I gave it one. It's the same as a new Robot 1 that's taught its `/lessons` line for line.
 2. What a successor hears is what the robot before it really says, in no more conversations than the limit.
 3. A robot that's asked a question from its own lessons gives that lesson's reply, unless they conflict.
 4. Every sentence that a robot says can be traced, a generation at a time, to something that I taught. No robot makes up a word.
@@ -16,6 +16,8 @@
 ## Other rules
 - A lesson's question needs at least one word, and its reply can't be blank. The first `=>` divides them.
 - A robot is born with a short list of little English words, such as "the" and "is". They never fill a blank, and count for less in choosing a reply.
+- The full stop of an abbreviation such as "Dr." doesn't end a sentence, except that of "a.m." or "p.m." before a capital.
+- A robot punctuates a new reply so that its sentence breaks can be read back. It adds a missing full stop between sentences, or "..." where that would look like an abbreviation's, and drops one that a blank has left in mid-sentence.
 - A lesson that a later one contradicts still shows in `/lessons`, but plays no part in rules or habits.
 - Habits and policy only affect new questions, never a lesson that's repeated. A robot has one policy at most.
 - Habits can lengthen a reply to three sentences. Past that, they crowd out its other courtesies.

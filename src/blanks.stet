@@ -86,7 +86,9 @@ pub fn transplant(source: [Word], from: Span, target: [Word], into: Span) -> Lis
   moved
 }
 
-fn starts_sentence(text: [Word], at: Size) -> Bool { at == 0 or text[at - 1].ends_sentence() }
+fn starts_sentence(text: [Word], at: Size) -> Bool {
+  at == 0 or text[at - 1].ends_sentence_before(text[at])
+}
 
 pub fn is_name(text: [Word], span: Span) -> Bool {
   text[span.start].is_capitalized() and not starts_sentence(text, span.start)

@@ -20,6 +20,8 @@ pub table Token | text: Str {
   surname       | "Lee,"
   greeting      | "hello!"
   dash          | "-"
+  time          | "p.m."
+  bare_title    | "dr"
 }
 
 pub type Tokens = List<Token> where it.size <= 6

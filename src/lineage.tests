@@ -1,4 +1,4 @@
-import ./helpers { Exchanges, Tokens, lessons_from, spoken }
+import ./helpers { Exchanges, Tokens, lessons_from, lessons_in, spoken }
 import ./words
 
 type Early = Int where 0 <= it <= 3
@@ -30,6 +30,34 @@ test "a successor's lessons are a transcript of what its teacher says" (
     expect transcript.size == if taught.is_empty() { 0 } else { limit }
     expect transcript.map(lesson => lesson.text())
       == line.generations[at].robot.lessons.map(lesson => lesson.text())
+  }
+}
+
+// A new robot that's taught this one's lessons as they're printed.
+fn twin_of(original: Robot) -> Robot {
+  Robot(original.lessons.flat_map(lesson => lessons_in(lesson.text())))
+}
+
+test "a successor is the same as a new robot that's taught its printed lessons" (
+  exchanges: Exchanges,
+  seed: Int,
+) {
+  for generation in five_robots(Plan { taught: lessons_from(exchanges), seed }).generations {
+    expect twin_of(generation.robot) == generation.robot
+  }
+}
+
+test "a successor hears no hidden break, however a reply ends and the next begins" {
+  answer = each("We close at 5 p.m.", "We close at six", "Close to Main St", "Ask the Dr.", "At 5,")
+  courtesy = each("Mind the step.", "mind the step", "- Mind the step!", "Back at 9 a.m.")
+  taught = lessons_in("""
+    When do you close? => {answer}
+    Where is the cafe? => The cafe is upstairs. {courtesy}
+    Where is the gym? => The gym is upstairs. {courtesy}
+    Is the Dr in? => Dr. Lee is out.
+    """)
+  for generation in five_robots(Plan { taught, demonstrations: 12 }).generations {
+    expect twin_of(generation.robot) == generation.robot
   }
 }
 

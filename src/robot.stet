@@ -87,7 +87,13 @@ fn Robot.improvise(self, question: Question) -> List<Remark> {
   for intention in plan_reply(best, @habits, question) {
     lesson = @lessons[intention.source.lesson]
     template = lesson.reply[intention.source.sentence]
-    sentence = blanks.fill(template, intention.blanks, lesson.question, question)
+    sentence = words.unbroken(blanks.fill(template, intention.blanks, lesson.question, question))
+
+    // A listener has only the punctuation to tell it where a sentence ends.
+    if edit remarks.last() is some(previous) {
+      previous.sentence = words.ended_before(previous.sentence, sentence[0])
+    }
+
     remarks.push(Remark { sentence, source: intention.source, reason: intention.reason })
   }
 

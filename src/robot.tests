@@ -62,3 +62,7 @@ test "a greeting stays at the front" {
     "Tea now => Ahoy! It is brewing.\nCake now => Ahoy! We have none.\nTaxi => One is coming."
   expect reply(taught, "Taxi now") == "Ahoy! One is coming."
 }
+
+test "a title's full stop doesn't split the sentence when another word takes its place" {
+  expect reply("Is the Dr in? => Dr. Lee is out.", "Is the Nurse in?") == "Nurse Lee is out."
+}

@@ -45,6 +45,20 @@ test "changing the lessons retrains the successors" {
   expect last_output("{one_lesson}\n/forget 1\nHello") == "Robot 3 blinks at you."
 }
 
+test "a successor answers like a new Robot 1 that's taught its /lessons line for line" {
+  game = """
+    When do you close? => We close at 5 p.m.
+    Where is the cafe? => The cafe is upstairs. Mind the step.
+    Where is the gym? => The gym is upstairs. Mind the step.
+    /train 1
+    """
+  listed = last_output("{game}\n/lessons")
+  twin = listed.lines()[1..].map(line => "{line.cut_text(". ").1 else panic("no number")}")
+  expect last_output("{game}\nWhen do you open?") == "Robot 2: We close at 5 p.m. Mind the step."
+  expect last_output("{twin.join("\n")}\nWhen do you open?")
+    == "Robot 1: We close at 5 p.m. Mind the step."
+}
+
 test "a robot with no lessons can't train a successor" {
   expect last_output("/train")
     == "Robot 1 has nothing to pass on. Teach it first, or type /samples."

@@ -13,6 +13,7 @@ pub type Question = List<Word>
 pub type Sentence = List<Word> where it.size > 0
 
 const abbreviations: Set<Text> = Set.of(split_list("dr mr mrs ms mx prof st a.m p.m e.g i.e"))
+const times_of_day: Set<Text> = Set.of(split_list("a.m p.m"))
 
 // All the English that a robot is born with: these words say little, and never fill a blank.
 const little_words: Set<Text> = Set.of(split_list("""
@@ -72,19 +73,46 @@ fn Word.is_abbreviation(self) -> Bool { @closing == "." and abbreviations.has(@k
 
 fn Word.has_sentence_mark(self) -> Bool { sentence_marks.any(mark => @closing.contains(mark)) }
 
-pub fn Word.ends_sentence(self) -> Bool { @has_sentence_mark() and not @is_abbreviation() }
+// An abbreviation's full stop doesn't end a sentence, except as in "We close at 5 p.m. Goodbye."
+pub fn Word.ends_sentence_before(self, next: Word) -> Bool {
+  if @is_abbreviation() { return times_of_day.has(@key) and next.is_capitalized() }
+  @has_sentence_mark()
+}
 
 pub fn parse(text: Str) -> List<Word> { unicode.words(text).map(token => Word(token)) }
 
-pub fn parse_sentences(text: Str) -> List<Sentence> {
-  var sentences = List<Sentence>(), current = List<Word>()
-  for word in parse(text) {
-    current.push(word)
-    if word.ends_sentence() { sentences.push(replace(edit current, [])) }
+pub fn parse_sentences(text: Str) -> List<Sentence> { into_sentences(parse(text)) }
+
+fn into_sentences(text: [Word]) -> List<Sentence> {
+  var sentences = List<Sentence>(), start = 0
+  for at, word in text {
+    if at + 1 == text.size or word.ends_sentence_before(text[at + 1]) {
+      sentences.push(copy text[start..at + 1])
+      start = at + 1
+    }
   }
 
-  if not current.is_empty() { sentences.push(current) }
   sentences
+}
+
+// Drops any full stop that would split the sentence, as when "Nurse" has replaced "Dr."
+pub fn unbroken(take sentence: Sentence) -> Sentence {
+  for at in 1..sentence.size {
+    if sentence[at - 1].ends_sentence_before(sentence[at]) {
+      sentence[at - 1] = sentence[at - 1].punctuated(sentence[at - 1].opening, "")
+    }
+  }
+
+  sentence
+}
+
+// Adds a full stop to a sentence that would otherwise run into `next`. Where a full stop would be
+// taken for an abbreviation's, the sentence trails off instead.
+pub fn ended_before(take sentence: Sentence, next: Word) -> Sentence {
+  edit last = sentence[sentence.size - 1]
+  if not last.has_sentence_mark() { last = last.punctuated(last.opening, "{last.closing}.") }
+  if not last.ends_sentence_before(next) { last = last.punctuated(last.opening, "...") }
+  sentence
 }
 
 // Two questions are the same if they have the same keys.
@@ -98,15 +126,6 @@ pub spec fn occurs_in(word: Word, text: [Word]) -> Bool {
 
 pub fn show(words: [Word]) -> Text { words.map(word => word.text()).join(" ") }
 
-// Adds a full stop to a sentence that would otherwise run into the next one.
 pub fn show_sentences(sentences: [Sentence]) -> Text {
-  var text = ""
-  for at, sentence in sentences {
-    text.add(show(sentence))
-    if at < sentences.size - 1 {
-      text.add(if sentence[sentence.size - 1].has_sentence_mark() { " " } else { ". " })
-    }
-  }
-
-  text
+  show(sentences.flat_map(sentence => sentence))
 }

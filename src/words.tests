@@ -11,9 +11,22 @@ test "a title doesn't end a sentence" {
   expect split(" ").is_empty()
 }
 
+test "a time of day ends a sentence if a capital follows" {
+  expect split("At 5 p.m. we close. At 9 a.m. Come then.")
+    == ["At 5 p.m. we close.", "At 9 a.m.", "Come then."]
+}
+
+fn one_after_another(first: Str, second: Str) -> Text {
+  next = parse_sentences(second)[0]
+  show_sentences([ended_before(parse_sentences(first)[0], next[0]), next])
+}
+
 test "an unfinished sentence doesn't run into the next" {
-  expect show_sentences(parse_sentences("upstairs") + parse_sentences("bye")) == "upstairs. bye"
-  expect show_sentences(parse_sentences("At 5 p.m.") + parse_sentences("Bye")) == "At 5 p.m. Bye"
+  expect one_after_another("upstairs", "bye") == "upstairs. bye"
+  expect one_after_another("At 5 p.m.", "Bye") == "At 5 p.m. Bye"
+  expect one_after_another("At 5 p.m.", "bye") == "At 5 p.m... bye"
+  expect one_after_another("On Main St", "Bye") == "On Main St... Bye"
+  expect one_after_another("Go (now!)", "Bye") == "Go (now!) Bye"
 }
 
 test "only the spacing changes when text is taken apart and shown" (text: Text) {
