@@ -1,6 +1,6 @@
 // Turns a typed line into a command.
 import unicode
-import ./lessons { Lesson }
+import ./lessons { Lesson, arrow }
 import ./words { Question }
 
 pub type Command =
@@ -28,7 +28,6 @@ pub type Positive = Int where it >= 1
 // A line that can't be carried out, and what to tell the player. It changes nothing.
 pub data Refusal { message: Text }
 
-const arrow = "=>"
 const usual_successors = 5
 
 pub const help = """

@@ -4,6 +4,8 @@ import ./words { Question, Sentence }
 pub type Reply = List<Sentence> where it.size > 0
 pub data Lesson { question: Question, reply: Reply }
 
+pub const arrow = "=>"
+
 // The position of one sentence in a robot's lessons.
 pub data Place { lesson: Size, sentence: Size }
 
@@ -11,9 +13,10 @@ pub spec fn Place.is_in(self, known: [Lesson]) -> Bool {
   @lesson < known.size and @sentence < known[@lesson].reply.size
 }
 
-// Returns none unless the question has a word and the reply isn't blank.
+// Returns none unless the question has a word and the reply isn't blank. The question can't have an
+// arrow either, or the printed lesson would read as another one.
 pub fn answering(question: Question, reply: Str) -> Lesson? {
-  if words.keys(question).is_empty() { return none }
+  if words.keys(question).is_empty() or words.show(question).contains(arrow) { return none }
   Lesson { question, reply: try Reply.of(words.parse_sentences(reply)) }
 }
 
@@ -23,4 +26,6 @@ pub fn Lesson.is_about(self, question: Question) -> Bool {
   words.keys(@question) == words.keys(question)
 }
 
-pub fn Lesson.text(self) -> Text { "{words.show(@question)} => {words.show_sentences(@reply)}" }
+pub fn Lesson.text(self) -> Text {
+  "{words.show(@question)} {arrow} {words.show_sentences(@reply)}"
+}

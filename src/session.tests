@@ -120,6 +120,11 @@ test "a correction needs a question and a reply" {
   }
 }
 
+test "a question with an arrow can't be corrected, since its lesson wouldn't read back" {
+  expect last_output("/all Left => right?\n/correct Shoo.")
+    .starts_with("Ask a question and type /correct")
+}
+
 test "a correction to Robot 1 outranks a later lesson, and the player is told" {
   script = "/correct Hello => Shoo.\nHello => Good day."
   expect last_output(script).ends_with("Your correction still has the last word on that question.")
