@@ -2,7 +2,16 @@
 import ./words { Question, Sentence }
 
 pub type Reply = List<Sentence> where it.size > 0
-pub data Lesson { question: Question, reply: Reply }
+
+pub type Lesson { pub readonly question: Question, pub readonly reply: Reply }
+  // A lesson holds nothing that its words don't show.
+  claim words.breaks_show(@reply)
+
+pub fn Lesson.new(take question: Question, take reply: Reply) -> Lesson {
+  proved require words.breaks_show(reply)
+
+  Lesson { question, reply }
+}
 
 pub const arrow = "=>"
 

@@ -2,8 +2,9 @@
 // and from 1 for the player.
 import random
 import ./lessons { Lesson, Reply }
-import ./robot { Remark, Robot, says }
+import ./robot { Remark, Robot, says, sentences_of }
 import ./visitors { Visit }
+import ./words
 
 // Everything that the player decides. The same plan always gives the same robots.
 pub data Plan {
@@ -126,12 +127,10 @@ pub fn Lineage.is_correction(self, generation: Size, lesson: Size) -> Bool {
     and lesson == @generations[generation].robot.lessons.size - 1
 }
 
-pub fn Demonstration.lesson(self) -> Lesson {
+fn Demonstration.lesson(self) -> Lesson {
+  proved require words.breaks_show(sentences_of(@remarks))
   claim result.question == @visit.question and says(@remarks, result.reply)
 
-  sentences = @remarks.map(remark => remark.sentence)
-  Lesson {
-    question: @visit.question,
-    reply: Reply.of(sentences) else panic("a robot that has lessons always replies"),
-  }
+  reply = Reply.of(sentences_of(@remarks)) else panic("a robot that has lessons always replies")
+  Lesson(@visit.question, reply)
 }

@@ -59,6 +59,7 @@ pub fn Robot.answer(self, question: Question) -> List<Remark> {
   }
 
   claim every remark in result { remark.is_drawn_from(@lessons, question) }
+  claim words.breaks_show(sentences_of(result))
 
   // The last lesson wins a conflict, so that a later lesson can correct an earlier one.
   at = @lessons.find_last_where(lesson => lesson.is_about(question))
@@ -69,6 +70,9 @@ pub fn Robot.answer(self, question: Question) -> List<Remark> {
 
 fn Robot.recite(self, lesson: Size) -> List<Remark> {
   claim says(result, @lessons[lesson].reply)
+  claim every at, remark in result {
+    remark.source.lesson == lesson and remark.source.sentence == at and remark.reason is :recited
+  }
 
   var remarks = List<Remark>()
   for at, sentence in @lessons[lesson].reply {
@@ -81,6 +85,7 @@ fn Robot.recite(self, lesson: Size) -> List<Remark> {
 // Imitates the closest lesson, and adds the habits that the question sets off.
 fn Robot.improvise(self, question: Question) -> List<Remark> {
   claim every remark in result { remark.is_drawn_from(@lessons, question) }
+  claim words.breaks_show(sentences_of(result))
 
   best = rules.best_match(@rules, question) else return []
   var remarks = List<Remark>()
@@ -137,6 +142,6 @@ fn plan_reply(best: Match, all_habits: [Habit], question: Question) -> List<Inte
   plan
 }
 
-pub fn show(remarks: [Remark]) -> Text {
-  words.show_sentences(remarks.map(remark => remark.sentence))
-}
+pub fn sentences_of(remarks: [Remark]) -> List<Sentence> { remarks.map(remark => remark.sentence) }
+
+pub fn show(remarks: [Remark]) -> Text { words.show_sentences(sentences_of(remarks)) }

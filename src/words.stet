@@ -83,9 +83,57 @@ pub fn parse(text: Str) -> List<Word> { unicode.words(text).map(token => Word(to
 
 pub fn parse_sentences(text: Str) -> List<Sentence> { into_sentences(parse(text)) }
 
+spec fn is_unbroken(text: [Word]) -> Bool {
+  every at in 1..text.size { not text[at - 1].ends_sentence_before(text[at]) }
+}
+
+// The punctuation shows a break between each sentence and the next, and nowhere else.
+pub spec fn breaks_show(sentences: [Sentence]) -> Bool {
+  every sentence in sentences { is_unbroken(sentence) } and every at in 1..sentences.size {
+    sentences[at - 1][sentences[at - 1].size - 1].ends_sentence_before(sentences[at][0])
+  }
+}
+
+// Whoever is given just the words, as they're printed, finds the same sentences in them.
+pub proof fn sentences_read_back(sentences: [Sentence], text: [Word]) {
+  require breaks_show(sentences), text == sentences.flat_map(sentence => sentence)
+  claim into_sentences(text) == sentences
+
+  breaks_are_unique(into_sentences(text), sentences)
+}
+
+proof fn breaks_are_unique(a: [Sentence], b: [Sentence]) {
+  require breaks_show(a), breaks_show(b)
+  require a.flat_map(sentence => sentence) == b.flat_map(sentence => sentence)
+  claim a == b
+  decreases a.size
+
+  if a.size > 0 and b.size > 0 {
+    spec text = a.flat_map(sentence => sentence)
+    prove text == a[0] + a[1..].flat_map(sentence => sentence)
+    prove text == b[0] + b[1..].flat_map(sentence => sentence)
+    prove if a.size > 1 { text[a[0].size - 1].ends_sentence_before(text[a[0].size]) }
+    prove if b.size > 1 { text[b[0].size - 1].ends_sentence_before(text[b[0].size]) }
+    prove a[0].size == b[0].size
+    prove a[0] == b[0]
+    breaks_are_unique(a[1..], b[1..])
+  }
+}
+
 fn into_sentences(text: [Word]) -> List<Sentence> {
+  claim breaks_show(result) and result.flat_map(sentence => sentence) == text
+
   var sentences = List<Sentence>(), start = 0
   for at, word in text {
+    invariant 0 <= start <= at and (start < text.size or at == text.size)
+    invariant if at == text.size { start == at }
+    invariant sentences.flat_map(sentence => sentence) == text[..start]
+    invariant breaks_show(sentences)
+    invariant every inner in start..at { not text[inner].ends_sentence_before(text[inner + 1]) }
+    invariant if sentences.last() is some(last) and start < text.size {
+      last[last.size - 1].ends_sentence_before(text[start])
+    }
+
     if at + 1 == text.size or word.ends_sentence_before(text[at + 1]) {
       sentences.push(copy text[start..at + 1])
       start = at + 1
@@ -95,8 +143,16 @@ fn into_sentences(text: [Word]) -> List<Sentence> {
   sentences
 }
 
+spec fn is_repunctuated(text: [Word], original: [Word]) -> Bool {
+  text.size == original.size and every at, word in text {
+    word.spelling == original[at].spelling and word.key == original[at].key
+  }
+}
+
 // Drops any full stop that would split the sentence, as when "Nurse" has replaced "Dr."
 pub fn unbroken(take sentence: Sentence) -> Sentence {
+  claim is_unbroken(result) and is_repunctuated(result, old sentence)
+
   for at in 1..sentence.size {
     if sentence[at - 1].ends_sentence_before(sentence[at]) {
       sentence[at - 1] = sentence[at - 1].punctuated(sentence[at - 1].opening, "")
@@ -109,6 +165,10 @@ pub fn unbroken(take sentence: Sentence) -> Sentence {
 // Adds a full stop to a sentence that would otherwise run into `next`. Where a full stop would be
 // taken for an abbreviation's, the sentence trails off instead.
 pub fn ended_before(take sentence: Sentence, next: Word) -> Sentence {
+  claim result[result.size - 1].ends_sentence_before(next)
+  claim is_repunctuated(result, old sentence)
+  claim if is_unbroken(old sentence) { is_unbroken(result) }
+
   edit last = sentence[sentence.size - 1]
   if not last.has_sentence_mark() { last = last.punctuated(last.opening, "{last.closing}.") }
   if not last.ends_sentence_before(next) { last = last.punctuated(last.opening, "...") }
