@@ -18,6 +18,7 @@
 - A robot is born with a short list of little English words, such as "the" and "is". They never fill a blank, and count for less in choosing a reply.
 - The full stop of an abbreviation such as "Dr." doesn't end a sentence, except that of "a.m." or "p.m." before a capital.
 - A robot punctuates a new reply so that its sentence breaks can be read back. It adds a missing full stop between sentences, or "..." where that would look like an abbreviation's, and drops one that a blank has left in mid-sentence.
+- A word that fills a blank takes the blank's capital, unless that would make it another word, as with "ılık".
 - A lesson that a later one contradicts still shows in `/lessons`, but plays no part in rules or habits.
 - Habits and policy only affect new questions, never a lesson that's repeated. A robot has one policy at most.
 - Habits can lengthen a reply to three sentences. Past that, they crowd out its other courtesies.

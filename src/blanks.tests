@@ -44,3 +44,7 @@ test "capitals suit the new position" {
   expect refill("Tea, please => Here is your tea.", "Soup, please") == "Here is your soup."
   expect refill("Tea, please => Here is your tea.", "ATM, please") == "Here is your ATM."
 }
+
+test "a word isn't given a capital that would make it another word" {
+  expect refill("Any tea? => Tea is free.", "Any ılık?") == "ılık is free."
+}

@@ -8,6 +8,9 @@ pub type Word {
   pub readonly closing: Text,
   pub readonly key: Text,  // What words are compared by. It ignores capitals.
 }
+  // What's proved of a key holds of what's printed: no other word hides in any of its three parts.
+  claim @key == key_of(@spelling)
+  claim is_all_punctuation(@opening) and is_all_punctuation(@closing)
 
 pub type Question = List<Word>
 pub type Sentence = List<Word> where it.size > 0
@@ -31,10 +34,33 @@ fn split_list(list: Str) -> List<Text> { list.words().map(word => "{word}") }
 // Symbols, such as the + in C++ or an emoji, are part of a word.
 fn is_punctuation(c: Char) -> Bool { unicode.category(c).label.starts_with("P") }
 
+pub spec fn is_all_punctuation(text: Str) -> Bool {
+  every c in text.chars { is_punctuation(c) }
+}
+
+fn key_of(spelling: Str) -> Text { unicode.name_key(spelling).replace("’", "'") }
+
 fn Word.new(token: Str) -> Word {
-  (rest, closing) = unicode.split_suffix_where(token, is_punctuation)
-  (opening, spelling) = unicode.split_prefix_where(rest, is_punctuation)
-  Word { opening, spelling, closing, key: unicode.name_key(spelling).replace("’", "'") }
+  claim result.text() == token
+
+  // Punctuation counts as the closing until more of the spelling turns up after it.
+  var opening = "", spelling = "", closing = ""
+  for c in token.chars {
+    invariant opening.bytes + spelling.bytes + closing.bytes + _rest.bytes == token.bytes
+    invariant is_all_punctuation(opening) and is_all_punctuation(closing)
+    invariant if spelling.is_empty() { opening.is_empty() }
+
+    if is_punctuation(c) {
+      closing.push_char(c)
+      continue
+    }
+
+    if spelling.is_empty() { opening = closing } else { spelling.add(closing) }
+    closing = ""
+    spelling.push_char(c)
+  }
+
+  Word { opening, spelling, closing, key: key_of(spelling) }
 }
 
 pub fn Word.text(self) -> Text { "{@opening}{@spelling}{@closing}" }
@@ -51,18 +77,25 @@ pub fn Word.capitalized(self) -> Word {
   claim result.key == @key
 
   first = @spelling.chars.first() else return self
-  Word { ..self, spelling: "{unicode.title_char(first)}{@spelling[first.utf8_size()..]}" }
+  @recased("{unicode.title_char(first)}{@spelling[first.utf8_size()..]}")
 }
 
 // Undoes the capital that starts a sentence. A word with other capitals, such as ATM, keeps them.
 pub fn Word.uncapitalized(self) -> Word {
   claim result.key == @key
 
-  lowered = Word { ..self, spelling: unicode.lower(@spelling) }
+  lowered = @recased(unicode.lower(@spelling))
   if lowered.capitalized() == self { lowered } else { self }
 }
 
+// Keeps the old spelling if the new one is another word, as when "ılık" would become "Ilık".
+fn Word.recased(self, take spelling: Text) -> Word {
+  if key_of(spelling) == @key { Word { ..self, spelling } } else { self }
+}
+
 pub fn Word.punctuated(self, opening: Str, closing: Str) -> Word {
+  proved require is_all_punctuation(opening) and is_all_punctuation(closing)
+
   Word { ..self, opening, closing }
 }
 

@@ -32,3 +32,24 @@ test "an unfinished sentence doesn't run into the next" {
 test "only the spacing changes when text is taken apart and shown" (text: Text) {
   expect show_sentences(parse_sentences(text)) == unicode.words(text).join(" ")
 }
+
+test "a word reads back as itself, whatever is done to its capitals and punctuation" (text: Text) {
+  for word in parse("{text} ılık İpek ßen ǆep ŉ ΟΔΟΣ ſo") {
+    for changed in [word, word.capitalized(), word.uncapitalized()] {
+      expect parse(changed.text()) == [changed]
+      if not word.key.is_empty() {
+        quoted = changed.punctuated("“", ".”")
+        expect parse(quoted.text()) == [quoted]
+      }
+    }
+  }
+}
+
+test "a word's punctuation is all that's at either end of it" (text: Text) {
+  for token in unicode.words("{text} ({text}) “it's”, -- ...a.m.!") {
+    word = Word(token)
+    (rest, closing) = unicode.split_suffix_where(token, is_punctuation)
+    (opening, spelling) = unicode.split_prefix_where(rest, is_punctuation)
+    expect word.opening == opening and word.spelling == spelling and word.closing == closing
+  }
+}
