@@ -1,5 +1,5 @@
 // A lesson is a question and a reply. It's all that ever passes into a robot.
-import ./words { Question, Sentence }
+import ./words { Question, Sentence, Word, occurs_in }
 
 pub type Reply = List<Sentence> where it.size > 0
 
@@ -33,6 +33,10 @@ pub fn parse(question: Str, reply: Str) -> Lesson? { answering(words.parse(quest
 
 pub fn Lesson.is_about(self, question: Question) -> Bool {
   words.keys(@question) == words.keys(question)
+}
+
+pub spec fn Lesson.has_word(self, word: Word) -> Bool {
+  occurs_in(word, @question) or any sentence in @reply { occurs_in(word, sentence) }
 }
 
 pub fn Lesson.text(self) -> Text {

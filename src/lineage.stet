@@ -18,6 +18,15 @@ pub data Correction { generation: Size, lesson: Lesson }
 
 // The lessons that the player gives this generation in person. The correction is last, so it wins.
 pub fn Plan.given_to(self, generation: Int) -> List<Lesson> {
+  // The first robot is given the player's lessons, and then nothing but a correction.
+  claim if generation == 0 {
+    if @correction is some(meant) and meant.generation == 0 {
+      result == @taught + [meant.lesson]
+    } else {
+      result == @taught
+    }
+  }
+
   // No successor is given one of the first robot's lessons, or another robot's correction.
   claim if generation > 0 {
     result.size <= 1 and every lesson in result {
@@ -41,10 +50,17 @@ pub fn Plan.limit(self) -> Int { @demonstrations else (3 * @taught.size).ceil_di
 // asked the same question.
 const correction_chance = 0.75
 
+// The visitor's words are the player's, from where its basis says.
+pub spec fn Plan.accounts_for(self, visit: Visit) -> Bool {
+  if visit.basis is not :correction { return visit.is_drawn_from(@taught) }
+  @correction is some(correction) and visit.question == correction.lesson.question
+}
+
 // The visitors whom this generation overhears. It has its own random numbers, so a correction
 // changes no visitor but the last, and the player sees just what the correction did.
 fn Plan.visits(self, generation: Size) -> List<Visit> {
   claim result.size == if @taught.is_empty() { 0 } else { max(@limit(), 0) }
+  claim every visit in result { @accounts_for(visit) }
 
   var rng = random.stream(@seed, generation)
   var visits = visitors.draw(@taught, @limit(), edit rng)
@@ -66,6 +82,9 @@ pub data Generation { heard: List<Demonstration>, robot: Robot }
 pub type Lineage { pub readonly plan: Plan, pub readonly generations: List<Generation> }
   where generations.size > 0
   claim every at, generation in @generations { generation.knows_only(@plan.given_to(at)) }
+  claim every generation in @generations {
+    every demonstration in generation.heard { @plan.accounts_for(demonstration.visit) }
+  }
   claim @generations[0].heard.is_empty()
   claim every at in 1..@generations.size {
     @generations[at].overheard(@generations[at - 1].robot)

@@ -2,7 +2,7 @@
 import random { Rng }
 import ./blanks { Span }
 import ./lessons { Lesson }
-import ./words { Question }
+import ./words { Question, occurs_in }
 
 pub data Visit { question: Question, basis: Basis }
 
@@ -12,6 +12,19 @@ pub type Basis =
   | swapped(Size, Size)  // The first one's question, with a blank filled from the second one's.
   | joined(Size, Size)   // One question, and then the other.
   | correction
+
+// The question has only the words of the lessons that its basis names.
+pub spec fn Visit.is_drawn_from(self, taught: [Lesson]) -> Bool {
+  match @basis {
+    :repeated(lesson) => lesson < taught.size and @question == taught[lesson].question
+    :swapped(first, second) | :joined(first, second) => first < taught.size
+      and second < taught.size
+      and every word in @question {
+        occurs_in(word, taught[first].question) or occurs_in(word, taught[second].question)
+      }
+    :correction => false
+  }
+}
 
 // Words in one of the player's questions that its reply copies.
 data Subject { lesson: Size, span: Span, kind: Kind }
@@ -23,6 +36,7 @@ const join_chance = 0.25
 
 pub fn draw(taught: [Lesson], count: Int, edit rng: Rng) -> List<Visit> {
   claim result.size == if taught.is_empty() { 0 } else { max(count, 0) }
+  claim every visit in result { visit.is_drawn_from(taught) }
 
   var visits = List<Visit>()
   if taught.is_empty() { return visits }
@@ -33,6 +47,8 @@ pub fn draw(taught: [Lesson], count: Int, edit rng: Rng) -> List<Visit> {
 }
 
 fn draw_one(taught: [Lesson], all_subjects: [Subject], edit rng: Rng) -> Visit {
+  claim result.is_drawn_from(taught)
+
   lesson = rng.below(taught.size)
   if rng.chance(swap_chance)
       and swap_subject(taught, lesson, all_subjects, edit rng) is some(visit) {
@@ -50,6 +66,8 @@ fn draw_one(taught: [Lesson], all_subjects: [Subject], edit rng: Rng) -> Visit {
 
 // Adds a question mark if there's nothing to keep this question's words apart from the next one's.
 fn finished(take question: Question) -> Question {
+  claim every word in result { occurs_in(word, old question) }
+
   if edit question.last() is some(last) and not last.ends_phrase() {
     last = last.punctuated(last.opening, "{last.closing}?")
   }
@@ -59,6 +77,8 @@ fn finished(take question: Question) -> Question {
 
 // Only swaps like for like, such as a name for a name.
 fn swap_subject(taught: [Lesson], lesson: Size, all_subjects: [Subject], edit rng: Rng) -> Visit? {
+  claim if result is some(visit) { visit.is_drawn_from(taught) }
+
   own = try rng.choice(all_subjects.filter(subject => subject.lesson == lesson))
   donor = try rng.choice(
     all_subjects.filter(subject => subject.lesson != lesson and subject.kind == own.kind)
