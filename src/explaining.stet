@@ -1,13 +1,10 @@
 // Tells the story of a reply, from the player's lesson to the robot that said it.
 import ./lineage { Lineage }
 import ./reports { name, under }
-import ./robot { Reason, Remark }
-import ./tracing { Link }
+import ./robot { Reason }
+import ./tracing { Link, Saying, is_from_player }
 import ./visitors { Basis }
 import ./words { Question }
-
-// A robot's saying of a sentence. `basis` is none if it was said to the player.
-data Saying { generation: Size, question: read Question, basis: Basis?, remark: Remark }
 
 const cues_shown = 3
 
@@ -22,14 +19,11 @@ pub fn explain(line: Lineage, generation: Size, question: Question) -> List<Text
 }
 
 fn story(line: Lineage, last: Saying) -> List<Text> {
-  proved require last.generation < line.generations.size
-    and last.remark.source.is_in(line.generations[last.generation].robot.lessons)
+  proved require last.is_true(line)
 
-  links = tracing.ancestry(line, Link { generation: last.generation, place: last.remark.source })
-    .reversed()
-  sayings = links[1..].map(link => overheard_saying(line, link)) + [last]
-
-  var lines: List<Text> = [describe_origin(line, links[0])]
+  sayings = tracing.sayings(line, last)
+  proof runs_are_in_order(sayings)
+  var lines: List<Text> = [describe_origin(line, sayings[0].source())]
   for run in sayings.chunks_by(saying => saying.remark.reason is :recited) {
     if run[0].remark.reason is :recited {
       lines.push(describe_recitals(run))
@@ -41,17 +35,34 @@ fn story(line: Lineage, last: Saying) -> List<Text> {
   lines
 }
 
-fn overheard_saying(line: Lineage, link: Link) -> Saying {
-  demonstration = line.generations[link.generation].heard[link.place.lesson]
-  Saying {
-    generation: link.generation - 1,
-    question: demonstration.visit.question,
-    basis: demonstration.visit.basis,
-    remark: demonstration.remarks[link.place.sentence],
+spec fn are_in_order(sayings: [Saying]) -> Bool {
+  every at in 1..sayings.size { sayings[at].generation == sayings[at - 1].generation + 1 }
+}
+
+proof fn runs_are_in_order(sayings: [Saying]) {
+  require are_in_order(sayings)
+  claim every run in sayings.chunks_by(saying => saying.remark.reason is :recited) {
+    are_in_order(run)
+  }
+
+  decreases sayings.size
+
+  if sayings.chunks_by(saying => saying.remark.reason is :recited).first() is some(first) {
+    runs_are_in_order(sayings[first.size..])
   }
 }
 
 fn describe_origin(line: Lineage, origin: Link) -> Text {
+  proved require origin.is_in(line) and is_from_player(line, origin)
+
+  // It quotes the player's own lesson, by the player's number for it, or else the correction.
+  claim if origin.generation == 0 and line.plan.taught.get(origin.place.lesson) is some(taught) {
+    result == "Your lesson {origin.place.lesson + 1}: {taught.text()}"
+  } else {
+    line.plan.correction is some(given)
+      and result == "Your correction to {name(given.generation)}: {given.lesson.text()}"
+  }
+
   lesson = line.generations[origin.generation].robot.lessons[origin.place.lesson]
   if line.is_correction(origin.generation, origin.place.lesson) {
     return "Your correction to {name(origin.generation)}: {lesson.text()}"
@@ -61,6 +72,9 @@ fn describe_origin(line: Lineage, origin: Link) -> Text {
 }
 
 fn describe_recitals(run: [Saying]) -> Text {
+  // Every robot in the range that's printed did recite it.
+  proved require are_in_order(run) and every saying in run { saying.remark.reason is :recited }
+
   first = run[0].generation
   last = run[run.size - 1].generation
   who = if first == last { name(first) } else { "Robots {first + 1} to {last + 1}" }
@@ -68,6 +82,8 @@ fn describe_recitals(run: [Saying]) -> Text {
 }
 
 fn describe_improvisation(line: Lineage, saying: Saying) -> List<Text> {
+  proved require saying.is_true(line)
+
   source = saying.remark.source
   model = line.generations[saying.generation].robot.lessons[source.lesson].reply[source.sentence]
   sentence = words.show(saying.remark.sentence)

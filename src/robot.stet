@@ -18,11 +18,15 @@ pub type Robot {
 pub data Remark { sentence: Sentence, source: Place, reason: Reason }
 
 // The remark's source is one of the lessons' sentences, and its words are that one's or the
-// asker's.
+// asker's. It's only called a recital if it's that very sentence, said to that lesson's question.
 pub spec fn Remark.is_drawn_from(self, known: [Lesson], question: Question) -> Bool {
-  @source.is_in(known) and every word in @sentence {
-    occurs_in(word, known[@source.lesson].reply[@source.sentence]) or occurs_in(word, question)
+  if not @source.is_in(known) { return false }
+  model = known[@source.lesson].reply[@source.sentence]
+  if @reason is :recited {
+    return @sentence == model and known[@source.lesson].is_about(question)
   }
+
+  every word in @sentence { occurs_in(word, model) or occurs_in(word, question) }
 }
 
 pub spec fn says(remarks: [Remark], reply: [Sentence]) -> Bool {
@@ -90,6 +94,12 @@ fn Robot.improvise(self, question: Question) -> List<Remark> {
   best = rules.best_match(@rules, question) else return []
   var remarks = List<Remark>()
   for intention in plan_reply(best, @habits, question) {
+    invariant every remark in remarks {
+      remark.reason is not :recited and remark.is_drawn_from(@lessons, question)
+    }
+
+    invariant words.breaks_show(sentences_of(remarks))
+
     lesson = @lessons[intention.source.lesson]
     template = lesson.reply[intention.source.sentence]
     sentence = words.unbroken(blanks.fill(template, intention.blanks, lesson.question, question))
@@ -109,6 +119,8 @@ fn Robot.improvise(self, question: Question) -> List<Remark> {
 data Intention { source: Place, blanks: List<Blank>, reason: Reason }
 
 fn plan_reply(best: Match, all_habits: [Habit], question: Question) -> List<Intention> {
+  claim every intention in result { intention.reason is not :recited }
+
   example = best.example
   keys = words.keys(question)
   room = max(example.templates.size - 1, room_for_courtesies)
