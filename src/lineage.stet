@@ -119,8 +119,15 @@ pub fn Lineage.new(take plan: Plan) -> Lineage {
   Lineage { plan, generations: [first] }
 }
 
+// This line has the same plan as `earlier`, and starts with the very same robots.
+pub spec fn Lineage.continues(self, earlier: Lineage) -> Bool {
+  @plan == earlier.plan
+    and @generations.size >= earlier.generations.size
+    and every at, generation in earlier.generations { identical(@generations[at], generation) }
+}
+
 pub fn Lineage.add_successor(edit self) {
-  claim @plan == old @plan and @generations.size == old @generations.size + 1
+  claim @continues(old self) and @generations.size == old @generations.size + 1
 
   teacher = @generations[@generations.size - 1].robot
   heard = @plan.visits(@generations.size).map(visit => {

@@ -10,6 +10,7 @@ import ./words { Question }
 
 // `current` is the generation that the player is talking to.
 pub type Session { line: Lineage, current: Size = 0, last_question: Question? = none }
+  claim @current < @line.generations.size
 
 pub const welcome = """
   THE ROBOT TRAINS ITS REPLACEMENT
@@ -22,9 +23,51 @@ pub fn Session.new() -> Session { Session { line: Lineage(Plan {}) } }
 
 // Returns the lines to print.
 pub fn Session.run(edit self, take command: Command) -> List<Text> {
-  // Talking teaches a robot nothing, and a command that's refused changes nothing.
-  claim if old command is :chat(_) | :ask_all(_) | :explain(_) { identical(@line, old @line) }
+  // Talking and looking teach a robot nothing, and a command that's refused changes nothing. This
+  // lists the commands that may change a robot, so that a new command is covered unless it's added.
+  claim if old command is not :teach(_)
+      | :teach_samples
+      | :forget(_)
+      | :train(_)
+      | :correct(_)
+      | :correct_last(_)
+      | :uncorrect
+      | :set_demonstrations(_)
+      | :reroll {
+    identical(@line, old @line)
+  }
+
   claim if fails { identical(self, old self) }
+
+  // A reply comes from the robot that the player chose, and not from anything said before.
+  claim if old command is :chat(question) {
+    succeeds
+      and result == [reports.reply(@line, old @current, question)]
+      and @current == old @current
+  }
+
+  claim if old command is :talk_to(number) {
+    if number <= @line.generations.size { succeeds and @current == number - 1 } else { fails }
+  }
+
+  // Training adds robots, and leaves the others as they were.
+  claim if old command is :train(count) and not (old @line.plan.taught).is_empty() {
+    succeeds
+      and @line.generations.size == old @line.generations.size + count
+      and @line.continues(old @line)
+  }
+
+  // The first robot's lessons are those that the player has taught, and hasn't taken back.
+  claim if succeeds {
+    is_taught_by(old command, old @line.plan.taught, @line.plan.taught)
+  }
+
+  // The limit on conversations is the last one that the player set.
+  claim if old command is :set_demonstrations(count) {
+    succeeds and @line.plan.limit() == count
+  } else {
+    @line.plan.demonstrations == old @line.plan.demonstrations
+  }
 
   match take command {
     :chat(question) => @chat(question)
@@ -45,6 +88,16 @@ pub fn Session.run(edit self, take command: Command) -> List<Text> {
     :reroll => @reroll()
     :help => [commands.help]
     :quit => ["The lobby lights go out."]
+  }
+}
+
+spec fn is_taught_by(command: Command, before: [Lesson], after: [Lesson]) -> Bool {
+  match command {
+    :teach(lesson) => after == before + [lesson]
+    :forget(number) => number <= before.size and after == before.without(number - 1)
+    :teach_samples => before.is_prefix_of(after)
+      and every lesson in after[before.size..] { samples.all().has(lesson) }
+    else => after == before
   }
 }
 
@@ -152,7 +205,12 @@ fn Session.train(edit self, count: Positive) -> List<Text> {
   }
 
   first = @line.generations.size
-  for _ in 0..count { @line.add_successor() }
+  for added in 0..count {
+    invariant @line.continues(old @line) and @line.generations.size == first + added
+
+    @line.add_successor()
+  }
+
   news = history.tell(@line, first)
   news + @talk_to(@line.generations.size)
 }
