@@ -34,6 +34,10 @@ pub fn Plan.given_to(self, generation: Int) -> List<Lesson> {
     }
   }
 
+  claim if @correction is some(meant) and meant.generation == generation {
+    result.last() == meant.lesson
+  }
+
   var given: List<Lesson> = if generation == 0 { @taught } else { [] }
   if @correction is some(correction) and correction.generation == generation {
     given.push(correction.lesson)
@@ -58,7 +62,7 @@ pub spec fn Plan.accounts_for(self, visit: Visit) -> Bool {
 
 // The visitors whom this generation overhears. It has its own random numbers, so a correction
 // changes no visitor but the last, and the player sees just what the correction did.
-fn Plan.visits(self, generation: Size) -> List<Visit> {
+pub fn Plan.visits(self, generation: Size) -> List<Visit> {
   claim result.size == if @taught.is_empty() { 0 } else { max(@limit(), 0) }
   claim every visit in result { @accounts_for(visit) }
 
@@ -91,6 +95,16 @@ pub type Lineage { pub readonly plan: Plan, pub readonly generations: List<Gener
       and @generations[at].heard.size <= max(@plan.limit(), 0)
   }
 
+  // No lesson comes after the correction, so none can overrule it.
+  claim if @plan.correction is some(given) and given.generation < @generations.size {
+    @generations[given.generation].robot.lessons.last() == given.lesson
+  }
+
+  // The plan alone decides who comes to the desk.
+  claim every at in 1..@generations.size {
+    @generations[at].heard.map(demonstration => demonstration.visit) == @plan.visits(at)
+  }
+
 // The robot's lessons are the conversations that it heard, word for word, and then `given`.
 pub spec fn Generation.knows_only(self, given: [Lesson]) -> Bool {
   known = @robot.lessons
@@ -119,11 +133,15 @@ pub fn Lineage.new(take plan: Plan) -> Lineage {
   Lineage { plan, generations: [first] }
 }
 
-// This line has the same plan as `earlier`, and starts with the very same robots.
+// The two lines' first `count` robots are the very same, and so is all that they heard.
+pub spec fn Lineage.shares_robots(self, other: Lineage, count: Int) -> Bool {
+  count <= @generations.size
+    and count <= other.generations.size
+    and every at in 0..count { identical(@generations[at], other.generations[at]) }
+}
+
 pub spec fn Lineage.continues(self, earlier: Lineage) -> Bool {
-  @plan == earlier.plan
-    and @generations.size >= earlier.generations.size
-    and every at, generation in earlier.generations { identical(@generations[at], generation) }
+  @plan == earlier.plan and @shares_robots(earlier, earlier.generations.size)
 }
 
 pub fn Lineage.add_successor(edit self) {

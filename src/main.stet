@@ -4,7 +4,6 @@ import io
 import printf
 import unicode
 import ./commands { Refusal }
-import ./promises
 import ./session { Session }
 
 // Teach a robot receptionist, and talk to the successors that learn by overhearing it.

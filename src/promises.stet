@@ -1,6 +1,7 @@
-// The rules that span several generations. Nothing calls these lemmas: they're here to be proved.
+// The rules that span several generations, as lemmas. They're proved, and never run.
 import ./lessons { Place }
 import ./lineage { Lineage, Plan }
+import ./robot { says }
 import ./visitors { Visit }
 import ./words { Question, Word, occurs_in }
 
@@ -71,5 +72,58 @@ proof fn copies_are_players(plan: Plan, source: [Word], text: [Word]) {
   require are_players(plan, source)
   claim every word in text {
     if occurs_in(word, source) { is_players(plan, word) }
+  }
+}
+
+// The corrected robot gives the correction's reply to its question, whatever else it has learned.
+pub proof fn correction_is_obeyed(line: Lineage, question: Question) {
+  claim if line.plan.correction is some(given)
+      and given.generation < line.generations.size
+      and given.lesson.is_about(question)
+      and line.generations[given.generation].robot.answer(question) returns remarks {
+    says(remarks, given.lesson.reply)
+  }
+}
+
+// The plans are the same, apart from corrections to robots that come after the first `count`.
+pub spec fn differ_only_after(a: Plan, b: Plan, count: Int) -> Bool {
+  Plan { ..a, correction: none } == Plan { ..b, correction: none }
+    and (a.correction?.generation else count) >= count
+    and (b.correction?.generation else count) >= count
+}
+
+// A robot that comes before the corrected one is just as it would be with no correction.
+pub proof fn earlier_robots_ignore_correction(a: Lineage, b: Lineage, count: Size) {
+  require count <= a.generations.size, count <= b.generations.size
+  require a.plan == b.plan or differ_only_after(a.plan, b.plan, count)
+  claim a.shares_robots(b, count)
+  decreases count
+
+  if count > 0 {
+    at = count - 1
+    earlier_robots_ignore_correction(a, b, at)
+    mine = a.generations[at]
+    other = b.generations[at]
+    prove a.plan.given_to(at) == b.plan.given_to(at)
+    if at > 0 {
+      prove a.plan.visits(at) == b.plan.visits(at)
+      prove mine.heard.map(demonstration => demonstration.visit) == a.plan.visits(at)
+      prove other.heard.map(demonstration => demonstration.visit) == b.plan.visits(at)
+      prove mine.heard.size == other.heard.size
+      prove every index in 0..mine.heard.size {
+        mine.heard[index].visit == other.heard[index].visit
+      }
+
+      prove identical(a.generations[at - 1].robot, b.generations[at - 1].robot)
+      prove every index in 0..mine.heard.size { mine.heard[index] == other.heard[index] }
+    }
+
+    prove mine.heard == other.heard
+    prove every index in 0..mine.heard.size {
+      mine.robot.lessons[index].reply == other.robot.lessons[index].reply
+    }
+
+    prove mine.robot.lessons == other.robot.lessons
+    prove identical(mine.robot, other.robot)
   }
 }

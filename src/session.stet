@@ -4,6 +4,7 @@ import ./explaining
 import ./history
 import ./lessons { Lesson }
 import ./lineage { Correction, Lineage, Plan }
+import ./promises
 import ./reports
 import ./samples
 import ./words { Question }
@@ -11,6 +12,7 @@ import ./words { Question }
 // `current` is the generation that the player is talking to.
 pub type Session { line: Lineage, current: Size = 0, last_question: Question? = none }
   claim @current < @line.generations.size
+  claim if @line.plan.correction is some(given) { given.generation < @line.generations.size }
 
 pub const welcome = """
   THE ROBOT TRAINS ITS REPLACEMENT
@@ -69,6 +71,22 @@ pub fn Session.run(edit self, take command: Command) -> List<Text> {
     @line.plan.demonstrations == old @line.plan.demonstrations
   }
 
+  // There's one correction. It goes to the chosen robot, and stays there until it's taken back.
+  claim if old command is :correct(_) | :correct_last(_) and old @line.plan.correction is not none {
+    fails
+  }
+
+  claim if old command is :correct(_) and old @line.plan.correction is none { succeeds }
+  claim if succeeds {
+    is_corrected_by(old command, old self, @line.plan.correction)
+  }
+
+  // Giving it or taking it back changes no earlier robot.
+  claim if old command is :correct(_) | :correct_last(_) | :uncorrect {
+    @line.generations.size == old @line.generations.size
+      and @line.shares_robots(old @line, (old @line.plan.correction)?.generation else old @current)
+  }
+
   match take command {
     :chat(question) => @chat(question)
     :teach(lesson) => @teach(lesson)
@@ -98,6 +116,18 @@ spec fn is_taught_by(command: Command, before: [Lesson], after: [Lesson]) -> Boo
     :teach_samples => before.is_prefix_of(after)
       and every lesson in after[before.size..] { samples.all().has(lesson) }
     else => after == before
+  }
+}
+
+spec fn is_corrected_by(command: Command, before: Session, after: Correction?) -> Bool {
+  match command {
+    :correct(lesson) => after == Correction { generation: before.current, lesson }
+    :correct_last(reply) => after is some(given)
+      and given.generation == before.current
+      and before.last_question is some(question)
+      and lessons.answering(question, reply) == given.lesson
+    :uncorrect => after is none
+    else => after == before.line.plan.correction
   }
 }
 
@@ -163,6 +193,10 @@ fn Session.answer_to_last_question(self, reply: Str) -> Lesson {
 }
 
 fn Session.correct(edit self, take lesson: Lesson) -> List<Text> {
+  claim @line.shares_robots(old @line, old @current) by {
+    promises.earlier_robots_ignore_correction(@line, old @line, old @current)
+  }
+
   if @line.plan.correction is some(used) {
     fail Refusal {
       message: "You gave your one correction to {reports.name(used.generation)}. /uncorrect takes it back.",
@@ -177,6 +211,14 @@ fn Session.correct(edit self, take lesson: Lesson) -> List<Text> {
 }
 
 fn Session.uncorrect(edit self) -> List<Text> {
+  claim if old @line.plan.correction is some(used) {
+    @line.shares_robots(old @line, used.generation)
+  } by {
+    if old @line.plan.correction is some(used) {
+      promises.earlier_robots_ignore_correction(@line, old @line, used.generation)
+    }
+  }
+
   used = @line.plan.correction else fail Refusal { message: "You haven't corrected any robot." }
   ["{reports.name(used.generation)} never got your note."]
     + @adopt(Plan { ..@line.plan, correction: none })
@@ -194,6 +236,8 @@ fn Session.reroll(edit self) -> List<Text> {
 
 // Changes the plan, and returns a notice if that retrains any successors.
 fn Session.adopt(edit self, take plan: Plan) -> List<Text> {
+  proved require plan.correction is none or plan.correction == @line.plan.correction
+
   @line.retrain(plan)
   if @line.generations.size == 1 { return [] }
   ["The successors are trained again. You're talking to {reports.name(@current)}."]
