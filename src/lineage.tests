@@ -1,3 +1,4 @@
+import ./commands
 import ./helpers { Exchanges, Tokens, lessons_from, lessons_in, spoken }
 import ./words
 
@@ -35,7 +36,15 @@ test "a successor's lessons are a transcript of what its teacher says" (
 
 // A new robot that's taught this one's lessons as they're printed.
 fn twin_of(original: Robot) -> Robot {
-  Robot(original.lessons.flat_map(lesson => lessons_in(lesson.text())))
+  Robot(original.lessons.map(lesson => {
+    :teach(read_back) = commands.parse("/teach {lesson.text()}") else panic("not a lesson")
+    read_back
+  }))
+}
+
+test "a lesson that starts with a slash or a byte-order mark reads back" {
+  first = Robot([lessons.parse(each("/now", "\u{feff} now"), "Yes.") else panic("not a lesson")])
+  expect twin_of(first) == first
 }
 
 test "a successor is the same as a new robot that's taught its printed lessons" (
@@ -43,6 +52,18 @@ test "a successor is the same as a new robot that's taught its printed lessons" 
   seed: Int,
 ) {
   for generation in five_robots(Plan { taught: lessons_from(exchanges), seed }).generations {
+    expect twin_of(generation.robot) == generation.robot
+  }
+}
+
+test "a successor is its printed lessons, whatever characters they have" (a: Text, b: Text) {
+  taught = [
+    ("Any {a}?", "{a} {b}"),
+    ("Any {b}?", "No {b}. {a}"),
+    ("{b} now", "Yes. {a}"),
+  ].filter_map(((question, reply)) => lessons.parse(question, reply))
+  if taught.is_empty() { return }
+  for generation in five_robots(Plan { taught }).generations {
     expect twin_of(generation.robot) == generation.robot
   }
 }

@@ -167,6 +167,97 @@ test "after any moves, each sentence of a reply is traced to the player" (moves:
   }
 }
 
+// The words of a text, worked out without the game's own splitting.
+fn plain_words(text: Str) -> List<Text> {
+  text.lower_ascii()
+    .words()
+    .map(word => "{word.trim_chars(marks)}")
+    .filter(word => not word.is_empty())
+}
+
+const marks = ascii_set(".,!?-")
+
+data Note { question: Text, reply: Text }
+
+fn note_of(question: Tokens, reply: Tokens) -> Note? {
+  if plain_words(spoken(question)).is_empty() or reply.is_empty() { return none }
+  Note { question: spoken(question), reply: spoken(reply) }
+}
+
+fn printed_reply(game: Session, robot: Int, question: Str) -> Text {
+  var visitor = copy game
+  _ = visitor.run(commands.parse("/talk {robot}"))
+  visitor.run(commands.parse(question)).join("\n")
+}
+
+// The claims start from a parsed command and end at a list of words. This goes from typed lines to
+// printed ones.
+test "a typed game keeps the rules that a plain list of its lessons calls for" (moves: Moves) {
+  var game = Session(), robots = 1, current = 1, typed = Set.of(plain_words("Where goose?"))
+  var taught = List<Note>(), correction: (Int, Note)? = none
+  for move in [Move.teach([:place], [:cafe, :time]), :counted(:train, 1)] + moves {
+    if move is :bare(:samples) | :correct_last(_) { continue }  // The model has neither.
+    before = game.line
+    _ = game.run(commands.parse(move.typed())) catch _ { [] }
+
+    var unchanged = robots
+    match move {
+      :teach(question, reply) => if note_of(question, reply) is some(note) {
+        taught.push(note)
+        typed.extend(plain_words("{note.question} {note.reply}"))
+        unchanged = 0
+      }
+      :correct(question, reply) => if correction is none
+          and note_of(question, reply) is some(note) {
+        correction = (current, note)
+        typed.extend(plain_words("{note.question} {note.reply}"))
+        unchanged = current - 1
+      }
+      :bare(:uncorrect) => if correction.take() is some((robot, _)) { unchanged = robot - 1 }
+      :counted(:forget, number) => if 1 <= number <= taught.size {
+        _ = taught.remove(number - 1)
+        unchanged = 0
+      }
+      :counted(:train, count) => if not taught.is_empty() { robots += count }
+      :counted(:talk, number) => if 1 <= number <= robots { current = number }
+      :counted(:demos, _) | :bare(:reroll) => unchanged = 1
+      else => {}
+    }
+
+    if robots > before.generations.size { current = robots }
+    expect game.line.generations.size == robots
+    expect game.line.generations[..unchanged] == before.generations[..unchanged]
+
+    var first_robots = copy taught
+    if correction is some((robot, note)) {
+      expect printed_reply(game, robot, note.question) == "Robot {robot}: {note.reply}"
+      if robot == 1 { first_robots.push(note) }
+    }
+
+    for note in first_robots {
+      winner = first_robots.last_where(other => {
+        plain_words(other.question) == plain_words(note.question)
+      }) else panic("a lesson matches itself")
+
+      expect printed_reply(game, 1, note.question.upper_ascii()) == "Robot 1: {winner.reply}"
+    }
+
+    if printed_reply(game, robots, "Where goose?").cut(':').1 is some(said) {
+      expect typed.has_all(Set.of(plain_words(said)))
+    }
+  }
+}
+
+test "a successor overhears three conversations for every two lessons, rounded up" {
+  expect last_output("/samples\n/train 1").starts_with("Robot 2 overhears 15 conversations,")
+  expect last_output("Hi => Ho.\n/train 1").starts_with("Robot 2 overhears 2 conversations,")
+}
+
+test "taking the correction back restores every robot" {
+  corrected = "/samples\n/train 4\n/talk 2\nAchoo\n/correct Shoo.\n/uncorrect\n/talk 5"
+  expect last_output("{corrected}\n/lessons") == last_output("/samples\n/train 4\n/lessons")
+}
+
 test "any text can be a lesson and a question" (question: Text, reply: Text, asked: Text) {
   lesson = lessons.parse(question, reply) else return
   var game = Session()
