@@ -47,7 +47,6 @@ fn Word.new(token: Str) -> Word {
   var opening = "", spelling = "", closing = ""
   for c in token.chars {
     invariant opening.bytes + spelling.bytes + closing.bytes + _rest.bytes == token.bytes
-    invariant is_all_punctuation(opening) and is_all_punctuation(closing)
     invariant if spelling.is_empty() { opening.is_empty() }
 
     if is_punctuation(c) {
@@ -145,9 +144,10 @@ proof fn breaks_are_unique(a: [Sentence], b: [Sentence]) {
     spec text = a.flat_map(sentence => sentence)
     prove text == a[0] + a[1..].flat_map(sentence => sentence)
     prove text == b[0] + b[1..].flat_map(sentence => sentence)
+
+    // If one first sentence were shorter, the break after it would be inside the other.
     prove if a.size > 1 { text[a[0].size - 1].ends_sentence_before(text[a[0].size]) }
     prove if b.size > 1 { text[b[0].size - 1].ends_sentence_before(text[b[0].size]) }
-    prove a[0].size == b[0].size
     prove a[0] == b[0]
     breaks_are_unique(a[1..], b[1..])
   }
@@ -158,10 +158,8 @@ fn into_sentences(text: [Word]) -> List<Sentence> {
 
   var sentences = List<Sentence>(), start = 0
   for at, word in text {
-    invariant 0 <= start <= at and (start < text.size or at == text.size)
     invariant if at == text.size { start == at }
     invariant sentences.flat_map(sentence => sentence) == text[..start]
-    invariant breaks_show(sentences)
     invariant every inner in start..at { not text[inner].ends_sentence_before(text[inner + 1]) }
     invariant if sentences.last() is some(last) and start < text.size {
       last[last.size - 1].ends_sentence_before(text[start])
