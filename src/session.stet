@@ -53,13 +53,13 @@ pub fn Session.run(edit self, take command: Command) -> List<Text> {
   }
 
   // Training adds robots, and leaves the others as they were.
+  claim if old command is :train(_) { @line.continues(old @line) }
   claim if old command is :train(count) and not (old @line.plan.taught).is_empty() {
-    succeeds
-      and @line.generations.size == old @line.generations.size + count
-      and @line.continues(old @line)
+    succeeds and @line.generations.size == old @line.generations.size + count
   }
 
   // The first robot's lessons are those that the player has taught, and hasn't taken back.
+  claim if old command is :teach(_) | :teach_samples { succeeds }
   claim if succeeds {
     is_taught_by(old command, old @line.plan.taught, @line.plan.taught)
   }
@@ -77,6 +77,7 @@ pub fn Session.run(edit self, take command: Command) -> List<Text> {
   }
 
   claim if old command is :correct(_) and old @line.plan.correction is none { succeeds }
+  claim if old command is :uncorrect and old @line.plan.correction is not none { succeeds }
   claim if succeeds {
     is_corrected_by(old command, old self, @line.plan.correction)
   }
