@@ -4,6 +4,7 @@
 - **Who asks the questions in a demonstration?** Here visitors do, and they go on asking variations of the player's sample questions whatever the robots have forgotten. So a robot has to bluff in front of its successor.
 - **Is "one corrective lesson" one for each robot, or one in all?** Here it's one in all. The player may take it back and spend it somewhere else.
 - **When do lessons conflict?** Here it's when they give different replies to the same words, whatever the capitals and punctuation. The later lesson wins.
+- **If a sentence break can't be seen, should the successor miss it, or should the robot show it?** Here the robot shows it, so that each sentence has one ancestor and replies can't grow by running together. The price is that "5 p.m. Monday" counts as a break, and that a sentence ending in "St." trails off with "..." before another.
 
 ## Rules that must always hold
 1. A successor knows only the demonstrations that it heard, and my correction if I gave it one. It's the same as a new Robot 1 that's taught its `/lessons` line for line.
@@ -11,7 +12,7 @@
 3. A robot that's asked a question from its own lessons gives that lesson's reply, unless they conflict.
 4. Every sentence that a robot says can be traced, a generation at a time, to something that I taught. No robot makes up a word.
 5. There's at most one correction. The robot that gets it obeys it, and earlier robots don't change.
-6. Chatting with a robot teaches it nothing.
+6. Chatting with a robot, or looking into it, teaches it nothing. Training a successor changes no existing robot.
 
 ## Other rules
 - A lesson's question needs at least one word, and its reply can't be blank. The first `=>` divides them, so a question that has one, as after `/all`, can't be corrected.

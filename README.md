@@ -25,12 +25,18 @@ Robot 6 will tell you "The toilet is down the hall. Mind the goose. Sign here.",
 - **Handover.** Visitors ask your questions, with their subjects swapped or two run together. The successor hears three conversations for every two lessons of yours, or as many as you set by `/demos`, and that's all it has to go on.
 
 ## What's checked
-Proved, for every call that returns:
-- A robot that's asked one of its own lessons gives that lesson's reply, unless a later lesson contradicts it.
-- A successor's lessons are the conversations that it heard, word for word, and nothing else but a correction that was meant for it. All that it works out comes from those lessons.
-- Each reply that it heard is its predecessor's own answer, and it heard no more of them than the limit.
-- Each sentence of a reply names a sentence in the robot's lessons, and has only that sentence's words and the asker's, apart from capitals and punctuation.
-- Following those sources back always ends, at one of your lessons or your correction.
-- Chatting, `/all` and `/why` change no robot, and a command that the game refuses changes nothing.
+The numbers are those of the rules in NOTES.md. The proofs cover every call that returns. They start from a command that has been parsed, and mostly end at the list of words that's to be printed.
 
-Only tested: splitting text into words, and so which questions count as the same; which blanks, rules and habits a robot finds; that visitors use only your words; that a second correction is refused, and the first is obeyed and leaves earlier robots alone; the wording of all that's printed; and that the game doesn't crash. That a robot with lessons has something to demonstrate is checked on every call.
+1. **What a successor knows.** Proved: its lessons are the conversations that it heard, word for word, and nothing else but a correction that was meant for it. All that it works out comes from those lessons. Anyone who splits a lesson's words into sentences finds the same breaks that the robot has. Only tested: that printed text reads back as the same words, and so that a new Robot 1 taught from `/lessons` is the same robot.
+2. **What it hears.** Proved: each reply is its predecessor's own answer, and there are no more of them than the limit, which is your last `/demos` if you gave one. Only tested: the size of the usual limit.
+3. **Repeating lessons.** Proved: a robot that's asked one of its own lessons gives that lesson's reply, unless a later lesson contradicts it. Robot 1's lessons are those that you taught or loaded and haven't had it forget, and any correction to it. Only tested: which questions count as the same.
+4. **Tracing.** Proved:
+   - Each word that a robot says is in your lessons, your correction or the question, apart from capitals, the punctuation around it, and how an accent or an apostrophe was typed. That's true of the spelling that's printed, since a change of capitals is checked each time, and skipped if it would make another word. A visitor's words are all from the lessons, or the correction, that the visitor is credited to.
+   - Each sentence of a reply names a sentence in the robot's lessons, and has only that sentence's words and the asker's. Following those back always ends.
+   - The first line of each story in `/why` quotes your lesson of that number, or your correction and the robot that got it. The steps behind the rest go one robot at a time. Each is that robot's real answer, and each but the last is a conversation that the next robot heard, and drew on in the next step. One that's called word for word is.
+
+   Only tested: the wording of those steps, and that none is left out. A test reads them, with their robot and lesson numbers, and checks each against `/lessons`. The reasons that they give, such as a habit, are only tested on examples.
+5. **The correction.** Proved: it goes to the robot that you're talking to, and a second one is refused until you take it back. That robot gives its reply to its question, whatever else it learns. Giving it or taking it back changes no earlier robot. Only tested: that it reaches the next robot, and that taking it back restores the later ones.
+6. **Chatting.** Proved: only teaching, `/samples`, `/forget`, `/correct`, `/uncorrect`, `/demos` and `/reroll` can change a robot. `/train` adds robots, and leaves the others as they were. A reply depends on nothing that was said in earlier chat, and a command that the game refuses changes nothing.
+
+Also only tested: turning a typed line into a command; which spellings count as the same word, and what counts as punctuation; which blanks, rules and habits a robot finds; the rest of what's printed; and that the game doesn't crash. That a robot with lessons has something to demonstrate is checked on every call.
