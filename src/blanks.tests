@@ -48,3 +48,10 @@ test "capitals suit the new position" {
 test "a word isn't given a capital that would make it another word" {
   expect refill("Any tea? => Tea is free.", "Any ılık?") == "ılık is free."
 }
+
+test "a copied name is one blank, even if its title comes earlier in the question too" {
+  taught = "Is Dr Lee with Dr Wu? => Dr Wu is out."
+  expect pattern_of(taught) == "___ is out."
+  expect refill(taught, "Is Al with Bo?") == "Bo is out."
+  expect refill(taught, "Is Dr Al with Dr Bo?") == "Dr Bo is out."
+}
