@@ -55,3 +55,22 @@ test "a copied name is one blank, even if its title comes earlier in the questio
   expect refill(taught, "Is Al with Bo?") == "Bo is out."
   expect refill(taught, "Is Dr Al with Dr Bo?") == "Dr Bo is out."
 }
+
+type Noun = room | key | car | park
+type Nouns = List<Noun> where it.size <= 4
+
+fn phrase(nouns: Nouns) -> Text { nouns.map(noun => noun.name).join(" ") }
+
+test "a phrase that's copied whole is one blank, whatever else the question has" (
+  before: Nouns,
+  copied: Nouns,
+  after: Nouns,
+) {
+  if copied.is_empty() { return }
+  question = words.parse("Is {phrase(before)} by {phrase(copied)} or {phrase(after)}?")
+  sentence = words.parse("Try the {phrase(copied)} now.")
+  found = find(question, sentence, Set())
+  expect found.map(blank => blank.said) == [Span { start: 2, end: 2 + copied.size }]
+  asked = found[0].asked
+  expect words.keys(question[asked.start..asked.end]).join(" ") == phrase(copied)
+}
