@@ -9,24 +9,48 @@ pub data Blank { asked: Span, said: Span }
 
 // Returns the blanks from left to right. Words whose keys are `fixed` aren't taken for copies.
 pub fn find(question: Question, sentence: Sentence, fixed: Set<Text>) -> List<Blank> {
-  var positions = Map<Text, Size>()
-  for at, word in reverse question { positions[word.key] = at }
+  var positions = Map<Text, List<Size>>()
+  for at, word in question { positions.get_or_insert(word.key, []).push(at) }
 
-  var found = List<Blank>()
+  var found = List<Blank>(), done = 0
   for at, word in sentence {
-    if word.is_little() or fixed.has(word.key) { continue }
-    position = positions.get(word.key) else continue
-    if edit found.last() is some(last)
-        and last.said.end == at
-        and question.get(last.asked.end)?.key == word.key
-        and not sentence[at - 1].ends_phrase() {
-      last = Blank { asked: last.asked.longer(), said: last.said.longer() }
-    } else {
-      found.push(Blank { asked: one_word(position), said: one_word(at) })
-    }
+    if at < done or not can_be_copy(word, fixed) { continue }
+    starts = positions.get(word.key) else continue
+
+    // A word that's asked twice was copied from wherever the most words after it were.
+    blank = starts
+        .map(start => copy_from(question, start, sentence, at, fixed))
+        .max_by(each_blank => each_blank.said.end)
+      else panic("a key has a position")
+
+    done = blank.said.end
+    found.push(blank)
   }
 
   found
+}
+
+fn can_be_copy(word: Word, fixed: Set<Text>) -> Bool {
+  not word.is_little() and not fixed.has(word.key)
+}
+
+// The blank that starts at these two words, and goes on for as long as the sentence is copying.
+fn copy_from(
+  question: Question,
+  asked: Size,
+  sentence: Sentence,
+  said: Size,
+  fixed: Set<Text>,
+) -> Blank {
+  var blank = Blank { asked: one_word(asked), said: one_word(said) }
+  while sentence.get(blank.said.end) is some(next)
+      and question.get(blank.asked.end)?.key == next.key
+      and can_be_copy(next, fixed)
+      and not sentence[blank.said.end - 1].ends_phrase() {
+    blank = Blank { asked: blank.asked.longer(), said: blank.said.longer() }
+  }
+
+  blank
 }
 
 fn one_word(at: Size) -> Span { Span { start: at, end: at + 1 } }
