@@ -16,6 +16,11 @@ test "a time of day ends a sentence if a capital follows" {
     == ["At 5 p.m. we close.", "At 9 a.m.", "Come then."]
 }
 
+test "an abbreviation doesn't end a sentence when a comma or a bracket follows its full stop" {
+  expect split("We open at 9 a.m., and close at five.") == ["We open at 9 a.m., and close at five."]
+  expect split("It's open (until 5 p.m.) on weekdays.") == ["It's open (until 5 p.m.) on weekdays."]
+}
+
 fn one_after_another(first: Str, second: Str) -> Text {
   next = parse_sentences(second)[0]
   show_sentences([ended_before(parse_sentences(first)[0], next[0]), next])
