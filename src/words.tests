@@ -21,6 +21,28 @@ test "an abbreviation doesn't end a sentence when a comma or a bracket follows i
   expect split("It's open (until 5 p.m.) on weekdays.") == ["It's open (until 5 p.m.) on weekdays."]
 }
 
+const pauses: List<Text> = [",", ";", ":", "),", "”,"]
+const closers: List<Text> = ["", ")", "”", "'", "]", "\")"]
+
+test "an abbreviation ends a sentence only by another mark, or as a time that a capital follows" {
+  for short in ["Dr", "Mr", "Mrs", "Ms", "Mx", "Prof", "St", "e.g", "i.e", "a.m", "P.M"] {
+    is_time = short.lower_ascii().ends_with(".m")
+    for after in pauses + closers {
+      expect split("So {short}.{after} then").size == 1
+      expect split("So {short}.{after} Then").size
+        == if is_time and closers.has(after) { 2 } else { 1 }
+      for mark in [".", "!", "?", "…"] { expect split("So {short}.{after}{mark} then").size == 2 }
+    }
+  }
+}
+
+test "mending a break after an abbreviation's place keeps its other punctuation" {
+  for after in pauses + closers {
+    expect show(unbroken(parse("At noon.{after} then"))) == "At noon{after} then"
+    expect one_after_another("Ask Dr.{after}", "Bye").contains(".{after}")
+  }
+}
+
 fn one_after_another(first: Str, second: Str) -> Text {
   next = parse_sentences(second)[0]
   show_sentences([ended_before(parse_sentences(first)[0], next[0]), next])
