@@ -17,7 +17,7 @@
 ## Other rules
 - A lesson's question needs at least one word, and its reply can't be blank. The first `=>` divides them, so a question that has one, as after `/all`, can't be corrected.
 - A robot is born with a short list of little English words, such as "the" and "is". They never fill a blank, and count for less in choosing a reply.
-- The full stop of an abbreviation such as "Dr." doesn't end a sentence, except that of "a.m." or "p.m." before a capital.
+- The full stop of Dr., Mr., Mrs., Ms., Mx., Prof., St., e.g., i.e., a.m. or p.m. doesn't end a sentence, except that of "a.m." or "p.m." before a capital, with no comma, colon or semicolon between.
 - A robot punctuates a new reply so that its sentence breaks can be read back. It adds a missing full stop between sentences, or "..." where that would look like an abbreviation's, and drops one that a blank has left in mid-sentence.
 - A word that fills a blank takes the blank's capital, unless that would make it another word, as with "ılık".
 - A lesson that a later one contradicts still shows in `/lessons`, but plays no part in rules or habits.

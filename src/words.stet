@@ -28,6 +28,7 @@ const little_words: Set<Text> = Set.of(split_list("""
   """))
 const determiners: Set<Text> = Set.of(split_list("a an the some any my your our his her their"))
 const sentence_marks: List<Text> = [".", "!", "?", "…"]
+const pause_marks: List<Text> = [",", ";", ":"]
 
 fn split_list(list: Str) -> List<Text> { list.words().map(word => "{word}") }
 
@@ -99,16 +100,25 @@ pub fn Word.punctuated(self, opening: Str, closing: Str) -> Word {
 }
 
 // Whether punctuation, such as a comma, separates this word from the next.
-pub fn Word.ends_phrase(self) -> Bool { not @closing.is_empty() and not @is_abbreviation() }
+pub fn Word.ends_phrase(self) -> Bool {
+  not @closing.is_empty() and not (@closing == "." and @is_abbreviation())
+}
 
-fn Word.is_abbreviation(self) -> Bool { @closing == "." and abbreviations.has(@key) }
+// Whether its only sentence mark is an abbreviation's full stop, as in "Dr." or "(9 a.m.),"
+fn Word.is_abbreviation(self) -> Bool {
+  abbreviations.has(@key)
+    and @closing.strip_prefix(".") is some(rest)
+    and not has_sentence_mark(rest)
+}
 
-fn Word.has_sentence_mark(self) -> Bool { sentence_marks.any(mark => @closing.contains(mark)) }
+fn has_sentence_mark(closing: Str) -> Bool { sentence_marks.any(mark => closing.contains(mark)) }
+
+fn has_pause_mark(closing: Str) -> Bool { pause_marks.any(mark => closing.contains(mark)) }
 
 // An abbreviation's full stop doesn't end a sentence, except as in "We close at 5 p.m. Goodbye."
 pub fn Word.ends_sentence_before(self, next: Word) -> Bool {
-  if @is_abbreviation() { return times_of_day.has(@key) and next.is_capitalized() }
-  @has_sentence_mark()
+  if not @is_abbreviation() { return has_sentence_mark(@closing) }
+  times_of_day.has(@key) and next.is_capitalized() and not has_pause_mark(@closing)
 }
 
 pub fn parse(text: Str) -> List<Word> { unicode.words(text).map(token => Word(token)) }
@@ -186,11 +196,17 @@ pub fn unbroken(take sentence: Sentence) -> Sentence {
 
   for at in 1..sentence.size {
     if sentence[at - 1].ends_sentence_before(sentence[at]) {
-      sentence[at - 1] = sentence[at - 1].punctuated(sentence[at - 1].opening, "")
+      sentence[at - 1] = sentence[at - 1].without_full_stop()
     }
   }
 
   sentence
+}
+
+// Keeps what follows the full stop, such as a comma, if that can't end a sentence itself.
+fn Word.without_full_stop(self) -> Word {
+  rest = @closing.trim_prefix(".")
+  @punctuated(@opening, if has_sentence_mark(rest) { "" } else { rest })
 }
 
 // Adds a full stop to a sentence that would otherwise run into `next`. Where a full stop would be
@@ -201,7 +217,10 @@ pub fn ended_before(take sentence: Sentence, next: Word) -> Sentence {
   claim if is_unbroken(old sentence) { is_unbroken(result) }
 
   edit last = sentence[sentence.size - 1]
-  if not last.has_sentence_mark() { last = last.punctuated(last.opening, "{last.closing}.") }
+  if last.closing != "." and not last.ends_sentence_before(next) {
+    last = last.punctuated(last.opening, "{last.closing}.")
+  }
+
   if not last.ends_sentence_before(next) { last = last.punctuated(last.opening, "...") }
   sentence
 }
