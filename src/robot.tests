@@ -66,3 +66,15 @@ test "a greeting stays at the front" {
 test "a title's full stop doesn't split the sentence when another word takes its place" {
   expect reply("Is the Dr in? => Dr. Lee is out.", "Is the Nurse in?") == "Nurse Lee is out."
 }
+
+// A teacher adds the full stop whenever it says something after the courtesy.
+test "a courtesy is one habit, whether or not it was heard with a full stop" {
+  taught = """
+    tea now => it is brewing. sign here
+    cake now => we have none. sign here
+    taxi today => one is coming. sign here. take a seat
+    bus today => it has just left. sign here. take a seat
+    when do you close => we close at six
+    """
+  expect reply(taught, "when do you close, now, today") == "we close at six. sign here. take a seat"
+}
