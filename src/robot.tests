@@ -78,3 +78,33 @@ test "a courtesy is one habit, whether or not it was heard with a full stop" {
     """
   expect reply(taught, "when do you close, now, today") == "we close at six. sign here. take a seat"
 }
+
+table Saying  | text: Str {
+  answer      | "the cafe is upstairs"
+  courtesy    | "Sign here"
+  aside       | "Sit (now)"
+  abbreviated | "Go to Main St"
+  time        | "Come at 5 p.m"
+}
+
+table Stop | text: Str {
+  missing  | ""
+  full     | "."
+  trailing | "..."
+}
+
+type Spoken = List<(Saying, Saying, Stop)> where it.size <= 6
+
+// Each reply is two sentences, and `ending` gives the second one's last marks.
+fn thoughts(replies: Spoken, ending: fn(Stop) -> Text) -> (List<Text>, List<Habit>) {
+  bot = Robot(List.filled_by(replies.size, at => {
+    (first, second, stop) = replies[at]
+    lessons_in("Is cafe {at} open? => {first.text}... {second.text}{ending(stop)}")[0]
+  }))
+
+  (bot.rules.map(rule => rule.pattern), bot.habits)
+}
+
+test "rules and habits don't depend on the stops that a teacher adds" (replies: Spoken) {
+  expect thoughts(replies, stop => stop.text) == thoughts(replies, _ => "...")
+}
