@@ -21,6 +21,7 @@
 - A robot punctuates a new reply so that its sentence breaks can be read back. It adds a missing full stop between sentences, or "..." where that would look like an abbreviation's, and drops one that a blank has left in mid-sentence.
 - A word that fills a blank takes the blank's capital, unless that would make it another word, as with "ılık".
 - A lesson that a later one contradicts still shows in `/lessons`, but plays no part in rules or habits.
+- Sentences that differ only in their final full stops count as one in rules and habits, and `/mind` and `/history` show them with one. Any other difference, even a capital, makes them two.
 - Habits and policy only affect new questions, never a lesson that's repeated. A robot has one policy at most.
 - Habits can lengthen a reply to three sentences. Past that, they crowd out its other courtesies.
 - A robot that recognizes no word uses the kind of reply that it heard most. A blank that nothing fits keeps its old words.

@@ -57,7 +57,8 @@ fn one_word(at: Size) -> Span { Span { start: at, end: at + 1 } }
 fn Span.longer(self) -> Span { Span { ..self, end: @end + 1 } }
 pub fn Span.has(self, at: Int) -> Bool { @start <= at < @end }
 
-// Shows a sentence as in "The ___ is down the hall."
+// Shows a sentence as in "The ___ is down the hall." Robots tell sentences apart by this, so it has
+// a full stop whether or not the sentence was heard with one.
 pub fn pattern(sentence: Sentence, blanks: [Blank]) -> Text {
   var pieces = List<Text>(), done = 0
   for blank in blanks {
@@ -67,7 +68,8 @@ pub fn pattern(sentence: Sentence, blanks: [Blank]) -> Text {
   }
 
   for word in sentence[done..] { pieces.push(word.text()) }
-  pieces.join(" ")
+  last = sentence[sentence.size - 1]
+  pieces.join(" ").trim_suffix(last.closing) + last.standard_ending()
 }
 
 // Rewrites a sentence that answered `original` so that it answers `question`. A blank that nothing

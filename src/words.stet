@@ -225,6 +225,12 @@ pub fn ended_before(take sentence: Sentence, next: Word) -> Sentence {
   sentence
 }
 
+// The closing of a sentence's last word, made the same whatever stops `ended_before` has added.
+pub fn Word.standard_ending(self) -> Text {
+  bare = @closing.trim_end_chars(".")
+  if has_sentence_mark(bare) { bare } else { "{bare}." }
+}
+
 // Two questions are the same if they have the same keys.
 pub fn keys(words: [Word]) -> List<Text> {
   words.filter(word => not word.key.is_empty()).map(word => word.key)
