@@ -101,3 +101,18 @@ test "a correction is obeyed, reaches the next robot, and changes no earlier one
     expect said(after.generations[generation + 1], spoken(question)) == spoken(reply)
   }
 }
+
+test "a subject that overlaps another doesn't snowball from one robot to the next" {
+  taught = lessons_in("""
+    When do you close? => We close at six.
+    Can I book the big meeting room? => The big meeting room is booked, so try the room 12.
+    """)
+  var line = Lineage(Plan { taught })
+  for _ in 0..200 { line.add_successor() }
+
+  // A visitor who asks both questions uses 11 words.
+  sentences = line.generations
+    .flat_map(generation => generation.robot.lessons)
+    .flat_map(lesson => lesson.reply)
+  expect (sentences.map(sentence => sentence.size).max() else 0) <= 11 + 20
+}
