@@ -7,6 +7,9 @@ pub data Span { start: Size, end: Size } where start < end
 // The words at `said` in a reply's sentence are the ones at `asked` in its question.
 pub data Blank { asked: Span, said: Span }
 
+// Blanks can lengthen a sentence until it has this many more words than the question.
+pub const room_beyond_question = 20
+
 // Returns the blanks from left to right. Words whose keys are `fixed` aren't taken for copies.
 pub fn find(question: Question, sentence: Sentence, fixed: Set<Text>) -> List<Blank> {
   var positions = Map<Text, List<Size>>()
@@ -55,6 +58,7 @@ fn copy_from(
 
 fn one_word(at: Size) -> Span { Span { start: at, end: at + 1 } }
 fn Span.longer(self) -> Span { Span { ..self, end: @end + 1 } }
+pub fn Span.size(self) -> Int { @end - @start }
 pub fn Span.has(self, at: Int) -> Bool { @start <= at < @end }
 
 // Shows a sentence as in "The ___ is down the hall." Robots tell sentences apart by this, so it has
@@ -81,6 +85,7 @@ pub fn fill(
   question: Question,
 ) -> Sentence {
   claim every word in result { occurs_in(word, sentence) or occurs_in(word, question) }
+  claim result.size <= max(sentence.size, question.size + room_beyond_question)
 
   var filled = List<Word>(), done = 0
   for (said, filler) in choose_fillers(blanks, original, question) {
@@ -97,6 +102,7 @@ pub fn fill(
 // at `into` in `target`.
 pub fn transplant(source: [Word], from: Span, target: [Word], into: Span) -> List<Word> {
   claim every word in result { occurs_in(word, source) }
+  claim result.size == from.size()
 
   var moved = copy source[from.start..from.end]
   replaced = target[into.start]

@@ -1,5 +1,5 @@
 // The rules that span several generations, as lemmas. They're proved, and never run.
-import ./lessons { Place }
+import ./lessons { Lesson, Place }
 import ./lineage { Lineage, Plan }
 import ./robot { says }
 import ./visitors { Visit }
@@ -71,6 +71,60 @@ proof fn copies_are_players(plan: Plan, source: [Word], text: [Word]) {
   require are_players(plan, source)
   claim every word in text {
     if occurs_in(word, source) { is_players(plan, word) }
+  }
+}
+
+spec fn is_brief(lesson: Lesson, longest: Int) -> Bool {
+  lesson.question.size <= longest and every sentence in lesson.reply { sentence.size <= longest }
+}
+
+// No question or sentence that the player gave has more than `longest` words.
+pub spec fn are_lessons_brief(plan: Plan, longest: Size) -> Bool {
+  every lesson in plan.taught { is_brief(lesson, longest) }
+    and if plan.correction is some(correction) { is_brief(correction.lesson, longest) }
+}
+
+// However many generations there are, no sentence grows far beyond what the player has typed.
+pub proof fn sentences_dont_snowball(
+  line: Lineage,
+  generation: Size,
+  question: Question,
+  longest: Size,
+) {
+  require generation < line.generations.size
+  require are_lessons_brief(line.plan, longest), question.size <= longest
+  claim if line.generations[generation].robot.answer(question) returns remarks {
+    every remark in remarks { remark.sentence.size <= 2 * longest + 20 }
+  }
+
+  if line.generations[generation].robot.answer(question) returns remarks {
+    prove every remark in remarks { remark.sentence.size <= 2 * longest + 20 } by {
+      learned_sentences_are_short(line, generation, remark.source, longest)
+    }
+  }
+}
+
+proof fn learned_sentences_are_short(line: Lineage, generation: Size, place: Place, longest: Size) {
+  require generation < line.generations.size, are_lessons_brief(line.plan, longest)
+  require place.is_in(line.generations[generation].robot.lessons)
+  claim line.generations[generation].robot.lessons[place.lesson].reply[place.sentence].size
+    <= 2 * longest + 20
+  decreases generation
+
+  lesson = line.generations[generation].robot.lessons[place.lesson]
+  if line.generations[generation].heard.get(place.lesson) is some(demonstration) {
+    remark = demonstration.remarks[place.sentence]
+    teacher = line.generations[generation - 1].robot
+    prove remark.sentence == lesson.reply[place.sentence]
+    prove remark.is_drawn_from(teacher.lessons, demonstration.visit.question)
+    learned_sentences_are_short(line, generation - 1, remark.source, longest)
+
+    // A visitor asks at most two of the player's questions.
+    prove line.plan.accounts_for(demonstration.visit)
+    prove demonstration.visit.question.size <= 2 * longest
+  } else {
+    prove line.plan.taught.has(lesson)
+      or (line.plan.correction is some(correction) and correction.lesson == lesson)
   }
 }
 

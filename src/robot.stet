@@ -18,7 +18,8 @@ pub type Robot {
 pub data Remark { sentence: Sentence, source: Place, reason: Reason }
 
 // The remark's source is one of the lessons' sentences, and its words are that one's or the
-// asker's. It's only called a recital if it's that very sentence, said to that lesson's question.
+// asker's, and not too many. It's only called a recital if it's that very sentence, said to that
+// lesson's question.
 pub spec fn Remark.is_drawn_from(self, known: [Lesson], question: Question) -> Bool {
   if not @source.is_in(known) { return false }
   model = known[@source.lesson].reply[@source.sentence]
@@ -26,7 +27,8 @@ pub spec fn Remark.is_drawn_from(self, known: [Lesson], question: Question) -> B
     return @sentence == model and known[@source.lesson].is_about(question)
   }
 
-  every word in @sentence { occurs_in(word, model) or occurs_in(word, question) }
+  @sentence.size <= max(model.size, question.size + blanks.room_beyond_question)
+    and every word in @sentence { occurs_in(word, model) or occurs_in(word, question) }
 }
 
 pub spec fn says(remarks: [Remark], reply: [Sentence]) -> Bool {

@@ -13,12 +13,14 @@ pub type Basis =
   | joined(Size, Size)   // One question, and then the other.
   | correction
 
-// The question has only the words of the lessons that its basis names.
+// The question has only the words of the lessons that its basis names, and is no longer than they
+// are.
 pub spec fn Visit.is_drawn_from(self, taught: [Lesson]) -> Bool {
   match @basis {
     :repeated(lesson) => lesson < taught.size and @question == taught[lesson].question
     :swapped(first, second) | :joined(first, second) => first < taught.size
       and second < taught.size
+      and @question.size <= taught[first].question.size + taught[second].question.size
       and every word in @question {
         occurs_in(word, taught[first].question) or occurs_in(word, taught[second].question)
       }
@@ -67,6 +69,7 @@ fn draw_one(taught: [Lesson], all_subjects: [Subject], edit rng: Rng) -> Visit {
 // Adds a question mark if there's nothing to keep this question's words apart from the next one's.
 fn finished(take question: Question) -> Question {
   claim every word in result { occurs_in(word, old question) }
+  claim result.size == old question.size
 
   if edit question.last() is some(last) and not last.ends_phrase() {
     last = last.punctuated(last.opening, "{last.closing}?")
