@@ -13,6 +13,7 @@
 4. Every sentence that a robot says can be traced, a generation at a time, to something that I taught. No robot makes up a word.
 5. There's at most one correction. The robot that gets it obeys it, and earlier robots don't change.
 6. Chatting with a robot, or looking into it, teaches it nothing. Training a successor changes no existing robot.
+7. Replies don't snowball. However many generations there are, no sentence is more than 20 words longer than twice the longest question or sentence that I typed.
 
 ## Other rules
 - A lesson's question needs at least one word, and its reply can't be blank. The first `=>` divides them, so a question that has one, as after `/all`, can't be corrected.
@@ -24,6 +25,7 @@
 - Sentences that differ only in their final full stops count as one in rules and habits, and `/mind` and `/history` show them with one. Any other difference, even a capital, makes them two.
 - Habits and policy only affect new questions, never a lesson that's repeated. A robot has one policy at most.
 - Habits can lengthen a reply to three sentences. Past that, they crowd out its other courtesies.
+- Blanks can lengthen a sentence until it's 20 words longer than the question. Past that, a blank takes just the last words of what it's offered, down to as many as it had.
 - A robot that recognizes no word uses the kind of reply that it heard most. A blank that nothing fits keeps its old words.
 - Teaching, `/forget`, `/demos`, `/reroll`, `/correct` and `/uncorrect` retrain all of the successors. Lessons always go to Robot 1, whichever robot the player is talking to.
 - `/samples` skips any question that the player has already taught.

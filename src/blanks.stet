@@ -58,6 +58,7 @@ fn copy_from(
 
 fn one_word(at: Size) -> Span { Span { start: at, end: at + 1 } }
 fn Span.longer(self) -> Span { Span { ..self, end: @end + 1 } }
+fn Span.last_words(self, count: Int) -> Span { Span { ..self, start: max(@start, @end - count) } }
 pub fn Span.size(self) -> Int { @end - @start }
 pub fn Span.has(self, at: Int) -> Bool { @start <= at < @end }
 
@@ -87,8 +88,14 @@ pub fn fill(
   claim every word in result { occurs_in(word, sentence) or occurs_in(word, question) }
   claim result.size <= max(sentence.size, question.size + room_beyond_question)
 
+  // Without a limit, a phrase that's part of its own filler would grow at every handover.
+  longest = max(sentence.size, question.size + room_beyond_question)
   var filled = List<Word>(), done = 0
-  for (said, filler) in choose_fillers(blanks, original, question) {
+  for (said, offered) in choose_fillers(blanks, original, question) {
+    invariant filled.size + sentence.size - done <= longest
+
+    spare = longest - (filled.size + sentence.size - done)
+    filler = offered.last_words(said.size() + spare)
     filled.extend(sentence[done..said.start])
     filled.extend(transplant(question, filler, sentence, said))
     done = said.end

@@ -31,6 +31,14 @@ test "a blank that nothing fits keeps its old words" {
   expect refill(parcel, "") == "I will take the parcel to Dr. Lee!"
 }
 
+test "a blank in a long sentence takes the last words that there's room for" {
+  question = "Any big red hat?"  // The sentence may grow to 4 + 20 words.
+  for (padding, filler) in [(20, "big red hat"), (21, "red hat"), (22, "hat"), (40, "hat")] {
+    rest = " so".repeat(padding)
+    expect refill("Any tea? => No tea{rest}", question) == "No {filler}{rest}"
+  }
+}
+
 test "a name is copied without the word before it" {
   expect refill("I am with Bo => Bo is out.", "I came to see Dr Al") == "Dr Al is out."
 }

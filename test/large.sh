@@ -8,6 +8,15 @@ grep -q '^  Your lesson ' out
 [ "$(grep -m 1 '^Robot 1001: ' out | wc -w)" -le 40 ]
 grep -q '^Robot 1001: ' out
 
+# Nor when one subject is part of another. The limit is three sentences of 2 * 11 + 20 words.
+{
+  echo 'When do you close? => We close at six.'
+  echo 'Can I book the big meeting room? => The big meeting room is booked, so try the room 12.'
+  printf '/train 2000\nWhen do you close?\n'
+} | "$PROGRAM" > out
+grep -q '^Robot 2001: ' out
+[ "$(sed -n 's/^Robot 2001: //p' out | wc -w)" -le 126 ]
+
 {
   seq 200 | sed 's/.*/Is room& free on day&? => Ask clerk& about room&. Mind the step./'
   printf '/demos 1000\n/train 2\n/talk 1\nIs room77 free on day77?\n'
