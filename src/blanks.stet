@@ -92,8 +92,6 @@ pub fn fill(
   longest = max(sentence.size, question.size + room_beyond_question)
   var filled = List<Word>(), done = 0
   for (said, offered) in choose_fillers(blanks, original, question) {
-    invariant filled.size + sentence.size - done <= longest
-
     spare = longest - (filled.size + sentence.size - done)
     filler = offered.last_words(said.size() + spare)
     filled.extend(sentence[done..said.start])

@@ -111,20 +111,15 @@ proof fn learned_sentences_are_short(line: Lineage, generation: Size, place: Pla
     <= 2 * longest + 20
   decreases generation
 
-  lesson = line.generations[generation].robot.lessons[place.lesson]
   if line.generations[generation].heard.get(place.lesson) is some(demonstration) {
     remark = demonstration.remarks[place.sentence]
     teacher = line.generations[generation - 1].robot
-    prove remark.sentence == lesson.reply[place.sentence]
     prove remark.is_drawn_from(teacher.lessons, demonstration.visit.question)
     learned_sentences_are_short(line, generation - 1, remark.source, longest)
 
     // A visitor asks at most two of the player's questions.
     prove line.plan.accounts_for(demonstration.visit)
     prove demonstration.visit.question.size <= 2 * longest
-  } else {
-    prove line.plan.taught.has(lesson)
-      or (line.plan.correction is some(correction) and correction.lesson == lesson)
   }
 }
 
@@ -159,11 +154,6 @@ pub proof fn earlier_robots_ignore_correction(a: Lineage, b: Lineage, count: Siz
     other = b.generations[at]
     if at > 0 {
       prove a.plan.visits(at) == b.plan.visits(at)
-      prove mine.heard.size == other.heard.size
-      prove every index in 0..mine.heard.size {
-        mine.heard[index].visit == other.heard[index].visit
-      }
-
       prove identical(a.generations[at - 1].robot, b.generations[at - 1].robot)
     }
 

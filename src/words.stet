@@ -168,7 +168,6 @@ fn into_sentences(text: [Word]) -> List<Sentence> {
 
   var sentences = List<Sentence>(), start = 0
   for at, word in text {
-    invariant if at == text.size { start == at }
     invariant sentences.flat_map(sentence => sentence) == text[..start]
     invariant every inner in start..at { not text[inner].ends_sentence_before(text[inner + 1]) }
     invariant if sentences.last() is some(last) and start < text.size {
