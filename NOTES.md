@@ -1,15 +1,9 @@
 # Notes
 
 ## Open questions about the spec
-- **Who asks the questions in a demonstration?** Here visitors do, and they go on asking variations of the player's sample questions whatever the robots have forgotten. So a robot has to bluff in front of its successor.
-- **Is "one corrective lesson" one for each robot, or one in all?** Here it's one in all. The player may take it back and spend it somewhere else.
-- **When do lessons conflict?** Here it's when they give different replies to the same words, whatever the capitals and punctuation. The later lesson wins.
-- **If a sentence break can't be seen, should the successor miss it, or should the robot show it?** Here the robot shows it, so that each sentence has one ancestor and replies can't grow by running together. The price is that "5 p.m. Monday" counts as a break, and that a sentence ending in "St." trails off with "..." before another.
-- **How long may a drifting sentence get?** Here blanks stop lengthening it at 20 words more than the question. Below that, subjects that share a word can still stutter, as in "the big big meeting room". A lower limit would cut the subjects in your own long sentences short.
 - **Is a sign such as the one in "-1" or "C#" part of its word?** Here it's punctuation. So lessons about "floor -1" and "floor 1" conflict, and "No C# here." can become "No Java# here."
 - **Should initials and other abbreviations end a sentence?** Here they do, since "Mr. J. Smith" looks like "Gate B. Hurry." So "Mr. J." can become a courtesy.
 - **Should `/train` and `/demos` have an upper limit?** Here they have none. With the samples, 10,000 generations take about 2 GB, and a number that's mistyped far larger uses up the memory and loses the game.
-- **Should a correction be passed on when Robot 1 has no lessons?** Here it isn't, since there are no visitors. `/train` is refused, and any successors hear nothing.
 - **Is an overruled reply "lost"?** Here `/history` says so at the next handover, though the robot had already stopped saying it.
 
 ## Rules that must always hold
@@ -22,20 +16,24 @@
 7. Replies don't snowball. However many generations there are, no sentence is more than 20 words longer than twice the longest question or sentence that I typed.
 
 ## Other rules
+- Visitors ask variations of the player's questions, whatever the robots have forgotten. So a robot has to bluff in front of its successor.
+- Lessons conflict when they give different replies to the same words, whatever the capitals and punctuation. The later lesson wins.
 - A lesson's question needs at least one word, and its reply can't be blank. The first `=>` divides them, so a question that has one, as after `/all`, can't be corrected.
 - `/teach QUESTION => REPLY` teaches a lesson too, which is the way to teach a question that starts with `/`.
 - A robot is born with a short list of little English words, such as "the" and "is". They never fill a blank, and count for less in choosing a reply.
 - The full stop of Dr., Mr., Mrs., Ms., Mx., Prof., St., e.g., i.e., a.m. or p.m. doesn't end a sentence, except that of "a.m." or "p.m." before a capital, with no comma, colon or semicolon between.
-- A robot punctuates a new reply so that its sentence breaks can be read back. It adds a missing full stop between sentences, or "..." where that would look like an abbreviation's, and drops one that a blank has left in mid-sentence.
+- A robot shows each sentence break, by punctuating a new reply so that its breaks can be read back. It adds a missing full stop between sentences, or "..." where that would look like an abbreviation's, and drops one that a blank has left in mid-sentence.
 - A word that fills a blank takes the blank's capital, unless that would make it another word, as with "ılık".
 - A lesson whose reply differs from the last one to its question still shows in `/lessons`, but plays no part in rules or habits.
 - Sentences that differ only in their final full stops count as one in rules and habits, and `/mind` and `/history` show them with one. Any other difference, even a capital, makes them two.
 - Habits and policy only affect new questions, never a lesson that's repeated. A robot has one policy at most.
 - Habits can lengthen a reply to three sentences. Past that, they crowd out its other courtesies.
-- Blanks can lengthen a sentence until it's 20 words longer than the question. Past that, a blank takes just the last words of what it's offered, down to as many as it had.
+- Blanks can lengthen a sentence until it's 20 words longer than the question. Past that, a blank takes just the last words of what it's offered, down to as many as it had. Below that, subjects that share a word can stutter, as in "the big big meeting room".
 - A robot that recognizes no word uses the kind of reply that it heard most. A blank that nothing fits keeps its old words.
 - Teaching, `/forget`, `/demos`, `/reroll`, `/correct` and `/uncorrect` retrain all of the successors. Lessons always go to Robot 1, whichever robot the player is talking to.
 - `/samples` skips any question that the player has already taught.
+- There's one correction in all, and not one for each robot. The player may take it back and spend it somewhere else.
+- A correction isn't passed on while Robot 1 has no lessons, since there are no visitors. `/train` is refused, and any successors hear nothing.
 - The correction outranks its robot's other lessons. It takes the place of that robot's last demonstration, and each later robot is asked its question with a chance of three in four.
 - `/why` explains what the chosen robot says now to the last question, even if another robot was asked it.
 - A blank line is ignored, a line that isn't UTF-8 is refused, and control characters become U+FFFD.
