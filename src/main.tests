@@ -65,3 +65,53 @@ test "each line is answered before the next is read" with scenarios {
     expect game.wait_for_exit(1s) == 0
   })
 }
+
+test "a new subject goes in the blank of the one that it replaces" with scenarios {
+  expect_game(
+    """
+      Is the cafe open? => Yes, the cafe is open.
+      Is the gym open?
+      Is the swimming pool open?
+      Is the cafe busy?
+      Is the cafe open?
+      """,
+    """
+      Robot 1 learns lesson 1.
+      Robot 1: Yes, the gym is open.
+      Robot 1: Yes, the swimming pool is open.
+      Robot 1: Yes, the cafe is busy.
+      Robot 1: Yes, the cafe is open.
+      """,
+  )
+}
+
+test "a new subject doesn't take the next blank's words with it" with scenarios {
+  expect_game(
+    """
+      Is Tom free? => Tom is free at two.
+      Is Sam free?
+      Is Dr Lee free?
+      /forget 1
+      Has my parcel arrived? => Your parcel has not arrived.
+      Has my taxi arrived?
+      /forget 1
+      Is floor 2 open? => Yes, floor 2 is open.
+      Is floor 3 open?
+      Is floor -1 open?
+      /forget 1
+      """,
+    """
+      Robot 1 learns lesson 1.
+      Robot 1: Sam is free at two.
+      Robot 1: Dr Lee is free at two.
+      Robot 1 forgets: Is Tom free? => Tom is free at two.
+      Robot 1 learns lesson 1.
+      Robot 1: Your taxi has not arrived.
+      Robot 1 forgets: Has my parcel arrived? => Your parcel has not arrived.
+      Robot 1 learns lesson 1.
+      Robot 1: Yes, floor 3 is open.
+      Robot 1: Yes, floor -1 is open.
+      Robot 1 forgets: Is floor 2 open? => Yes, floor 2 is open.
+      """,
+  )
+}
