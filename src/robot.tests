@@ -108,3 +108,56 @@ fn thoughts(replies: Spoken, ending: fn(Stop) -> Text) -> (List<Text>, List<Habi
 test "rules and habits don't depend on the stops that a teacher adds" (replies: Spoken) {
   expect thoughts(replies, stop => stop.text) == thoughts(replies, _ => "...")
 }
+
+type Slot = first | second | third
+
+table Gap | text: Str {
+  space   | " "
+  little  | " in the "
+  other   | " near "
+  comma   | ", "
+}
+
+table Link | text: Str {
+  little   | " is "
+  comma    | ", "
+  stop     | ". So "
+}
+
+table NewWords | text: Str {
+  noun         | "gym"
+  name         | "Sam"
+  number       | "3"
+  joined       | "Bank of England"
+  little_name  | "May"
+  possessive   | "boys' club"
+}
+
+type NewSubject = List<NewWords> where 1 <= it.size <= 3
+type Mentions = List<(Link, Slot)> where it.size <= 4
+
+// A lesson with three subjects in its question. Its reply has `lead`, and then any of them again.
+data Form { gaps: (Gap, Gap), ends_in_subject: Bool, lead: Slot, mentions: Mentions }
+
+fn Form.question(self, subjects: [Text]) -> Text {
+  ending = if @ends_in_subject { "?" } else { " today?" }
+  "Is {subjects[0]}{@gaps.0.text}{subjects[1]}{@gaps.1.text}{subjects[2]}{ending}"
+}
+
+fn Form.reply(self, subjects: [Text]) -> Text {
+  rest = @mentions.map(((link, slot)) => "{link.text}{subjects[Int(slot)]}")
+  "Yes, {subjects[Int(@lead)]}{rest.join("")}."
+}
+
+test "swapping one subject in a lesson's question swaps just that subject in its reply" (
+  form: Form,
+  new_subject: NewSubject,
+) {
+  subjects: List<Text> = ["Dr Lee", "floor 2", "open"]
+  taught = "{form.question(subjects)} => {form.reply(subjects)}"
+  for slot in [form.lead] + form.mentions.map(((_, each_slot)) => each_slot) {
+    var swapped = copy subjects
+    swapped[Int(slot)] = new_subject.map(part => part.text).join(" ")
+    expect reply(taught, form.question(swapped)) == form.reply(swapped)
+  }
+}
