@@ -1,6 +1,8 @@
 # Notes
 
 ## Open questions about the spec
+- **Should a robot do better when a question differs by more than one blank's words?** Here it guesses, as it always has. So "Is the gym open now?" still gets "Yes, the cafe is gym open now." The same goes when the word that changes isn't a blank, as "cafe" isn't in `Is the cafe open? => Yes, it is open.`, or in two lessons that both have it.
+- **Where does a new phrase end, if it ends the question?** Here "see the head of sales" is one phrase, but "see Sam at two" isn't, so that Sam is the one who'll be right down. The price is that "see the man in black" is cut to "man".
 - **Is a sign such as the one in "-1" or "C#" part of its word?** Here it's punctuation. So lessons about "floor -1" and "floor 1" conflict, and "No C# here." can become "No Java# here."
 - **Should initials and other abbreviations end a sentence?** Here they do, since "Mr. J. Smith" looks like "Gate B. Hurry." So "Mr. J." can become a courtesy.
 - **Should `/train` and `/demos` have an upper limit?** Here they have none. With the samples, 10,000 generations take about 2 GB, and a number that's mistyped far larger uses up the memory and loses the game.
@@ -14,13 +16,16 @@
 5. There's at most one correction. The robot that gets it obeys it, and earlier robots don't change.
 6. Chatting with a robot, or looking into it, teaches it nothing. Training a successor changes no existing robot.
 7. Replies don't snowball. However many generations there are, no sentence is more than 20 words longer than twice the longest question or sentence that I typed.
+8. Swapping one subject in a lesson's question swaps just that subject in its reply, whenever the robot answers from that lesson and has room. A subject is the words of one blank.
 
 ## Other rules
 - Visitors ask variations of the player's questions, whatever the robots have forgotten. So a robot has to bluff in front of its successor.
 - Lessons conflict when they give different replies to the same words, whatever the capitals and punctuation. The later lesson wins.
 - A lesson's question needs at least one word, and its reply can't be blank. The first `=>` divides them, so a question that has one, as after `/all`, can't be corrected.
 - `/teach QUESTION => REPLY` teaches a lesson too, which is the way to teach a question that starts with `/`.
-- A robot is born with a short list of little English words, such as "the" and "is". They never fill a blank, and count for less in choosing a reply.
+- A robot is born with a short list of little English words, such as "the" and "is". They count for less in choosing a reply, and fill a blank only as part of a swapped subject.
+- A swapped subject stays inside one sentence, and doesn't end in a little word unless that's written as a name, such as "May". At either end of a question it also has no comma, colon or semicolon, and no little words but "of", "and", "&" and those like "the" or "my". One that starts the question drops its "a" or "the" if the reply has its own.
+- A word that's added between two blanks goes with the first that it can end. Blanks that overlap, such as "Dr Lee" and "Lee", are swapped together if the change is inside both.
 - The full stop of Dr., Mr., Mrs., Ms., Mx., Prof., St., e.g., i.e., a.m. or p.m. doesn't end a sentence, except that of "a.m." or "p.m." before a capital, with no comma, colon or semicolon between.
 - A robot shows each sentence break, by punctuating a new reply so that its breaks can be read back. It adds a missing full stop between sentences, or "..." where that would look like an abbreviation's, and drops one that a blank has left in mid-sentence.
 - A word that fills a blank takes the blank's capital, unless that would make it another word, as with "ılık".

@@ -19,7 +19,7 @@ Type `QUESTION => REPLY` to teach Robot 1, or `/samples` for ten ready-made less
 Robot 6 will tell you "The toilet is down the hall. Mind the goose. Sign here.", and `/why` shows who is to blame for each part. `/help` lists the other commands. Nothing is saved, but the same lines always give the same game, so you can keep yours in a file and play on with `cat game.txt - | tmp/main`.
 
 ## How a robot learns
-- **Blanks.** Words that a reply copies from its question become a blank, as in "The ___ is down the hall." If different questions for that reply all have the same word, it stops being a blank.
+- **Blanks.** Words that a reply copies from its question become a blank, as in "The ___ is down the hall." If different questions for that reply all have the same word, it stops being a blank. Ask a lesson's question with a new name or phrase in place of one blank's words, and just that blank changes. For any other question, the robot guesses which words go where.
 - **Words that matter.** A word calls for a reply if it's common in that reply's questions and rare in the others'. `/mind` shows them.
 - **Habits.** A courtesy that's heard twice gets attached to whichever word best foretells it, even "the". If the commonest is heard three times, and in half of the lessons, it becomes policy.
 - **Handover.** Visitors ask your questions, with their subjects swapped or two run together. The successor hears three conversations for every two lessons of yours, or as many as you set by `/demos`, and that's all it has to go on.
@@ -39,5 +39,6 @@ The numbers are those of the rules in NOTES.md. The proofs cover every call that
 5. **The correction.** Proved: it goes to the robot that you're talking to, and a second one is refused until you take it back. That robot gives its reply to its question, whatever else it learns. Giving it or taking it back changes no earlier robot. Only tested: that it reaches the next robot, and that taking it back restores the later ones.
 6. **Chatting.** Proved: only teaching, `/samples`, `/forget`, `/correct`, `/uncorrect`, `/demos` and `/reroll` can change a robot. `/train` adds robots, and leaves the others as they were. A reply depends on nothing that was said in earlier chat, and a command that the game refuses changes nothing.
 7. **No snowballing.** Proved: in any generation, a sentence is at most 20 words longer than twice the longest question or sentence that you typed. Only tested: how many sentences a reply has.
+8. **Swapping a subject.** Only tested, on generated lessons with three subjects in any arrangement.
 
 Also only tested: turning a typed line into a command; which spellings count as the same word, what counts as punctuation, and which marks end a sentence; which blanks, rules and habits a robot finds; that a robot with lessons has a reply to your new question; that the reply on the screen is the chosen robot's, and the rest of what's printed; and that the game doesn't crash. That a robot with lessons has something to demonstrate is checked on every call.

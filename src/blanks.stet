@@ -7,6 +7,9 @@ pub data Span { start: Size, end: Size } where start < end
 // The words at `said` in a reply's sentence are the ones at `asked` in its question.
 pub data Blank { asked: Span, said: Span }
 
+// For a blank's words in a lesson's question, the words that replace them in another question.
+pub type Swaps = Map<Span, Span>
+
 // Blanks can lengthen a sentence until it has this many more words than the question.
 pub const room_beyond_question = 20
 
@@ -56,7 +59,7 @@ fn copy_from(
   blank
 }
 
-fn one_word(at: Size) -> Span { Span { start: at, end: at + 1 } }
+pub fn one_word(at: Size) -> Span { Span { start: at, end: at + 1 } }
 fn Span.longer(self) -> Span { Span { ..self, end: @end + 1 } }
 fn Span.last_words(self, count: Int) -> Span { Span { ..self, start: max(@start, @end - count) } }
 pub fn Span.size(self) -> Int { @end - @start }
@@ -78,20 +81,28 @@ pub fn pattern(sentence: Sentence, blanks: [Blank]) -> Text {
 }
 
 // Rewrites a sentence that answered `original` so that it answers `question`. A blank that nothing
-// fits keeps its old words, which is how one visitor's name ends up being said to everybody.
+// fits keeps its old words, which is how one visitor's name ends up being said to everybody. If
+// there are `swaps`, they say which blanks change. Otherwise it has to guess.
 pub fn fill(
   sentence: Sentence,
   blanks: [Blank],
   original: Question,
   question: Question,
+  swaps: Swaps,
 ) -> Sentence {
   claim every word in result { occurs_in(word, sentence) or occurs_in(word, question) }
   claim result.size <= max(sentence.size, question.size + room_beyond_question)
 
+  fillers = if swaps.is_empty() {
+    guess_fillers(blanks, original, question)
+  } else {
+    swapped_fillers(sentence, blanks, question, swaps)
+  }
+
   // Without a limit, a phrase that's part of its own filler would grow at every handover.
   longest = max(sentence.size, question.size + room_beyond_question)
   var filled = List<Word>(), done = 0
-  for (said, offered) in choose_fillers(blanks, original, question) {
+  for (said, offered) in fillers {
     spare = longest - (filled.size + sentence.size - done)
     filler = offered.last_words(said.size() + spare)
     filled.extend(sentence[done..said.start])
@@ -131,9 +142,29 @@ pub fn is_name(text: [Word], span: Span) -> Bool {
   text[span.start].is_capitalized() and not starts_sentence(text, span.start)
 }
 
-// Pairs a blank's place in its sentence with the words of `question` that go there. A run of words
-// is only offered to the blanks that it fits best, so that it doesn't fill them all.
-fn choose_fillers(blanks: [Blank], original: Question, question: Question) -> List<(Span, Span)> {
+// Pairs a blank's place in its sentence with the words of `question` that go there.
+fn swapped_fillers(
+  sentence: Sentence,
+  blanks: [Blank],
+  question: Question,
+  swaps: Swaps,
+) -> List<(Span, Span)> {
+  blanks.filter_map(blank => {
+    new = try swaps.get(blank.asked)
+
+    // "A coffee, please" mustn't get "Here is your a coffee."
+    has_two_determiners = new.start == 0
+      and new.size() > 1
+      and question[0].is_determiner()
+      and sentence.get(blank.said.start - 1) is some(previous)
+      and previous.is_determiner()
+    (blank.said, if has_two_determiners { new.last_words(new.size() - 1) } else { new })
+  })
+}
+
+// The same, for any other question. A run of words is only offered to the blanks that it fits best,
+// so that it doesn't fill them all.
+fn guess_fillers(blanks: [Blank], original: Question, question: Question) -> List<(Span, Span)> {
   var frame = Set.of(words.keys(original))
   for blank in blanks {
     for word in original[blank.asked.start..blank.asked.end] { _ = frame.swap_remove(word.key) }

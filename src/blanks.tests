@@ -1,4 +1,5 @@
 import ./helpers { lessons_in }
+import ./swaps
 
 fn pattern_of(taught: Str, fixed: List<Text> = []) -> Text {
   lesson = lessons_in(taught)[0]
@@ -8,7 +9,9 @@ fn pattern_of(taught: Str, fixed: List<Text> = []) -> Text {
 fn refill(taught: Str, question: Str) -> Text {
   lesson = lessons_in(taught)[0]
   found = find(lesson.question, lesson.reply[0], Set())
-  words.show(fill(lesson.reply[0], found, lesson.question, words.parse(question)))
+  asked = words.parse(question)
+  swapped = swaps.find(lesson.question, found, asked)
+  words.show(fill(lesson.reply[0], found, lesson.question, asked, swapped))
 }
 
 const parcel = "I have a parcel for Dr. Lee. => I will take the parcel to Dr. Lee!"
@@ -81,4 +84,46 @@ test "a phrase that's copied whole is one blank, whatever else the question has"
   expect found.map(blank => blank.said) == [Span { start: 2, end: 2 + copied.size }]
   asked = found[0].asked
   expect words.keys(question[asked.start..asked.end]).join(" ") == phrase(copied)
+}
+
+const cafe = "Is the cafe open? => Yes, the cafe is open."
+const visit = "I am here to see Tom. => Tom will be right down."
+
+test "a swapped subject is copied whole, with its little words" {
+  expect refill(cafe, "is the room for guests open ?") == "Yes, the room for guests is open."
+  expect refill(visit, "I am here to see the head of sales")
+    == "The head of sales will be right down."
+  expect refill(visit, "I am here to see Marks & Co") == "Marks & Co will be right down."
+  expect refill("Tea, please => Here is your tea.", "A cup of soup, please")
+    == "Here is your cup of soup."
+}
+
+test "little words alone, or words that run on, aren't a subject" {
+  expect refill("Can Tom come? => Tom is welcome.", each("Can he come?", "Can I come?"))
+    == "Tom is welcome."
+  for more in [" please", " at two", ", thanks", ". Thanks"] {
+    expect refill(visit, "I am here to see Sam{more}") == "Sam will be right down."
+  }
+}
+
+test "a word that's added between two blanks goes with the first that it can end" {
+  expect refill(cafe, "Is the cafe bar open?") == "Yes, the cafe bar is open."
+  expect refill("Is Tom free today? => Tom is free.", "Is Tom not free today?")
+    == "Tom is not free."
+}
+
+test "blanks that overlap are swapped together" {
+  taught = "Is Dr Lee in? => Dr Lee is out, but Lee is due."
+  expect refill(taught, "Is Dr Wu in?") == "Dr Wu is out, but Wu is due."
+  expect refill(taught, "Is Sam in?") == "Sam is out, but Lee is due."
+}
+
+test "a subject that's cut short at its punctuation still reads back" {
+  taught = lessons_in("Any tea? => No (tea){" so".repeat(21)}")[0]
+  found = find(taught.question, taught.reply[0], Set())
+  asked = words.parse("Any fish & chips?")
+  filled =
+    fill(taught.reply[0], found, taught.question, asked, swaps.find(taught.question, found, asked))
+  expect words.show(filled).starts_with("No & chips) so")
+  expect words.parse(words.show(filled)) == filled
 }

@@ -3,6 +3,7 @@ import ./blanks { Blank }
 import ./habits { Habit, Trigger }
 import ./lessons { Lesson, Place }
 import ./rules { Match, Rule }
+import ./swaps
 import ./words { Question, Sentence, occurs_in }
 
 pub type Robot {
@@ -94,6 +95,9 @@ fn Robot.improvise(self, question: Question) -> List<Remark> {
   claim words.breaks_show(sentences_of(result))
 
   best = rules.best_match(@rules, question) else return []
+  original = @lessons[best.example.lesson].question
+  swapped = swaps.find(original, best.example.blanks(), question)
+
   var remarks = List<Remark>()
   for intention in plan_reply(best, @habits, question) {
     invariant every remark in remarks {
@@ -104,7 +108,8 @@ fn Robot.improvise(self, question: Question) -> List<Remark> {
 
     lesson = @lessons[intention.source.lesson]
     template = lesson.reply[intention.source.sentence]
-    sentence = words.unbroken(blanks.fill(template, intention.blanks, lesson.question, question))
+    sentence =
+      words.unbroken(blanks.fill(template, intention.blanks, lesson.question, question, swapped))
 
     // A listener has only the punctuation to tell it where a sentence ends.
     if edit remarks.last() is some(previous) {

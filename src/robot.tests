@@ -158,6 +158,11 @@ test "swapping one subject in a lesson's question swaps just that subject in its
   for slot in [form.lead] + form.mentions.map(((_, each_slot)) => each_slot) {
     var swapped = copy subjects
     swapped[Int(slot)] = new_subject.map(part => part.text).join(" ")
-    expect reply(taught, form.question(swapped)) == form.reply(swapped)
+    question = form.question(swapped)
+    wanted = form.reply(swapped)
+    has_room = wanted.split('.')
+      .all(sentence => { sentence.words().count() <= question.words().count() + 20 })
+
+    expect (reply(taught, question) == wanted) == has_room
   }
 }

@@ -45,6 +45,7 @@ pub fn find(lessons: [Lesson]) -> List<Rule> {
 
 pub fn Example.pattern(self) -> Text { @templates[@main].pattern }
 pub fn Example.patterns(self) -> List<Text> { @templates.map(template => template.pattern) }
+pub fn Example.blanks(self) -> List<Blank> { @templates.flat_map(template => template.blanks) }
 
 fn templates(lesson: Lesson, fixed: Set<Text>) -> List<Template> {
   lesson.reply.map(sentence => {

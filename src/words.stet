@@ -69,6 +69,11 @@ pub fn Word.is_little(self) -> Bool { @key.is_empty() or little_words.has(@key) 
 
 pub fn Word.is_determiner(self) -> Bool { determiners.has(@key) }
 
+// Whether it's one of the little words that a phrase can have, as in "the head of sales".
+pub fn Word.can_join_phrase(self) -> Bool {
+  @is_determiner() or @key == "of" or @key == "and" or @text() == "&"
+}
+
 pub fn Word.is_capitalized(self) -> Bool {
   @spelling.chars.first() is some(first) and unicode.is_upper(first)
 }
@@ -96,7 +101,8 @@ fn Word.recased(self, take spelling: Text) -> Word {
 pub fn Word.punctuated(self, opening: Str, closing: Str) -> Word {
   proved require is_all_punctuation(opening) and is_all_punctuation(closing)
 
-  Word { ..self, opening, closing }
+  // Punctuation that stands alone is all closing, and would read back that way.
+  Word { ..self, opening: if @spelling.is_empty() { "" } else { opening }, closing }
 }
 
 // Whether punctuation, such as a comma, separates this word from the next.
@@ -113,12 +119,12 @@ fn Word.is_abbreviation(self) -> Bool {
 
 fn has_sentence_mark(closing: Str) -> Bool { sentence_marks.any(mark => closing.contains(mark)) }
 
-fn has_pause_mark(closing: Str) -> Bool { pause_marks.any(mark => closing.contains(mark)) }
+pub fn Word.has_pause(self) -> Bool { pause_marks.any(mark => @closing.contains(mark)) }
 
 // An abbreviation's full stop doesn't end a sentence, except as in "We close at 5 p.m. Goodbye."
 pub fn Word.ends_sentence_before(self, next: Word) -> Bool {
   if not @is_abbreviation() { return has_sentence_mark(@closing) }
-  times_of_day.has(@key) and next.is_capitalized() and not has_pause_mark(@closing)
+  times_of_day.has(@key) and next.is_capitalized() and not @has_pause()
 }
 
 pub fn parse(text: Str) -> List<Word> { unicode.words(text).map(token => Word(token)) }
