@@ -267,3 +267,10 @@ test "any text can be a lesson and a question" (question: Text, reply: Text, ask
 
   expect game.run(:explain(none)).any(line => line.starts_with("  Your lesson "))
 }
+
+const too_many = "That's too many. The successors can overhear 50,000 conversations in all."
+
+test "a mistyped number is refused" {
+  expect last_output("/demos 10000000") == too_many
+  expect last_output("Hi => Hello.\n/train 2\n/demos 25001") == too_many
+}
