@@ -50,6 +50,9 @@ pub fn Plan.given_to(self, generation: Int) -> List<Lesson> {
 // two lessons, so that about one lesson in five is missed each time, however many there are.
 pub fn Plan.limit(self) -> Int { @demonstrations else (3 * @taught.size).ceil_div(2) }
 
+// The successors can be allowed this many conversations in all, since each is kept in memory.
+pub const max_conversations = 50_000
+
 // The corrected robot always shows off its correction. This is the chance that a later robot is
 // asked the same question.
 const correction_chance = 0.75
@@ -94,6 +97,9 @@ pub type Lineage { pub readonly plan: Plan, pub readonly generations: List<Gener
     @generations[at].overheard(@generations[at - 1].robot)
       and @generations[at].heard.size <= max(@plan.limit(), 0)
   }
+
+  // However the line came about, it's small enough to keep.
+  claim (@generations.size - 1) * @plan.limit() <= max_conversations
 
   // No lesson comes after the correction, so none can overrule it.
   claim if @plan.correction is some(given) and given.generation < @generations.size {

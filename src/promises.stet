@@ -123,6 +123,22 @@ proof fn learned_sentences_are_short(line: Lineage, generation: Size, place: Pla
   }
 }
 
+// Whatever the player has typed, the successors have overheard at most 50,000 conversations in all.
+pub proof fn conversations_are_limited(line: Lineage) {
+  claim line.generations.sum(generation => generation.heard.size) <= 50_000
+
+  first_conversations_are_limited(line, line.generations.size)
+}
+
+proof fn first_conversations_are_limited(line: Lineage, count: Size) {
+  require 1 <= count <= line.generations.size
+  claim line.generations[..count].sum(generation => generation.heard.size)
+    <= (count - 1) * max(line.plan.limit(), 0)
+  decreases count
+
+  if count > 1 { first_conversations_are_limited(line, count - 1) }
+}
+
 // The corrected robot gives the correction's reply to its question, whatever else it has learned.
 pub proof fn correction_is_obeyed(line: Lineage, question: Question) {
   claim if line.plan.correction is some(given)
