@@ -5,7 +5,6 @@
 - **Where does a new phrase end, if it ends the question?** Here "see the head of sales" is one phrase, but "see Sam at two" isn't, so that Sam is the one who'll be right down. The price is that "see the man in black" is cut to "man".
 - **Is a sign such as the one in "-1" or "C#" part of its word?** Here it's punctuation. So lessons about "floor -1" and "floor 1" conflict, and "No C# here." can become "No Java# here."
 - **Should initials and other abbreviations end a sentence?** Here they do, since "Mr. J. Smith" looks like "Gate B. Hurry." So "Mr. J." can become a courtesy.
-- **Should `/train` and `/demos` have an upper limit?** Here they have none. With the samples, 10,000 generations take about 2 GB, and a number that's mistyped far larger uses up the memory and loses the game.
 - **Is an overruled reply "lost"?** Here `/history` says so at the next handover, though the robot had already stopped saying it.
 
 ## Rules that must always hold
@@ -17,6 +16,7 @@
 6. Chatting with a robot, or looking into it, teaches it nothing. Training a successor changes no existing robot.
 7. Replies don't snowball. However many generations there are, no sentence is more than 20 words longer than twice the longest question or sentence that I typed.
 8. Swapping one subject in a lesson's question swaps just that subject in its reply, whenever the robot answers from that lesson and has room. A subject is the words of one blank.
+9. The successors never overhear more than 50,000 conversations in all, and a refused line changes nothing.
 
 ## Other rules
 - Visitors ask variations of the player's questions, whatever the robots have forgotten. So a robot has to bluff in front of its successor.
@@ -36,6 +36,7 @@
 - Blanks can lengthen a sentence until it's 20 words longer than the question. Past that, a blank takes just the last words of what it's offered, down to as many as it had. Below that, subjects that share a word can stutter, as in "the big big meeting room".
 - A robot that recognizes no word uses the kind of reply that it heard most. A blank that nothing fits keeps its old words.
 - Teaching, `/forget`, `/demos`, `/reroll`, `/correct` and `/uncorrect` retrain all of the successors. Lessons always go to Robot 1, whichever robot the player is talking to.
+- A `/train`, `/demos`, `/samples` or lesson is refused if the number of successors times the conversations that each is allowed would pass 50,000, even if they have nobody to overhear. So is `/demos` above 50,000. Any other refusal comes first.
 - `/samples` skips any question that the player has already taught.
 - There's one correction in all, and not one for each robot. The player may take it back and spend it somewhere else.
 - A correction isn't passed on while Robot 1 has no lessons, since there are no visitors. `/train` is refused, and any successors hear nothing.

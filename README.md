@@ -22,7 +22,7 @@ Robot 6 will tell you "The toilet is down the hall. Mind the goose. Sign here.",
 - **Blanks.** Words that a reply copies from its question become a blank, as in "The ___ is down the hall." If different questions for that reply all have the same word, it stops being a blank. Ask a lesson's question with a new name or phrase in place of one blank's words, and just that blank changes. For any other question, the robot guesses which words go where.
 - **Words that matter.** A word calls for a reply if it's common in that reply's questions and rare in the others'. `/mind` shows them.
 - **Habits.** A courtesy that's heard twice gets attached to whichever word best foretells it, even "the". If the commonest is heard three times, and in half of the lessons, it becomes policy.
-- **Handover.** Visitors ask your questions, with their subjects swapped or two run together. The successor hears three conversations for every two lessons of yours, or as many as you set by `/demos`, and that's all it has to go on.
+- **Handover.** Visitors ask your questions, with their subjects swapped or two run together. The successor hears three conversations for every two lessons of yours, or as many as you set by `/demos`, and that's all it has to go on. The successors can overhear 50,000 conversations in all, and a line that would allow them more is refused.
 
 ## What's checked
 The numbers are those of the rules in NOTES.md. The proofs cover every call that returns. They start from a command that has been parsed, and mostly end at the list of words that's to be printed.
@@ -40,5 +40,6 @@ The numbers are those of the rules in NOTES.md. The proofs cover every call that
 6. **Chatting.** Proved: only teaching, `/samples`, `/forget`, `/correct`, `/uncorrect`, `/demos` and `/reroll` can change a robot. `/train` adds robots, and leaves the others as they were. A reply depends on nothing that was said in earlier chat, and a command that the game refuses changes nothing.
 7. **No snowballing.** Proved: in any generation, a sentence is at most 20 words longer than twice the longest question or sentence that you typed. Only tested: how many sentences a reply has.
 8. **Swapping a subject.** Only tested, on generated lessons with three subjects in any arrangement.
+9. **The limit.** Proved: the successors have never overheard more than 50,000 conversations in all. A lesson, `/samples`, `/demos`, or a `/train` with something to pass on is refused exactly when it would allow more, or when it's `/demos` above 50,000. A refused command changes nothing. Only tested: the refusal's wording.
 
 Also only tested: turning a typed line into a command; which spellings count as the same word, what counts as punctuation, and which marks end a sentence; which blanks, rules and habits a robot finds; that a robot with lessons has a reply to your new question; that the reply on the screen is the chosen robot's, and the rest of what's printed; and that the game doesn't crash. That a robot with lessons has something to demonstrate is checked on every call.

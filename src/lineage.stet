@@ -150,7 +150,13 @@ pub spec fn Lineage.continues(self, earlier: Lineage) -> Bool {
   @plan == earlier.plan and @shares_robots(earlier, earlier.generations.size)
 }
 
+// Whether the line would be within the limit under `plan`, with `added` more successors.
+pub fn Lineage.has_room(self, plan: Plan, added: Int = 0) -> Bool {
+  (i128(@generations.size - 1) + added) * plan.limit() <= max_conversations
+}
+
 pub fn Lineage.add_successor(edit self) {
+  proved require @has_room(@plan, 1)
   claim @continues(old self) and @generations.size == old @generations.size + 1
 
   teacher = @generations[@generations.size - 1].robot
@@ -165,6 +171,7 @@ pub fn Lineage.add_successor(edit self) {
 
 // Trains the same number of robots again, from the first, under a new plan.
 pub fn Lineage.retrain(edit self, take plan: Plan) {
+  proved require @has_room(plan)
   claim @plan == old plan and @generations.size == old @generations.size
 
   var line = Lineage(plan)

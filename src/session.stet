@@ -3,7 +3,7 @@ import ./commands { Command, Positive, Refusal }
 import ./explaining
 import ./history
 import ./lessons { Lesson }
-import ./lineage { Correction, Lineage, Plan }
+import ./lineage { Correction, Lineage, Plan, max_conversations }
 import ./promises
 import ./reports
 import ./samples
@@ -55,18 +55,24 @@ pub fn Session.run(edit self, take command: Command) -> List<Text> {
   // Training adds robots, and leaves the others as they were.
   claim if old command is :train(_) { @line.continues(old @line) }
   claim if old command is :train(count) and not (old @line.plan.taught).is_empty() {
-    succeeds and @line.generations.size == old @line.generations.size + count
+    succeeds == are_allowed(old @line.generations.size - 1 + count, old @line.plan.limit())
+      and if succeeds { @line.generations.size == old @line.generations.size + count }
   }
 
   // The first robot's lessons are those that the player has taught, and hasn't taken back.
-  claim if old command is :teach(_) | :teach_samples { succeeds }
+  claim if old command is :teach(_) { succeeds == can_learn(old @line, 1) }
+  claim if old command is :teach_samples {
+    succeeds == can_learn(old @line, new_samples(old @line.plan.taught).size)
+  }
+
   claim if succeeds {
     is_taught_by(old command, old @line.plan.taught, @line.plan.taught)
   }
 
   // The limit on conversations is the last one that the player set.
   claim if old command is :set_demonstrations(count) {
-    succeeds and @line.plan.limit() == count
+    succeeds == (count <= 50_000 and are_allowed(old @line.generations.size - 1, count))
+      and if succeeds { @line.plan.limit() == count }
   } else {
     @line.plan.demonstrations == old @line.plan.demonstrations
   }
@@ -108,6 +114,16 @@ pub fn Session.run(edit self, take command: Command) -> List<Text> {
     :help => [commands.help]
     :quit => ["The lobby lights go out."]
   }
+}
+
+spec fn are_allowed(successors: Int, conversations_each: Int) -> Bool {
+  successors * conversations_each <= 50_000
+}
+
+// More lessons mean more conversations, unless the player has set their number.
+spec fn can_learn(line: Lineage, added: Int) -> Bool {
+  usual = (3 * (line.plan.taught.size + added)).ceil_div(2)
+  are_allowed(line.generations.size - 1, line.plan.demonstrations else usual)
 }
 
 spec fn is_taught_by(command: Command, before: [Lesson], after: [Lesson]) -> Bool {
@@ -165,12 +181,15 @@ fn Session.teach(edit self, take lesson: Lesson) -> List<Text> {
   lines + @adopt(Plan { ..@line.plan, taught: taught + [lesson] })
 }
 
-// A sample never overrules a lesson that the player has given.
 fn Session.teach_samples(edit self) -> List<Text> {
   taught = @line.plan.taught
-  added = samples.all().filter(sample => not taught.any(lesson => lesson.is_about(sample.question)))
-  notice = @adopt(Plan { ..@line.plan, taught: taught + added })
+  notice = @adopt(Plan { ..@line.plan, taught: taught + new_samples(taught) })
   reports.lessons_of(@line, 0) + notice
+}
+
+// A sample never overrules a lesson that the player has given.
+fn new_samples(taught: [Lesson]) -> List<Lesson> {
+  samples.all().filter(sample => not taught.any(lesson => lesson.is_about(sample.question)))
 }
 
 fn Session.forget(edit self, number: Positive) -> List<Text> {
@@ -226,6 +245,7 @@ fn Session.uncorrect(edit self) -> List<Text> {
 }
 
 fn Session.set_demonstrations(edit self, count: Positive) -> List<Text> {
+  if count > max_conversations { fail too_many_conversations() }
   ["Each successor overhears {count.with_noun("conversation", "conversations")}."]
     + @adopt(Plan { ..@line.plan, demonstrations: count })
 }
@@ -239,6 +259,7 @@ fn Session.reroll(edit self) -> List<Text> {
 fn Session.adopt(edit self, take plan: Plan) -> List<Text> {
   proved require plan.correction is none or plan.correction == @line.plan.correction
 
+  if not @line.has_room(plan) { fail too_many_conversations() }
   @line.retrain(plan)
   if @line.generations.size == 1 { return [] }
   ["The successors are trained again. You're talking to {reports.name(@current)}."]
@@ -249,6 +270,8 @@ fn Session.train(edit self, count: Positive) -> List<Text> {
     fail Refusal { message: "Robot 1 has nothing to pass on. Teach it first, or type /samples." }
   }
 
+  if not @line.has_room(@line.plan, count) { fail too_many_conversations() }
+
   first = @line.generations.size
   for added in 0..count {
     invariant @line.continues(old @line) and @line.generations.size == first + added
@@ -258,6 +281,11 @@ fn Session.train(edit self, count: Positive) -> List<Text> {
 
   news = history.tell(@line, first)
   news + @talk_to(@line.generations.size)
+}
+
+fn too_many_conversations() -> Refusal {
+  limit = max_conversations.with_commas()
+  Refusal { message: "That's too many. The successors can overhear {limit} conversations in all." }
 }
 
 fn Session.show_history(self) -> List<Text> {

@@ -1,0 +1,59 @@
+#!/bin/sh
+# Plays games that reach the limit of 50,000 conversations.
+set -e
+
+too_many="That's too many. The successors can overhear 50,000 conversations in all."
+
+"$PROGRAM" > out <<END
+/train 100000
+Hi => Hello.
+/train 25001
+/train 9223372036854775807
+/demos 50001
+/demos 25000
+/train 3
+/train 2
+/demos 25001
+/train 1
+/history
+Hi
+END
+tail -n +5 out > replies
+diff - replies <<END
+Robot 1 has nothing to pass on. Teach it first, or type /samples.
+Robot 1 learns lesson 1.
+$too_many
+$too_many
+$too_many
+Each successor overhears 25,000 conversations.
+$too_many
+Robot 2 overhears 25,000 conversations, and replaces Robot 1.
+Robot 3 overhears 25,000 conversations, and replaces Robot 2.
+You're talking to Robot 3.
+$too_many
+$too_many
+Robot 2 overhears 25,000 conversations, and replaces Robot 1.
+Robot 3 overhears 25,000 conversations, and replaces Robot 2.
+Robot 3: Hello.
+END
+
+# A lesson would give each successor a third conversation, and is refused unless /demos rules that out.
+"$PROGRAM" > out <<END
+Hi => Hello.
+/train 25000
+Hi => Go away.
+/samples
+Hi
+/demos 1
+Bye => Farewell.
+END
+tail -n 7 out > replies
+diff - replies <<END
+$too_many
+$too_many
+Robot 25001: Hello.
+Each successor overhears 1 conversation.
+The successors are trained again. You're talking to Robot 25001.
+Robot 1 learns lesson 2.
+The successors are trained again. You're talking to Robot 25001.
+END
