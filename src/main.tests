@@ -115,3 +115,42 @@ test "a new subject doesn't take the next blank's words with it" with scenarios 
       """,
   )
 }
+
+test "a name is copied with its initials" with scenarios {
+  expect_game(
+    """
+      I am here to see Tom. => Tom will be right down.
+      I am here to see Mr. A. Smith.
+      I am here to see J. K. Rowling.
+      I am here to see Mr X.
+      """,
+    """
+      Robot 1 learns lesson 1.
+      Robot 1: Mr. A. Smith will be right down.
+      Robot 1: J. K. Rowling will be right down.
+      Robot 1: Mr X will be right down.
+      """,
+  )
+}
+
+test "a title and an initial don't become policy" with scenarios {
+  expect_game(
+    """
+      Who is the boss? => Mr. J. Smith is the boss.
+      Who signs? => Mr. J. Brown signs.
+      Who cleans? => Mr. J. Green cleans.
+      /mind
+      Who is the chef?
+      """,
+    """
+      Robot 1 learns lesson 1.
+      Robot 1 learns lesson 2.
+      Robot 1 learns lesson 3.
+      Robot 1 has worked out:
+        [boss who is the] => Mr. J. Smith is the ___.
+        [signs who] => Mr. J. Brown ___.
+        [cleans who] => Mr. J. Green ___.
+      Robot 1: Mr. J. Smith is the chef.
+      """,
+  )
+}
