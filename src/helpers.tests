@@ -22,6 +22,8 @@ pub table Token | text: Str {
   dash          | "-"
   time          | "p.m."
   bare_title    | "dr"
+  initial       | "A."
+  letter        | "B"
 }
 
 pub type Tokens = List<Token> where it.size <= 6

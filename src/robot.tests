@@ -166,3 +166,37 @@ test "swapping one subject in a lesson's question swaps just that subject in its
     expect (reply(taught, question) == wanted) == has_room
   }
 }
+
+table Initial | text: Str {
+  little      | "A."
+  familiar    | "B."
+  other       | "J."
+}
+
+type Initials = List<Initial> where it.size <= 3
+data Name { has_title: Bool, initials: Initials }
+
+fn Name.text(self, surname: Str) -> Text {
+  title = if @has_title { "Mr. " } else { "" }
+  "{title}{@initials.map(initial => "{initial.text} ").join("")}{surname}"
+}
+
+test "a name is one blank and fills one, whatever its initials" (taught: Name, asked: Name) {
+  old_name = taught.text("Brown")
+  name = asked.text("Smith")
+  lesson = "I have a parcel for {old_name} => {old_name} will be down. Wait for {old_name}!"
+  expect Robot(lessons_in(lesson)).rules.map(rule => rule.pattern) == ["___ will be down."]
+
+  // The first is a swap, and the robot has to guess at the others.
+  for question in ["I have a parcel for {name}.", "Is this for {name}?", "For {name}, a parcel"] {
+    expect reply(lesson, question) == "{name} will be down. Wait for {name}!"
+  }
+}
+
+test "an initial isn't mistaken for another use of its letter" {
+  expect reply("I have a parcel => A. Smith is out.", "I have a cake") == "A. Smith is out."
+  expect reply("Is gate B for Tom? => Tom is out.", "Ask for Mr. B. Smith")
+    == "Mr. B. Smith is out."
+  expect reply("Tea, please => Here is your tea.", each("A. Smith, please", "A. Smith"))
+    == "Here is your A. Smith."
+}

@@ -29,3 +29,7 @@ test "with one lesson there's one question, and with none there are no visitors"
 test "joined questions don't run together" {
   expect questions("hello => hi\nthanks => not at all").has("hello? thanks")
 }
+
+test "a question that ends in a letter isn't joined to the next as an initial" {
+  expect questions("Find Mr X. => No.\nThanks => Not at all.").has("Find Mr X.? Thanks")
+}

@@ -80,3 +80,26 @@ test "a word's punctuation is all that's at either end of it" (text: Text) {
     expect word.opening == opening and word.spelling == spelling and word.closing == closing
   }
 }
+
+test "a letter's full stop ends a sentence unless it's an initial's" {
+  capitals: List<Text> = ["A", "B", "(J", "É", "E\u{301}", "Ж"]
+  for letter in capitals + ["I", "b", "BB", "J.K", "3", "Ⅷ"] {
+    for closing in [".", ".)", ".,", "...", "!"] {
+      for (next, has_capital) in [
+        ("Hurry", true),
+        ("“Hurry”", true),
+        ("hurry", false),
+        ("3", false),
+      ] {
+        is_initial = capitals.has(letter) and closing == "." and has_capital
+        expect split("See {letter}{closing} {next}").size == if is_initial { 1 } else { 2 }
+      }
+    }
+  }
+}
+
+test "a sentence trails off where its last letter would be taken for an initial" {
+  expect one_after_another(each("Go to gate B.", "Go to gate B"), "Hurry")
+    == "Go to gate B... Hurry"
+  expect one_after_another("Go to gate B", "hurry") == "Go to gate B. hurry"
+}
