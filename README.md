@@ -24,6 +24,8 @@ Robot 6 will tell you "The toilet is down the hall. Mind the goose. Sign here.",
 - **Habits.** A courtesy that's heard twice gets attached to whichever word best foretells it, even "the". If the commonest is heard three times, and in half of the lessons, it becomes policy.
 - **Handover.** Visitors ask your questions, with their subjects swapped or two run together. The successor hears three conversations for every two lessons of yours, or as many as you set by `/demos`, and that's all it has to go on. The successors can overhear 50,000 conversations in all, and a line that would allow them more is refused.
 
+A single capital and a full stop, other than "I.", is an initial if the next word starts with a capital, and it ends neither a sentence nor a name. That keeps "Mr. A. Smith" whole, but it has limits. "Go to gate B. Hurry." counts as one sentence, and a robot that adds a sentence after "gate B." trails off with "...", as it does after "St." Initials need a space between them, so "J.K." still ends a sentence.
+
 ## What's checked
 The numbers are those of the rules in NOTES.md. The proofs cover every call that returns. They start from a command that has been parsed, and mostly end at the list of words that's to be printed.
 

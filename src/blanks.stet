@@ -16,11 +16,13 @@ pub const room_beyond_question = 20
 // Returns the blanks from left to right. Words whose keys are `fixed` aren't taken for copies.
 pub fn find(question: Question, sentence: Sentence, fixed: Set<Text>) -> List<Blank> {
   var positions = Map<Text, List<Size>>()
-  for at, word in question { positions.get_or_insert(word.key, []).push(at) }
+  for at, word in question {
+    if can_be_copy(question, at, fixed) { positions.get_or_insert(word.key, []).push(at) }
+  }
 
   var found = List<Blank>(), done = 0
   for at, word in sentence {
-    if at < done or not can_be_copy(word, fixed) { continue }
+    if at < done or not can_be_copy(sentence, at, fixed) { continue }
     starts = positions.get(word.key) else continue
 
     // A word that's asked twice was copied from wherever the most words after it were.
@@ -36,8 +38,8 @@ pub fn find(question: Question, sentence: Sentence, fixed: Set<Text>) -> List<Bl
   found
 }
 
-fn can_be_copy(word: Word, fixed: Set<Text>) -> Bool {
-  not word.is_little() and not fixed.has(word.key)
+fn can_be_copy(text: [Word], at: Size, fixed: Set<Text>) -> Bool {
+  not words.is_little(text, at) and not fixed.has(text[at].key)
 }
 
 // The blank that starts at these two words, and goes on for as long as the sentence is copying.
@@ -51,8 +53,8 @@ fn copy_from(
   var blank = Blank { asked: one_word(asked), said: one_word(said) }
   while sentence.get(blank.said.end) is some(next)
       and question.get(blank.asked.end)?.key == next.key
-      and can_be_copy(next, fixed)
-      and not sentence[blank.said.end - 1].ends_phrase() {
+      and can_be_copy(sentence, blank.said.end, fixed)
+      and not sentence[blank.said.end - 1].ends_phrase_before(next) {
     blank = Blank { asked: blank.asked.longer(), said: blank.said.longer() }
   }
 
@@ -124,7 +126,9 @@ pub fn transplant(source: [Word], from: Span, target: [Word], into: Span) -> Lis
   replaced = target[into.start]
   if starts_sentence(target, into.start) and replaced.is_capitalized() {
     moved[0] = moved[0].capitalized()
-  } else if starts_sentence(source, from.start) and not replaced.is_capitalized() {
+  } else if starts_sentence(source, from.start)
+      and not replaced.is_capitalized()
+      and not words.is_initial(source, from.start) {
     moved[0] = moved[0].uncapitalized()
   }
 
@@ -156,6 +160,7 @@ fn swapped_fillers(
     has_two_determiners = new.start == 0
       and new.size() > 1
       and question[0].is_determiner()
+      and not words.is_initial(question, 0)
       and sentence.get(blank.said.start - 1) is some(previous)
       and previous.is_determiner()
     (blank.said, if has_two_determiners { new.last_words(new.size() - 1) } else { new })
@@ -165,7 +170,11 @@ fn swapped_fillers(
 // The same, for any other question. A run of words is only offered to the blanks that it fits best,
 // so that it doesn't fill them all.
 fn guess_fillers(blanks: [Blank], original: Question, question: Question) -> List<(Span, Span)> {
-  var frame = Set.of(words.keys(original))
+  var frame = Set<Text>()
+  for at, word in original {
+    if not words.is_little(original, at) { frame.add(word.key) }
+  }
+
   for blank in blanks {
     for word in original[blank.asked.start..blank.asked.end] { _ = frame.swap_remove(word.key) }
   }
@@ -185,10 +194,16 @@ fn guess_fillers(blanks: [Blank], original: Question, question: Question) -> Lis
 fn unfamiliar_runs(question: Question, familiar: Set<Text>) -> List<Span> {
   var runs = List<Span>()
   for at, word in question {
-    if word.is_little() or familiar.has(word.key) { continue }
-    if edit runs.last() is some(last) and last.end == at and goes_with_previous(question, at) {
+    if words.is_little(question, at) { continue }
+
+    // Even a familiar letter doesn't end a name that it's an initial in.
+    is_new = not familiar.has(word.key)
+    if edit runs.last() is some(last)
+        and last.end == at
+        and goes_with_previous(question, at)
+        and (is_new or words.is_initial(question, at)) {
       last = last.longer()
-    } else {
+    } else if is_new {
       runs.push(one_word(at))
     }
   }
@@ -199,7 +214,8 @@ fn unfamiliar_runs(question: Question, familiar: Set<Text>) -> List<Span> {
 // A name starts a run of its own, so "see Sam" is two.
 fn goes_with_previous(question: Question, at: Size) -> Bool {
   previous = question[at - 1]
-  not previous.ends_phrase() and (previous.is_capitalized() or not question[at].is_capitalized())
+  not previous.ends_phrase_before(question[at])
+    and (previous.is_capitalized() or not question[at].is_capitalized())
 }
 
 // How much `run` looks like the words that were copied before. It's 0 if there's no likeness.
@@ -218,11 +234,11 @@ fn fit(original: Question, copied: Span, question: Question, run: Span) -> Int {
 
 // These two return none at the edge of a phrase.
 fn key_before(text: [Word], span: Span) -> Text? {
-  if span.start == 0 or text[span.start - 1].ends_phrase() { return none }
+  if span.start == 0 or text[span.start - 1].ends_phrase_before(text[span.start]) { return none }
   text[span.start - 1].key
 }
 
 fn key_after(text: [Word], span: Span) -> Text? {
-  if span.end == text.size or text[span.end - 1].ends_phrase() { return none }
+  if span.end == text.size or text[span.end - 1].ends_phrase_before(text[span.end]) { return none }
   text[span.end].key
 }

@@ -113,7 +113,8 @@ fn weigh_cues(
     for at, word in lessons[example.lesson].question {
       if word.key.is_empty() or not seen.add(word.key) { continue }
       is_copied = example.templates[example.main].blanks.any(blank => blank.asked.has(at))
-      weight = if word.is_little() { little_weight } else if is_copied { blank_weight } else { 1.0 }
+      is_little = words.is_little(lessons[example.lesson].question, at)
+      weight = if is_little { little_weight } else if is_copied { blank_weight } else { 1.0 }
       rivals = rules_with_key.get(word.key) else panic("every key is counted")
       cues.get_or_insert(word.key, 0.0) += weight / F64(group.size) / F64(rivals)
     }

@@ -63,6 +63,6 @@ fn is_subject(question: Question, span: Span, is_enclosed: Bool) -> Bool {
 
 // A little word does if it's written as a name, as "May" is in "Is May free?"
 fn says_something(question: Question, at: Size) -> Bool {
-  not question[at].is_little()
+  not words.is_little(question, at)
     or (blanks.is_name(question, blanks.one_word(at)) and question[at].key != "i")
 }

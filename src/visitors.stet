@@ -2,7 +2,7 @@
 import random { Rng }
 import ./blanks { Span }
 import ./lessons { Lesson }
-import ./words { Question, occurs_in }
+import ./words { Question, Word, occurs_in }
 
 pub data Visit { question: Question, basis: Basis }
 
@@ -59,7 +59,8 @@ fn draw_one(taught: [Lesson], all_subjects: [Subject], edit rng: Rng) -> Visit {
 
   other = rng.below(taught.size)
   if other != lesson and rng.chance(join_chance) {
-    question = finished(taught[lesson].question) + taught[other].question
+    second = taught[other].question
+    question = finished(taught[lesson].question, second[0]) + second
     return Visit { question, basis: :joined(lesson, other) }
   }
 
@@ -67,11 +68,11 @@ fn draw_one(taught: [Lesson], all_subjects: [Subject], edit rng: Rng) -> Visit {
 }
 
 // Adds a question mark if there's nothing to keep this question's words apart from the next one's.
-fn finished(take question: Question) -> Question {
+fn finished(take question: Question, next: Word) -> Question {
   claim every word in result { occurs_in(word, old question) }
   claim result.size == old question.size
 
-  if edit question.last() is some(last) and not last.ends_phrase() {
+  if edit question.last() is some(last) and not last.ends_phrase_before(next) {
     last = last.punctuated(last.opening, "{last.closing}?")
   }
 

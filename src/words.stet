@@ -35,6 +35,9 @@ fn split_list(list: Str) -> List<Text> { list.words().map(word => "{word}") }
 // Symbols, such as the + in C++ or an emoji, are part of a word.
 fn is_punctuation(c: Char) -> Bool { unicode.category(c).label.starts_with("P") }
 
+// An accent may be typed as a character of its own, after its letter.
+fn is_accent(c: Char) -> Bool { unicode.category(c).label.starts_with("M") }
+
 pub spec fn is_all_punctuation(text: Str) -> Bool {
   every c in text.chars { is_punctuation(c) }
 }
@@ -65,7 +68,26 @@ fn Word.new(token: Str) -> Word {
 
 pub fn Word.text(self) -> Text { "{@opening}{@spelling}{@closing}" }
 
-pub fn Word.is_little(self) -> Bool { @key.is_empty() or little_words.has(@key) }
+// This depends on the next word too, since the "A." in "A. Smith" isn't a little word.
+pub fn is_little(text: [Word], at: Size) -> Bool {
+  key = text[at].key
+  (key.is_empty() or little_words.has(key)) and not is_initial(text, at)
+}
+
+pub fn is_initial(text: [Word], at: Size) -> Bool {
+  text.get(at + 1) is some(next) and text[at].is_initial_before(next)
+}
+
+fn Word.is_initial_before(self, next: Word) -> Bool {
+  @closing == "." and @spelling != "I" and is_one_capital(@spelling) and next.is_capitalized()
+}
+
+fn is_one_capital(spelling: Str) -> Bool {
+  first = spelling.chars.first() else return false
+  unicode.is_letter(first)
+    and unicode.is_upper(first)
+    and spelling[first.utf8_size()..].chars.all(is_accent)
+}
 
 pub fn Word.is_determiner(self) -> Bool { determiners.has(@key) }
 
@@ -106,8 +128,10 @@ pub fn Word.punctuated(self, opening: Str, closing: Str) -> Word {
 }
 
 // Whether punctuation, such as a comma, separates this word from the next.
-pub fn Word.ends_phrase(self) -> Bool {
-  not @closing.is_empty() and not (@closing == "." and @is_abbreviation())
+pub fn Word.ends_phrase_before(self, next: Word) -> Bool {
+  not @closing.is_empty()
+    and not (@closing == "." and @is_abbreviation())
+    and not @is_initial_before(next)
 }
 
 // Whether its only sentence mark is an abbreviation's full stop, as in "Dr." or "(9 a.m.),"
@@ -121,8 +145,10 @@ fn has_sentence_mark(closing: Str) -> Bool { sentence_marks.any(mark => closing.
 
 pub fn Word.has_pause(self) -> Bool { pause_marks.any(mark => @closing.contains(mark)) }
 
-// An abbreviation's full stop doesn't end a sentence, except as in "We close at 5 p.m. Goodbye."
+// The full stop of an initial or an abbreviation doesn't end a sentence, except as in "We close at
+// 5 p.m. Goodbye."
 pub fn Word.ends_sentence_before(self, next: Word) -> Bool {
+  if @is_initial_before(next) { return false }
   if not @is_abbreviation() { return has_sentence_mark(@closing) }
   times_of_day.has(@key) and next.is_capitalized() and not @has_pause()
 }
@@ -215,7 +241,7 @@ fn Word.without_full_stop(self) -> Word {
 }
 
 // Adds a full stop to a sentence that would otherwise run into `next`. Where a full stop would be
-// taken for an abbreviation's, the sentence trails off instead.
+// taken for an abbreviation's or an initial's, the sentence trails off instead.
 pub fn ended_before(take sentence: Sentence, next: Word) -> Sentence {
   claim result[result.size - 1].ends_sentence_before(next)
   claim is_repunctuated(result, old sentence)
