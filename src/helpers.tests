@@ -24,6 +24,10 @@ pub table Token | text: Str {
   bare_title    | "dr"
   initial       | "A."
   letter        | "B"
+  negative      | "-1"
+  number        | "1#"
+  sharp         | "C#."
+  dashed        | "-cafe"
 }
 
 pub type Tokens = List<Token> where it.size <= 6
@@ -35,3 +39,16 @@ pub fn spoken(tokens: Tokens) -> Text { tokens.map(token => token.text).join(" "
 pub fn lessons_from(exchanges: Exchanges) -> List<Lesson> {
   exchanges.filter_map(((question, reply)) => lessons.parse(spoken(question), spoken(reply)))
 }
+
+// The words of a generated text, worked out without the game's own splitting.
+pub fn plain_words(text: Str) -> List<Text> {
+  text.lower_ascii().words().filter_map(token => {
+    bare = token.trim_chars(marks)
+    if bare.is_empty() { return none }
+    has_minus = bare[0].is_digit() and token.contains("-{bare}")
+    has_sharp = bare[bare.size - 1].is_letter() and token.contains("{bare}#")
+    "{if has_minus { "-" } else { "" }}{bare}{if has_sharp { "#" } else { "" }}"
+  })
+}
+
+const marks = ascii_set(".,!?-#")

@@ -116,3 +116,17 @@ test "a subject that overlaps another doesn't snowball from one robot to the nex
     .flat_map(lesson => lesson.reply)
   expect (sentences.map(sentence => sentence.size).max() else 0) <= 11 + 20
 }
+
+test "a successor is its printed lessons, as initials and signs move between blanks" (seed: Int) {
+  taught = lessons_in("""
+    Is the lift open? => Use the -lift today. Go to gate B
+    Is the 5 open? => Dial 5# now. Go to gate B.
+    Is the C# open? => No C#. J. Smith has it.
+    Is the -1 open? => Try -1. Go to gate B
+    Is Mr X in? => Ask for Mr X
+    Is A. Smith in? => A. Smith is out.
+    """)
+  for generation in five_robots(Plan { taught, seed }).generations {
+    expect twin_of(generation.robot) == generation.robot
+  }
+}

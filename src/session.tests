@@ -1,4 +1,4 @@
-import ./helpers { Tokens, spoken }
+import ./helpers { Tokens, plain_words, spoken }
 
 // Plays the lines in a new game, and returns what the last one prints.
 fn last_output(script: Str) -> Text {
@@ -166,16 +166,6 @@ test "after any moves, each sentence of a reply is traced to the player" (moves:
     if line.starts_with("Where ") { expect lines[at + 1].starts_with("  Your ") }
   }
 }
-
-// The words of a text, worked out without the game's own splitting.
-fn plain_words(text: Str) -> List<Text> {
-  text.lower_ascii()
-    .words()
-    .map(word => "{word.trim_chars(marks)}")
-    .filter(word => not word.is_empty())
-}
-
-const marks = ascii_set(".,!?-")
 
 data Note { question: Text, reply: Text }
 

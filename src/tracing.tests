@@ -1,13 +1,9 @@
-import ./helpers { Exchanges, Tokens, lessons_from, spoken }
+import ./helpers { Exchanges, Tokens, lessons_from, plain_words, spoken }
 import ./lineage { Plan }
 import ./words { Word }
 
 // The words as the player sees them, apart from capitals and punctuation.
-fn plain(text: [Word]) -> Set<Text> {
-  Set.of(words.show(text).lower_ascii().words().map(word => "{word.trim_chars(marks)}"))
-}
-
-const marks = ascii_set(".,!?-")
+fn plain(text: [Word]) -> Set<Text> { Set.of(plain_words(words.show(text))) }
 
 test "every sentence leads back to a lesson, and gains only its askers' words on the way" (
   exchanges: Exchanges,

@@ -103,3 +103,41 @@ test "a sentence trails off where its last letter would be taken for an initial"
     == "Go to gate B... Hurry"
   expect one_after_another("Go to gate B", "hurry") == "Go to gate B. hurry"
 }
+
+const openings: List<Text> = ["", "(", "-", "(-", "--", "-(", "#"]
+const closings: List<Text> = ["", ".", "#", "#.", "##", ".#", "-"]
+
+table Core     | text: Str  | takes_minus: Bool | takes_sharp: Bool {
+  number       | "1"        | true              | false
+  other_script | "٣"        | true              | false
+  letter       | "C"        | false             | true
+  accented     | "E\u{301}" | false             | true
+  both         | "3D"       | true              | true
+  neither      | "B-2"      | false             | false
+  symbol       | "C++"      | false             | false
+}
+
+test "a minus before a digit and a sharp after a letter are in the word, and no other marks are" {
+  for core in Core.all {
+    for opening in openings {
+      for closing in closings {
+        minus: Text = if core.takes_minus and opening.ends_with("-") { "-" } else { "" }
+        sharp: Text = if core.takes_sharp and closing.starts_with("#") { "#" } else { "" }
+        word = Word("{opening}{core.text}{closing}")
+        expect word.spelling == "{minus}{core.text}{sharp}"
+        expect word.text() == "{opening}{core.text}{closing}"
+      }
+    }
+  }
+}
+
+test "no punctuation that a robot puts around a word makes it another word" {
+  for spelling in Core.all.map(core => "{core.text}") + ["-1", "C#"] {
+    for opening in openings {
+      for closing in closings {
+        word = Word(spelling).punctuated(opening, closing)
+        expect word.spelling == spelling and parse(word.text()) == [word]
+      }
+    }
+  }
+}
