@@ -3,11 +3,10 @@
 ## Open questions about the spec
 - **Should a robot do better when a question differs by more than one blank's words?** Here it guesses, as it always has. So "Is the gym open now?" still gets "Yes, the cafe is gym open now." The same goes when the word that changes isn't a blank, as "cafe" isn't in `Is the cafe open? => Yes, it is open.`, or in two lessons that both have it.
 - **Where does a new phrase end, if it ends the question?** Here "see the head of sales" is one phrase, but "see Sam at two" isn't, so that Sam is the one who'll be right down. The price is that "see the man in black" is cut to "man".
-- **Is a sign such as the one in "-1" or "C#" part of its word?** Here it's punctuation. So lessons about "floor -1" and "floor 1" conflict, and "No C# here." can become "No Java# here."
 - **Is an overruled reply "lost"?** Here `/history` says so at the next handover, though the robot had already stopped saying it.
 
 ## Rules that must always hold
-1. A successor knows only the demonstrations that it heard, and my correction if I gave it one. It's the same as a new Robot 1 that's taught its `/lessons` line for line.
+1. A successor knows only the demonstrations that it heard, and my correction if I gave it one. It's the same as a new Robot 1 that's taught its `/lessons` line for line, initials and signs included.
 2. What a successor hears is what the robot before it really says, in no more conversations than the limit.
 3. A robot that's asked a question from its own lessons gives that lesson's reply, unless they conflict.
 4. Every sentence that a robot says can be traced, a generation at a time, to something that I taught. No robot makes up a word.
@@ -28,6 +27,7 @@
 - The full stop of Dr., Mr., Mrs., Ms., Mx., Prof., St., e.g., i.e., a.m. or p.m. doesn't end a sentence, except that of "a.m." or "p.m." before a capital, with no comma, colon or semicolon between.
 - A single capital letter with just a full stop after it, other than "I.", is an initial when the next word starts with a capital. An initial ends neither a sentence nor a name, keeps its capital in a blank, and isn't a little word even if it's "A."
 - A robot shows each sentence break, by punctuating a new reply so that its breaks can be read back. It adds a missing full stop between sentences, or "..." where that would look like an abbreviation's or an initial's, and drops one that a blank has left in mid-sentence.
+- A "-" that starts a word and comes directly before a digit is part of the word, even inside brackets. So is a "#" directly after a letter. A blank drops a "-" or "#" of its own that would become part of the word that fills it.
 - A word that fills a blank takes the blank's capital, unless that would make it another word, as with "ılık".
 - A lesson whose reply differs from the last one to its question still shows in `/lessons`, but plays no part in rules or habits.
 - Sentences that differ only in their final full stops count as one in rules and habits, and `/mind` and `/history` show them with one. Any other difference, even a capital, makes them two.

@@ -127,3 +127,9 @@ test "a subject that's cut short at its punctuation still reads back" {
   expect words.show(filled).starts_with("No & chips) so")
   expect words.parse(words.show(filled)) == filled
 }
+
+test "a blank's own mark doesn't become a sign of the word that fills it" {
+  expect refill("Is lift in? => Use the -lift.", "Is 1 in?") == "Use the 1."
+  expect refill("Is 5 in? => Dial 5#.", "Is Java in?") == "Dial Java."
+  expect refill("Is 5 in? => Dial 5#.", "Is 6 in?") == "Dial 6#."
+}

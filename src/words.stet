@@ -44,6 +44,18 @@ pub spec fn is_all_punctuation(text: Str) -> Bool {
 
 fn key_of(spelling: Str) -> Text { unicode.name_key(spelling).replace("’", "'") }
 
+// A "-" directly before a word's first digit is part of the word, as in "-1".
+fn takes_minus(spelling: Str) -> Bool {
+  spelling.chars.first() is some(first) and unicode.is_digit(first)
+}
+
+// So is a "#" directly after a letter, as in "C#".
+fn takes_sharp(spelling: Str) -> Bool {
+  (bare, _) = unicode.split_suffix_where(spelling, is_accent)
+  (_, letters) = unicode.split_suffix_where(bare, unicode.is_letter)
+  not letters.is_empty()
+}
+
 fn Word.new(token: Str) -> Word {
   claim result.text() == token
 
@@ -53,12 +65,21 @@ fn Word.new(token: Str) -> Word {
     invariant opening.bytes + spelling.bytes + closing.bytes + _rest.bytes == token.bytes
     invariant if spelling.is_empty() { opening.is_empty() }
 
-    if is_punctuation(c) {
+    is_sharp = c == '#' and closing.is_empty() and takes_sharp(spelling)
+    if is_punctuation(c) and not is_sharp {
       closing.push_char(c)
       continue
     }
 
-    if spelling.is_empty() { opening = closing } else { spelling.add(closing) }
+    if not spelling.is_empty() {
+      spelling.add(closing)
+    } else if unicode.is_digit(c) and closing.strip_suffix("-") is some(before_minus) {
+      opening = before_minus
+      spelling = "-"
+    } else {
+      opening = closing
+    }
+
     closing = ""
     spelling.push_char(c)
   }
@@ -120,11 +141,27 @@ fn Word.recased(self, take spelling: Text) -> Word {
   if key_of(spelling) == @key { Word { ..self, spelling } } else { self }
 }
 
+// Leaves out any marks that would read back as something else: a sign that would become part of the
+// word, or an opening for punctuation that stands alone.
 pub fn Word.punctuated(self, opening: Str, closing: Str) -> Word {
   proved require is_all_punctuation(opening) and is_all_punctuation(closing)
 
-  // Punctuation that stands alone is all closing, and would read back that way.
-  Word { ..self, opening: if @spelling.is_empty() { "" } else { opening }, closing }
+  if @spelling.is_empty() { return Word { ..self, opening: "", closing } }
+  Word {
+    ..self,
+    opening: if takes_minus(@spelling) { opening.trim_end_chars("-") } else { opening },
+    closing: if takes_sharp(@spelling) { without_sharps(closing) } else { closing },
+  }
+}
+
+fn without_sharps(closing: Str) -> Str {
+  proved require is_all_punctuation(closing)
+  claim is_all_punctuation(result)
+  claim if not closing.starts_with("#") { result == closing }
+
+  var rest = closing
+  while rest.strip_prefix("#") is some(after) { rest = after }
+  rest
 }
 
 // Whether punctuation, such as a comma, separates this word from the next.
@@ -226,6 +263,8 @@ pub fn unbroken(take sentence: Sentence) -> Sentence {
   claim is_unbroken(result) and is_repunctuated(result, old sentence)
 
   for at in 1..sentence.size {
+    invariant is_unbroken(sentence[..at]) and is_repunctuated(sentence, old sentence)
+
     if sentence[at - 1].ends_sentence_before(sentence[at]) {
       sentence[at - 1] = sentence[at - 1].without_full_stop()
     }
@@ -236,8 +275,11 @@ pub fn unbroken(take sentence: Sentence) -> Sentence {
 
 // Keeps what follows the full stop, such as a comma, if that can't end a sentence itself.
 fn Word.without_full_stop(self) -> Word {
-  rest = @closing.trim_prefix(".")
-  @punctuated(@opening, if has_sentence_mark(rest) { "" } else { rest })
+  claim result.spelling == @spelling and result.key == @key
+  claim not has_sentence_mark(result.closing)
+
+  mended = @punctuated(@opening, @closing.trim_prefix("."))
+  if has_sentence_mark(mended.closing) { Word { ..self, closing: "" } } else { mended }
 }
 
 // Adds a full stop to a sentence that would otherwise run into `next`. Where a full stop would be

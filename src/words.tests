@@ -72,12 +72,15 @@ test "a word reads back as itself, whatever is done to its capitals and punctuat
   }
 }
 
-test "a word's punctuation is all that's at either end of it" (text: Text) {
+test "a word's punctuation is all that's at either end of it, but for its signs" (text: Text) {
   for token in unicode.words("{text} ({text}) “it's”, -- ...a.m.!") {
     word = Word(token)
     (rest, closing) = unicode.split_suffix_where(token, is_punctuation)
     (opening, spelling) = unicode.split_prefix_where(rest, is_punctuation)
-    expect word.opening == opening and word.spelling == spelling and word.closing == closing
+    minus = Int(opening.ends_with("-") and takes_minus(spelling))
+    sharp = Int(closing.starts_with("#") and takes_sharp(spelling))
+    expect word.opening == opening[..opening.size - minus] and word.closing == closing[sharp..]
+    expect word.spelling == "{"-".repeat(minus)}{spelling}{"#".repeat(sharp)}"
   }
 }
 
