@@ -185,3 +185,27 @@ test "a sign stays with its word" with scenarios {
       """,
   )
 }
+
+test "a successor with no lessons says that it overheard nothing" with scenarios {
+  expect_game(
+    """
+      Hi => Hello.
+      /train 2
+      /forget 1
+      /lessons
+      /talk 1
+      /lessons
+      """,
+    """
+      Robot 1 learns lesson 1.
+      Robot 2 overhears 2 conversations, and replaces Robot 1.
+      Robot 3 overhears 2 conversations, and replaces Robot 2.
+      You're talking to Robot 3.
+      Robot 1 forgets: Hi => Hello.
+      The successors are trained again. You're talking to Robot 3.
+      Robot 3 overheard nothing.
+      You're talking to Robot 1.
+      You haven't taught Robot 1 anything yet.
+      """,
+  )
+}
