@@ -238,6 +238,23 @@ test "a typed game keeps the rules that a plain list of its lessons calls for" (
   }
 }
 
+test "/lessons starts by saying where the chosen robot's lessons came from" {
+  robot = each(1..=3)
+  is_forgotten = each(false, true)
+  corrected = each(0..=3)  // There's no Robot 0, so that's no correction.
+  var script = "Hi => Hello.\n/train 2"
+  if corrected > 0 { script.add("\n/talk {corrected}\n/correct Bye => Farewell.") }
+  if is_forgotten { script.add("\n/forget 1") }
+
+  heading = last_output("{script}\n/talk {robot}\n/lessons").lines()[0]
+  expect heading == match (robot, is_forgotten and corrected != robot) {
+    (1, true) => "You haven't taught Robot 1 anything yet."
+    (1, false) => "You taught Robot 1:"
+    (_, true) => "Robot {robot} overheard nothing."
+    (_, false) => "Robot {robot} overheard Robot {robot - 1}:"
+  }
+}
+
 test "a successor overhears three conversations for every two lessons, rounded up" {
   expect last_output("/samples\n/train 1").starts_with("Robot 2 overhears 15 conversations,")
   expect last_output("Hi => Ho.\n/train 1").starts_with("Robot 2 overhears 2 conversations,")
