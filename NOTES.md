@@ -41,5 +41,6 @@
 - There's one correction in all, and not one for each robot. The player may take it back and spend it somewhere else.
 - A correction isn't passed on while Robot 1 has no lessons, since there are no visitors. `/train` is refused, and any successors hear nothing.
 - The correction outranks its robot's other lessons. It takes the place of that robot's last demonstration, and each later robot is asked its question with a chance of three in four.
+- `/lessons` says that a successor "overheard nothing" if it has no lessons and no correction.
 - `/why` explains what the chosen robot says now to the last question, even if another robot was asked it.
 - A blank line is ignored, a line that isn't UTF-8 is refused, and control characters become U+FFFD.

@@ -29,7 +29,10 @@ pub fn all_replies(line: Lineage, question: Question, from: Size) -> List<Text> 
 
 pub fn lessons_of(line: Lineage, generation: Size) -> List<Text> {
   known = line.generations[generation].robot.lessons
-  if known.is_empty() { return ["You haven't taught Robot 1 anything yet."] }
+  if known.is_empty() {
+    if generation == 0 { return ["You haven't taught Robot 1 anything yet."] }
+    return ["{name(generation)} overheard nothing."]
+  }
 
   heading = if generation == 0 {
     "You taught Robot 1:"
