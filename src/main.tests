@@ -209,3 +209,24 @@ test "a successor with no lessons says that it overheard nothing" with scenarios
       """,
   )
 }
+
+test "a reply that the player overruled is not reported as lost" with scenarios {
+  expect_game(
+    """
+      Hi => Hello.
+      Hi => Go away.
+      /train 2
+      /history
+      """,
+    """
+      Robot 1 learns lesson 1.
+      Robot 1 learns lesson 2.
+      It conflicts with lesson 1. The later one wins.
+      Robot 2 overhears 3 conversations, and replaces Robot 1.
+      Robot 3 overhears 3 conversations, and replaces Robot 2.
+      You're talking to Robot 3.
+      Robot 2 overhears 3 conversations, and replaces Robot 1.
+      Robot 3 overhears 3 conversations, and replaces Robot 2.
+      """,
+  )
+}
