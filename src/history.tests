@@ -1,6 +1,8 @@
 import ./helpers { lessons_in }
-import ./lineage { Plan }
+import ./lessons { Lesson }
+import ./lineage { Correction, Plan }
 import ./samples
+import ./words
 
 fn trained(plan: Plan, successors: Int) -> Lineage {
   var line = Lineage(plan)
@@ -42,4 +44,41 @@ test "in most games the samples wear away gradually, and a policy appears" {
   }
 
   expect gentle_starts > 20 and with_losses > 20 and with_policy > 20
+}
+
+type Greeting = hi | bye | thanks
+type Answer = welcome | shoo | sit | wait
+data Note { question: Greeting, reply: (Answer, Answer) }
+type Notes = List<Note> where it.size <= 6
+type Few = Int where 1 <= it <= 3
+
+fn Note.sentences(self) -> List<Text> { ["{@reply.0.name}.", "{@reply.1.name}."] }
+
+fn Note.lesson(self) -> Lesson {
+  lessons_in("{@question.name} => {@sentences().join(" ")}")[0]
+}
+
+test "what's lost is what the player left standing, or corrected, and Robot 2 didn't hear" (
+  notes: Notes,
+  correction: Note?,
+  demonstrations: Few,
+  seed: Int,
+) {
+  var plan = Plan { taught: notes.map(note => note.lesson()), demonstrations, seed }
+  var standing = notes.filter(note => {
+    notes.last_where(other => other.question == note.question) == note
+  })
+
+  if correction is some(note) {
+    plan.correction = Correction { generation: 0, lesson: note.lesson() }
+    standing.push(note)
+  }
+
+  line = trained(plan, 1)
+  heard = line.generations[1].robot.lessons.flat_map(
+    lesson => lesson.reply.map(sentence => words.show(sentence))
+  )
+  lost = Set.of(standing.flat_map(note => note.sentences())).difference(Set.of(heard))
+  expect tell(line, 1).filter(item => item.starts_with("  lost")).sorted()
+    == lost.map(sentence => "  lost: \"{sentence}\"").sorted()
 }
