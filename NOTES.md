@@ -3,7 +3,6 @@
 ## Open questions about the spec
 - **Should a robot do better when a question differs by more than one blank's words?** Here it guesses, as it always has. So "Is the gym open now?" still gets "Yes, the cafe is gym open now." The same goes when the word that changes isn't a blank, as "cafe" isn't in `Is the cafe open? => Yes, it is open.`, or in two lessons that both have it.
 - **Where does a new phrase end, if it ends the question?** Here "see the head of sales" is one phrase, but "see Sam at two" isn't, so that Sam is the one who'll be right down. The price is that "see the man in black" is cut to "man".
-- **Is an overruled reply "lost"?** Here `/history` says so at the next handover, though the robot had already stopped saying it.
 
 ## Rules that must always hold
 1. A successor knows only the demonstrations that it heard, and my correction if I gave it one. It's the same as a new Robot 1 that's taught its `/lessons` line for line, initials and signs included.
@@ -42,5 +41,6 @@
 - A correction isn't passed on while Robot 1 has no lessons, since there are no visitors. `/train` is refused, and any successors hear nothing.
 - The correction outranks its robot's other lessons. It takes the place of that robot's last demonstration, and each later robot is asked its question with a chance of three in four.
 - `/lessons` says that a successor "overheard nothing" if it has no lessons and no correction.
+- `/train` and `/history` don't report a sentence as lost if it's only in lessons that the player's later lessons overrule. One that a correction overrules is reported.
 - `/why` explains what the chosen robot says now to the last question, even if another robot was asked it.
 - A blank line is ignored, a line that isn't UTF-8 is refused, and control characters become U+FFFD.

@@ -15,9 +15,11 @@ pub fn tell(line: Lineage, first: Size) -> List<Text> {
   for generation in 1..line.generations.size {
     later = origins(line, generation, earlier)
     if generation >= first {
+      var lost = losses(earlier, later)
+      if generation == 1 { lost = lost.intersection(left_standing(line, earlier)) }
       lines += reports.under(
         heading(line, generation),
-        losses(earlier, later) + new_habits(line, generation),
+        lost.map(pattern => "lost: \"{pattern}\"") + new_habits(line, generation),
       )
     }
 
@@ -45,9 +47,17 @@ fn heading(line: Lineage, generation: Size) -> Text {
   "{name(generation)} overhears {conversations}, and replaces {name(generation - 1)}."
 }
 
-fn losses(earlier: Origins, later: Origins) -> List<Text> {
+fn losses(earlier: Origins, later: Origins) -> Set<Text> {
   surviving = Set.of(later.flat_map(reply => reply))
-  Set.of(earlier.flat_map(reply => reply)).difference(surviving).map(lost => "lost: \"{lost}\"")
+  Set.of(earlier.flat_map(reply => reply)).difference(surviving)
+}
+
+// The first robot's sentences, but for those that are only in lessons that the player's later
+// lessons overrule. A correction comes after those lessons, and rules nothing out here.
+fn left_standing(line: Lineage, first_origins: Origins) -> Set<Text> {
+  taught = line.plan.taught
+  replies = lessons.standing(taught).map(at => first_origins[at]) + first_origins[taught.size..]
+  Set.of(replies.flat_map(reply => reply))
 }
 
 // A habit whose trigger only moves to another word isn't news.

@@ -35,6 +35,19 @@ pub fn Lesson.is_about(self, question: Question) -> Bool {
   words.keys(@question) == words.keys(question)
 }
 
+// The positions of the lessons that aren't overruled: each has the last reply to its question.
+pub fn standing(lessons: [Lesson]) -> List<Size> {
+  var last_replies = Map<List<Text>, Reply>()
+  for lesson in lessons { last_replies[words.keys(lesson.question)] = lesson.reply }
+
+  var found = List<Size>()
+  for at, lesson in lessons {
+    if last_replies.get(words.keys(lesson.question)) == lesson.reply { found.push(at) }
+  }
+
+  found
+}
+
 pub spec fn Lesson.has_word(self, word: Word) -> Bool {
   occurs_in(word, @question) or any sentence in @reply { occurs_in(word, sentence) }
 }

@@ -1,6 +1,6 @@
 // Sorts lessons into rules, which are kinds of reply, and works out which words call for each.
 import ./blanks { Blank }
-import ./lessons { Lesson, Reply }
+import ./lessons { Lesson, Reply, standing }
 import ./words { Question, Sentence }
 
 // One sentence of a lesson's reply, as the robot understands it.
@@ -56,16 +56,12 @@ fn templates(lesson: Lesson, fixed: Set<Text>) -> List<Template> {
 
 // Leaves out a lesson that a later one contradicts.
 fn first_impressions(lessons: [Lesson]) -> List<Example> {
-  var last_replies = Map<List<Text>, Reply>()
-  for lesson in lessons { last_replies[words.keys(lesson.question)] = lesson.reply }
-
   var examples = List<Example>()
-  for at, lesson in lessons {
-    keys = words.keys(lesson.question)
-    if last_replies.get(keys) != lesson.reply { continue }
+  for at in standing(lessons) {
+    lesson = lessons[at]
     examples.push(Example {
       lesson: at,
-      keys: Set.of(keys),
+      keys: Set.of(words.keys(lesson.question)),
       templates: templates(lesson, Set()),
       main: 0,
     })
