@@ -2,7 +2,7 @@
 
 ## Open questions about the spec
 - **Should a robot do better when a question differs by more than one blank's words?** Here it guesses, as it always has. So "Is the gym open now?" still gets "Yes, the cafe is gym open now." The same goes when the word that changes isn't a blank, as "cafe" isn't in `Is the cafe open? => Yes, it is open.`, or in two lessons that both have it.
-- **Where does a new phrase end, if it ends the question?** Here "see the head of sales" is one phrase, but "see Sam at two" isn't, so that Sam is the one who'll be right down. The price is that "see the man in black" is cut to "man".
+- **Where does a new phrase end, if it ends the question?** Here "the man in black" and "Sam from Acme" are phrases, but "Sam at two" isn't, so that Sam is the one who'll be right down. The price is that "Sam in Accounts" isn't one either, and "the manager at two" is.
 
 ## Rules that must always hold
 1. A successor knows only the demonstrations that it heard, and my correction if I gave it one. It's the same as a new Robot 1 that's taught its `/lessons` line for line, initials and signs included.
@@ -21,7 +21,7 @@
 - A lesson's question needs at least one word, and its reply can't be blank. The first `=>` divides them, so a question that has one, as after `/all`, can't be corrected.
 - `/teach QUESTION => REPLY` teaches a lesson too, which is the way to teach a question that starts with `/`.
 - A robot is born with a short list of little English words, such as "the" and "is". They count for less in choosing a reply, and fill a blank only as part of a swapped subject.
-- A swapped subject stays inside one sentence, and doesn't end in a little word unless that's written as a name, such as "May". At either end of a question it also has no comma, colon or semicolon, and no little words but "of", "and", "&" and those like "the" or "my". One that starts the question drops its "a" or "the" if the reply has its own.
+- A swapped subject stays inside one sentence, and doesn't end in a little word unless that's written as a name, such as "May". At either end of a question it also has no comma, colon or semicolon, and no little words but "of", "from", "and", "&", those like "the" or "my", and those like "in" or "at" that don't follow a name. One that starts the question drops its "a" or "the" if the reply has its own.
 - A word that's added between two blanks goes with the first that it can end. Blanks that overlap, such as "Dr Lee" and "Lee", are swapped together if the change is inside both.
 - The full stop of Dr., Mr., Mrs., Ms., Mx., Prof., St., e.g., i.e., a.m. or p.m. doesn't end a sentence, except that of "a.m." or "p.m." before a capital, with no comma, colon or semicolon between.
 - A single capital letter with just a full stop after it, other than "I.", is an initial when the next word starts with a capital. An initial ends neither a sentence nor a name, keeps its capital in a blank, and isn't a little word even if it's "A."

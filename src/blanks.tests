@@ -93,7 +93,11 @@ test "a swapped subject is copied whole, with its little words" {
   expect refill(cafe, "is the room for guests open ?") == "Yes, the room for guests is open."
   expect refill(visit, "I am here to see the head of sales")
     == "The head of sales will be right down."
-  expect refill(visit, "I am here to see Marks & Co") == "Marks & Co will be right down."
+  for who in ["Marks & Co", "Sam from Acme", "Acme's man and his dog"] {
+    expect refill(visit, "I am here to see {who}") == "{who} will be right down."
+  }
+
+  expect refill(visit, "I am here to see a man in black") == "A man in black will be right down."
   expect refill("Tea, please => Here is your tea.", "A cup of soup, please")
     == "Here is your cup of soup."
 }

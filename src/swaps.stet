@@ -46,14 +46,18 @@ fn count_same(a: [Text], b: [Text]) -> Int {
 }
 
 // Whether the words are one name or phrase. Unless the lesson's words enclose them, they may run on
-// into something else, as in "I am here to see Sam at two", so a comma or an "at" rules them out.
+// into something else, as in "I am here to see Sam, if I may", so a comma or an "if" rules them
+// out.
 fn is_subject(question: Question, span: Span, is_enclosed: Bool) -> Bool {
   last = span.end - 1
   for at in span.start..last {
     word = question[at]
     if word.ends_sentence_before(question[at + 1]) { return false }
     if is_enclosed { continue }
-    if word.has_pause() or not (says_something(question, at) or word.can_join_phrase()) {
+
+    follows_name = at > span.start and blanks.is_name(question, blanks.one_word(at - 1))
+    if word.has_pause()
+        or not (says_something(question, at) or word.can_join_phrase(follows_name)) {
       return false
     }
   }

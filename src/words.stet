@@ -27,6 +27,8 @@ const little_words: Set<Text> = Set.of(split_list("""
   to of in on at for from with by about as and or but if so
   """))
 const determiners: Set<Text> = Set.of(split_list("a an the some any my your our his her their"))
+const joining_words: Set<Text> = Set.of(split_list("of from and"))
+const prepositions: Set<Text> = Set.of(split_list("to in on at for with by about"))
 const sentence_marks: List<Text> = [".", "!", "?", "…"]
 const pause_marks: List<Text> = [",", ";", ":"]
 
@@ -112,9 +114,13 @@ fn is_one_capital(spelling: Str) -> Bool {
 
 pub fn Word.is_determiner(self) -> Bool { determiners.has(@key) }
 
-// Whether it's one of the little words that a phrase can have, as in "the head of sales".
-pub fn Word.can_join_phrase(self) -> Bool {
-  @is_determiner() or @key == "of" or @key == "and" or @text() == "&"
+// Whether it's one of the little words that a phrase can have, as in "the head of sales" or "the
+// man in black". Fewer can follow a name, since "Sam at two" is no longer about who.
+pub fn Word.can_join_phrase(self, follows_name: Bool) -> Bool {
+  @is_determiner()
+    or joining_words.has(@key)
+    or @text() == "&"
+    or (prepositions.has(@key) and not follows_name)
 }
 
 pub fn Word.is_capitalized(self) -> Bool {
