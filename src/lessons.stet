@@ -37,12 +37,14 @@ pub fn Lesson.is_about(self, question: Question) -> Bool {
 
 // The positions of the lessons that aren't overruled: each has the last reply to its question.
 pub fn standing(lessons: [Lesson]) -> List<Size> {
-  var last_replies = Map<List<Text>, Reply>()
-  for lesson in lessons { last_replies[words.keys(lesson.question)] = lesson.reply }
+  questions = lessons.map(lesson => words.keys(lesson.question))
+  var last_asked = Map<List<Text>, Size>()
+  for at, question in questions { last_asked[question] = at }
 
   var found = List<Size>()
   for at, lesson in lessons {
-    if last_replies.get(words.keys(lesson.question)) == lesson.reply { found.push(at) }
+    last = last_asked.get(questions[at]) else panic("every question is listed")
+    if last == at or lessons[last].reply == lesson.reply { found.push(at) }
   }
 
   found
