@@ -2,6 +2,7 @@
 
 ## Open questions about the spec
 - **Should a robot do better when a question differs by more than one blank's words?** Here it guesses, as it always has. So "Is the gym open now?" still gets "Yes, the cafe is gym open now." The same goes when the word that changes isn't a blank, as "cafe" isn't in `Is the cafe open? => Yes, it is open.`, or in two lessons that both have it.
+- **Should a robot prefer a lesson that the question is a swap of?** Here it chooses its lesson as it always has, by shared words. So a successor may answer "Is the gym open?" from a garbled reply to two questions run together, though it has also heard "Is the cafe open?"
 - **Where does a new phrase end, if it ends the question?** Here "the man in black" and "Sam from Acme" are phrases, but "Sam at two" isn't, so that Sam is the one who'll be right down. The price is that "Sam in Accounts" isn't one either, and "the manager at two" is.
 
 ## Rules that must always hold

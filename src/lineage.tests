@@ -130,3 +130,24 @@ test "a successor is its printed lessons, as initials and signs move between bla
     expect twin_of(generation.robot) == generation.robot
   }
 }
+
+test "a successor swaps a subject whenever it answers from a lesson with that blank" (seed: Int) {
+  taught = lessons_in("""
+    Is the cafe open? => Yes, the cafe is open.
+    Has my parcel arrived? => Your parcel has not arrived.
+    """)
+  for generation in five_robots(Plan { taught, demonstrations: 12, seed }).generations[1..] {
+    remarks = generation.robot.answer(words.parse("Is the gym open?"))
+    source = remarks[0].source.lesson
+
+    // A robot that has only heard this reply about the cafe may no longer take that for a blank.
+    is_blank = generation.robot.rules.any(rule => {
+      rule.pattern.starts_with("Yes, the ___")
+        and rule.examples.any(example => example.lesson == source)
+    })
+
+    if is_blank and generation.robot.lessons[source] == taught[0] {
+      expect robot.show(remarks) == "Yes, the gym is open."
+    }
+  }
+}
