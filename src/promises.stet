@@ -117,8 +117,9 @@ proof fn learned_sentences_are_short(line: Lineage, generation: Size, place: Pla
     prove remark.is_drawn_from(teacher.lessons, demonstration.visit.question)
     learned_sentences_are_short(line, generation - 1, remark.source, longest)
 
-    // A visitor asks at most two of the player's questions.
     prove line.plan.accounts_for(demonstration.visit)
+
+    // A visitor asks at most two of the player's questions.
     prove demonstration.visit.question.size <= 2 * longest
   }
 }
@@ -170,7 +171,7 @@ pub proof fn earlier_robots_ignore_correction(a: Lineage, b: Lineage, count: Siz
     other = b.generations[at]
     if at > 0 {
       prove a.plan.visits(at) == b.plan.visits(at)
-      prove identical(a.generations[at - 1].robot, b.generations[at - 1].robot)
+      prove identical(a.generations[at - 1].robot, b.generations[at - 1].robot)  // By induction.
     }
 
     // The same visitors asked the same teacher, so the two robots have the same lessons.

@@ -233,7 +233,7 @@ proof fn breaks_are_unique(a: [Sentence], b: [Sentence]) {
     // If one first sentence were shorter, the break after it would be inside the other.
     prove if a.size > 1 { text[a[0].size - 1].ends_sentence_before(text[a[0].size]) }
     prove if b.size > 1 { text[b[0].size - 1].ends_sentence_before(text[b[0].size]) }
-    prove a[0] == b[0]
+    prove a[0] == b[0]  // So neither is shorter.
     breaks_are_unique(a[1..], b[1..])
   }
 }
