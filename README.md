@@ -30,7 +30,7 @@ A single capital and a full stop, other than "I.", is an initial if the next wor
 The numbers are those of the rules in NOTES.md. The proofs cover every call that returns. They start from a command that has been parsed, and mostly end at the list of words that's to be printed.
 
 1. **What a successor knows.** Proved: its lessons are the conversations that it heard, word for word, and nothing else but a correction that was meant for it. All that it works out comes from those lessons. Anyone who splits a lesson's words into sentences finds the same breaks that the robot has. Only tested: that printed text reads back as the same words, and so that a new Robot 1 taught from `/lessons` is the same robot.
-2. **What it hears.** Proved: each reply is its predecessor's own answer, and there are no more of them than the limit, which is your last `/demos` if you gave one. Only tested: the size of the usual limit.
+2. **What it hears.** Proved: each reply is its predecessor's own answer, and there are no more of them than the limit, which is your last accepted `/demos` if you gave one. Only tested: the size of the usual limit.
 3. **Repeating lessons.** Proved: a robot that's asked one of its own lessons gives that lesson's reply, unless a later lesson contradicts it. Robot 1's lessons are those that you taught or loaded and haven't had it forget, and any correction to it. Only tested: which questions count as the same.
 4. **Tracing.** Proved:
    - Each word that a robot says is in your lessons, your correction or the question, apart from capitals, the punctuation around it, and how an accent or an apostrophe was typed. That's true of the spelling that's printed, since a change of capitals is checked each time, and skipped if it would make another word. A visitor's words are all from the lessons, or the correction, that the visitor is credited to.
@@ -42,6 +42,6 @@ The numbers are those of the rules in NOTES.md. The proofs cover every call that
 6. **Chatting.** Proved: only teaching, `/samples`, `/forget`, `/correct`, `/uncorrect`, `/demos` and `/reroll` can change a robot. `/train` adds robots, and leaves the others as they were. A reply depends on nothing that was said in earlier chat, and a command that the game refuses changes nothing.
 7. **No snowballing.** Proved: in any generation, a sentence is at most 20 words longer than twice the longest question or sentence that you typed. Only tested: how many sentences a reply has.
 8. **Swapping a subject.** Only tested, on generated lessons with three subjects, side by side or apart, and on one question to successors.
-9. **The limit.** Proved: the successors have never overheard more than 50,000 conversations in all. A lesson, `/samples`, `/demos`, or a `/train` with something to pass on is refused exactly when it would allow more, or when it's `/demos` above 50,000. A refused command changes nothing. Only tested: the refusal's wording.
+9. **The limit.** Proved: the successors have never overheard more than 50,000 conversations in all. A lesson, `/samples`, `/demos`, or a `/train` with something to pass on is refused exactly when it would allow more, or when it's `/demos` above 50,000. A refused command changes nothing. Only tested: the refusal's wording, and which samples `/samples` skips.
 
 Also only tested: turning a typed line into a command; which spellings count as the same word, what counts as punctuation, and which marks end a sentence; which blanks, rules and habits a robot finds; that a robot with lessons has a reply to your new question; that the reply on the screen is the chosen robot's, and the rest of what's printed; and that the game doesn't crash. That a robot with lessons has something to demonstrate is checked on every call.
