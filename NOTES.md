@@ -1,9 +1,7 @@
 # Notes
 
 ## Open questions about the spec
-- **Should a robot do better when a question differs by more than one blank's words?** Here it guesses, as it always has. So "Is the gym open now?" still gets "Yes, the cafe is gym open now." The same goes when the word that changes isn't a blank, as "cafe" isn't in `Is the cafe open? => Yes, it is open.`, or in two lessons that both have it.
-- **Should a robot prefer a lesson that the question is a swap of?** Here it chooses its lesson as it always has, by shared words. So a successor may answer "Is the gym open?" from a garbled reply to two questions run together, though it has also heard "Is the cafe open?"
-- **Where does a new phrase end, if it ends the question?** Here "the man in black" and "Sam from Acme" are phrases, but "Sam at two" isn't, so that Sam is the one who'll be right down. The price is that "Sam in Accounts" isn't one either, and "the manager at two" is.
+- **Can two replies share a sentence that has no words?** Here they can, since punctuation is ignored. So "Shoo. :)" has drifted from "Good day. :)", and so has "Shoo. ?!"
 
 ## Rules that must always hold
 1. A successor knows only the demonstrations that it heard, and my correction if I gave it one. It's the same as a new Robot 1 that's taught its `/lessons` line for line, initials and signs included.
@@ -15,6 +13,9 @@
 7. Replies don't snowball. However many generations there are, no sentence is more than 20 words longer than twice the longest question or sentence that I typed.
 8. Swapping one subject in a lesson's question swaps just that subject in its reply, whenever the robot answers from that lesson and has room. A subject is the words of one blank.
 9. The successors never overhear more than 50,000 conversations in all, and a refused line changes nothing.
+10. A pinned answer is never lost. Every successor answers a pinned question exactly as its predecessor does, unless it's the robot that got my correction to that question.
+11. Each reply that the inspector shows is what that robot says when I ask it myself, and the marks and scores follow from those replies.
+12. Once every pin is taken back, the robots are those that the same lessons and settings give without pins.
 
 ## Other rules
 - Visitors ask variations of the player's questions, whatever the robots have forgotten. So a robot has to bluff in front of its successor.
@@ -22,7 +23,10 @@
 - A lesson's question needs at least one word, and its reply can't be blank. The first `=>` divides them, so a question that has one, as after `/all`, can't be corrected.
 - `/teach QUESTION => REPLY` teaches a lesson too, which is the way to teach a question that starts with `/`.
 - A robot is born with a short list of little English words, such as "the" and "is". They count for less in choosing a reply, and fill a blank only as part of a swapped subject.
+- A robot guesses when a question differs from its lesson's by more than one blank's words, so "Is the gym open now?" gets "Yes, the cafe is gym open now." It also guesses when the word that changes isn't a blank, as "cafe" isn't in `Is the cafe open? => Yes, it is open.`, or in two lessons that both have it.
+- A robot chooses its lesson by shared words, and doesn't prefer one that the question is a swap of. So a successor may answer "Is the gym open?" from a garbled reply to two questions run together, though it has also heard "Is the cafe open?"
 - A swapped subject stays inside one sentence, and doesn't end in a little word unless that's written as a name, such as "May". At either end of a question it also has no comma, colon or semicolon, and no little words but "of", "from", "and", "&", those like "the" or "my", and those like "in" or "at" that don't follow a name. One that starts the question drops its "a" or "the" if the reply has its own.
+- At the end of a question, "the man in black", "Sam from Acme" and "the manager at two" are each one subject. "Sam at two" and "Sam in Accounts" aren't, so Sam is the one who'll be right down.
 - A word that's added between two blanks goes with the first that it can end. Blanks that overlap, such as "Dr Lee" and "Lee", are swapped together if the change is inside both.
 - The full stop of Dr., Mr., Mrs., Ms., Mx., Prof., St., e.g., i.e., a.m. or p.m. doesn't end a sentence, except that of "a.m." or "p.m." before a capital, with no comma, colon or semicolon between.
 - A single capital letter with just a full stop after it, other than "I.", is an initial when the next word starts with a capital. An initial ends neither a sentence nor a name, keeps its capital in a blank, and isn't a little word even if it's "A."
@@ -35,7 +39,7 @@
 - Habits can lengthen a reply to three sentences. Past that, they crowd out its other courtesies.
 - Blanks can lengthen a sentence until it's 20 words longer than the question. Past that, a blank takes just the last words of what it's offered, down to as many as it had. Below that, subjects that share a word can stutter, as in "the big big meeting room".
 - A robot that recognizes no word uses the kind of reply that it heard most. A blank that nothing fits keeps its old words.
-- Teaching, `/forget`, `/demos`, `/reroll`, `/correct` and `/uncorrect` retrain all of the successors. Lessons always go to Robot 1, whichever robot the player is talking to.
+- Teaching, `/forget`, `/demos`, `/reroll`, `/pin`, `/unpin`, `/correct` and `/uncorrect` retrain all of the successors. Lessons always go to Robot 1, whichever robot the player is talking to.
 - A `/train`, `/demos`, `/samples` or lesson is refused if the number of successors times the conversations that each is allowed would pass 50,000, even if they have nobody to overhear. So is `/demos` above 50,000. Any other refusal comes first.
 - `/samples` skips any question that the player has already taught.
 - There's one correction in all, and not one for each robot. The player may take it back and spend it somewhere else.
@@ -44,4 +48,11 @@
 - `/lessons` says that a successor "overheard nothing" if it has no lessons and no correction.
 - `/train` and `/history` don't report a sentence as lost if it's only in lessons that the player's later lessons overrule. One that a correction overrules is reported.
 - `/why` explains what the chosen robot says now to the last question, even if another robot was asked it.
+- `/inspect` lists the last of the player's lessons for each question, in the lessons' order. The correction is never the standard, even for Robot 1.
+- A reply is `kept` if it has the lesson's words in order, `drifted` if it otherwise shares a sentence with the lesson's, and `lost` if not. Words are compared as a question's are, so capitals and the punctuation around them don't count, but "don't" isn't "dont".
+- Unless a lesson is kept, `/inspect` names the latest earlier robot that kept it, if any did. A robot passes if it keeps at least half of those listed, and `/scores` prints just that verdict for each robot.
+- `/inspect` and `/scores` change nothing, even the chosen robot or the last question. They're refused if the player has no lessons, even if there's a correction, but a bad number is refused first.
+- A pin belongs to a question, so any lesson with that question can unpin it, and it outlasts renumbering and overruling. It goes silently when the last remaining lesson with that question is forgotten, and teaching it again doesn't bring it back.
+- Pinned questions take the places of each successor's first visitors, worded and ordered as `/inspect` lists them. The other visitors and the correction's place are as they would have been. `/why`, `/history` and `/lessons` treat them as ordinary conversations.
+- `/pin` and `/unpin` refuse a bad number, then a question that's already as asked, then a fourth pin, and then a pin that leaves no room for other visitors. Each successor must be allowed more conversations than there are pins, even before there are successors, and that refuses `/demos` too.
 - A blank line is ignored, a line that isn't UTF-8 is refused, and control characters become U+FFFD.
