@@ -18,6 +18,7 @@ pub type Command =
   | list_lessons
   | show_mind
   | show_history
+  | inspect(Positive?)
   | set_demonstrations(Positive)
   | reroll
   | help
@@ -45,6 +46,7 @@ pub const help = """
     /lessons             list what this robot learned from
     /mind                show the words, blanks and habits that it has worked out
     /history             show what was lost and what took hold at each handover
+    /inspect [N]         mark this robot, or Robot N, against your lessons
     /demos N             let each successor overhear N conversations
     /reroll              train the successors again, with different visitors
     /help, /quit
@@ -63,6 +65,8 @@ pub fn parse(line: Str) -> Command {
     "samples" => alone(:teach_samples, name, argument)
     "mind" => alone(:show_mind, name, argument)
     "history" => alone(:show_history, name, argument)
+    "inspect" if argument.is_empty() => :inspect(none)
+    "inspect" => :inspect(parse_number(name, argument))
     "forget" => :forget(parse_number(name, argument))
     "train" =>
       :train(if argument.is_empty() { usual_successors } else { parse_number(name, argument) })

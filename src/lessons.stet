@@ -50,6 +50,13 @@ pub fn standing(lessons: [Lesson]) -> List<Size> {
   found
 }
 
+// The position of the last lesson for each question, in order.
+pub fn latest(lessons: [Lesson]) -> List<Size> {
+  var last_asked = Map<List<Text>, Size>()
+  for at, lesson in lessons { last_asked[words.keys(lesson.question)] = at }
+  last_asked.values().sorted()
+}
+
 pub spec fn Lesson.has_word(self, word: Word) -> Bool {
   occurs_in(word, @question) or any sentence in @reply { occurs_in(word, sentence) }
 }

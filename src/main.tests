@@ -230,3 +230,27 @@ test "a reply that the player overruled is not reported as lost" with scenarios 
       """,
   )
 }
+
+test "a robot that keeps half of the lessons passes" with scenarios {
+  expect_game(
+    """
+      Hello => Good day.
+      Achoo! => Bless you.
+      /demos 1
+      /train 1
+      /inspect
+      """,
+    """
+      Robot 1 learns lesson 1.
+      Robot 1 learns lesson 2.
+      Each successor overhears 1 conversation.
+      Robot 2 overhears 1 conversation, and replaces Robot 1.
+        lost: "Bless you."
+      You're talking to Robot 2.
+      The inspector visits Robot 2.
+        1. kept: Hello => Good day.
+        2. lost, last kept by Robot 1: Achoo! => Good day.
+      Robot 2 passes: 1 kept, 0 drifted, 1 lost.
+      """,
+  )
+}

@@ -7,6 +7,8 @@ import ./words { Question }
 
 const cues_shown = 4
 
+pub const nothing_taught = "You haven't taught Robot 1 anything yet."
+
 pub fn under(heading: Str, lines: [Text]) -> List<Text> {
   var all: List<Text> = [heading]
   for line in lines { all.push("  {line}") }
@@ -30,7 +32,7 @@ pub fn all_replies(line: Lineage, question: Question, from: Size) -> List<Text> 
 pub fn lessons_of(line: Lineage, generation: Size) -> List<Text> {
   known = line.generations[generation].robot.lessons
   if known.is_empty() {
-    if generation == 0 { return ["You haven't taught Robot 1 anything yet."] }
+    if generation == 0 { return [nothing_taught] }
     return ["{name(generation)} overheard nothing."]
   }
 

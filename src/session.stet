@@ -2,6 +2,7 @@
 import ./commands { Command, Positive, Refusal }
 import ./explaining
 import ./history
+import ./inspector
 import ./lessons { Lesson }
 import ./lineage { Correction, Lineage, Plan, max_conversations }
 import ./promises
@@ -109,6 +110,7 @@ pub fn Session.run(edit self, take command: Command) -> List<Text> {
     :list_lessons => reports.lessons_of(@line, @current)
     :show_mind => reports.mind(@line, @current)
     :show_history => @show_history()
+    :inspect(number) => @inspect(number)
     :set_demonstrations(count) => @set_demonstrations(count)
     :reroll => @reroll()
     :help => [commands.help]
@@ -159,9 +161,15 @@ fn Session.ask_all(edit self, question: Question) -> List<Text> {
 }
 
 fn Session.explain(self, number: Positive?) -> List<Text> {
-  generation = if number is some(chosen) { @generation_of(chosen) } else { @current }
+  generation = @named_or_current(number)
   question = @last_question else fail Refusal { message: "Ask a robot something first." }
   explaining.explain(@line, generation, question)
+}
+
+fn Session.inspect(self, number: Positive?) -> List<Text> {
+  generation = @named_or_current(number)
+  if @line.plan.taught.is_empty() { fail Refusal { message: reports.nothing_taught } }
+  inspector.inspect(@line, generation)
 }
 
 fn Session.teach(edit self, take lesson: Lesson) -> List<Text> {
@@ -296,6 +304,10 @@ fn Session.show_history(self) -> List<Text> {
 fn Session.talk_to(edit self, number: Positive) -> List<Text> {
   @current = @generation_of(number)
   ["You're talking to {reports.name(@current)}."]
+}
+
+fn Session.named_or_current(self, number: Positive?) -> Size {
+  if number is some(chosen) { @generation_of(chosen) } else { @current }
 }
 
 fn Session.generation_of(self, number: Positive) -> Size {

@@ -1,0 +1,59 @@
+// Marks what a robot says against the player's lessons.
+import ./lessons { Lesson }
+import ./lineage { Lineage }
+import ./reports { name }
+import ./robot { Robot }
+import ./words { Sentence }
+
+type Mark = kept | drifted | lost
+
+// What a robot says to the question of one of the player's lessons, and how that compares.
+data Finding { lesson: Size, said: List<Sentence>, mark: Mark }
+
+pub fn inspect(line: Lineage, generation: Size) -> List<Text> {
+  taught = line.plan.taught
+  findings =
+    lessons.latest(taught).map(at => examine(line.generations[generation].robot, taught, at))
+  details = findings.map(finding => describe(line, generation, finding))
+  reports.under("The inspector visits {name(generation)}.", details)
+    + [verdict(generation, findings)]
+}
+
+fn examine(bot: Robot, taught: [Lesson], lesson: Size) -> Finding {
+  said = robot.sentences_of(bot.answer(taught[lesson].question))
+  Finding { lesson, said, mark: mark_of(said, taught[lesson].reply) }
+}
+
+fn mark_of(said: [Sentence], standard: [Sentence]) -> Mark {
+  if wording(said) == wording(standard) { return :kept }
+  sentences = Set.of(standard.map(sentence => words.keys(sentence)))
+  if said.any(sentence => sentences.has(words.keys(sentence))) { :drifted } else { :lost }
+}
+
+// A reply's words without their capitals and punctuation, and so without its sentence breaks.
+fn wording(reply: [Sentence]) -> List<Text> { reply.flat_map(sentence => words.keys(sentence)) }
+
+// The latest robot before `generation` that keeps the lesson.
+fn last_keeper(line: Lineage, generation: Size, lesson: Size) -> Size? {
+  line.generations[..generation].find_last_where(earlier => {
+    examine(earlier.robot, line.plan.taught, lesson).mark is :kept
+  })
+}
+
+fn describe(line: Lineage, generation: Size, finding: Finding) -> Text {
+  var label = "{finding.lesson + 1}. {finding.mark.name}"
+  if finding.mark is not :kept and last_keeper(line, generation, finding.lesson) is some(keeper) {
+    label.add(", last kept by {name(keeper)}")
+  }
+
+  question = words.show(line.plan.taught[finding.lesson].question)
+  "{label}: {question} {lessons.arrow} {words.show_sentences(finding.said)}"
+}
+
+fn verdict(generation: Size, findings: [Finding]) -> Text {
+  kept = findings.count(finding => finding.mark is :kept)
+  drifted = findings.count(finding => finding.mark is :drifted)
+  lost = findings.count(finding => finding.mark is :lost)
+  outcome = if 2 * kept >= findings.size { "passes" } else { "fails" }
+  "{name(generation)} {outcome}: {kept} kept, {drifted} drifted, {lost} lost."
+}
