@@ -19,6 +19,7 @@ pub type Command =
   | show_mind
   | show_history
   | inspect(Positive?)
+  | show_scores
   | set_demonstrations(Positive)
   | reroll
   | help
@@ -47,6 +48,7 @@ pub const help = """
     /mind                show the words, blanks and habits that it has worked out
     /history             show what was lost and what took hold at each handover
     /inspect [N]         mark this robot, or Robot N, against your lessons
+    /scores              show every robot's score
     /demos N             let each successor overhear N conversations
     /reroll              train the successors again, with different visitors
     /help, /quit
@@ -67,6 +69,7 @@ pub fn parse(line: Str) -> Command {
     "history" => alone(:show_history, name, argument)
     "inspect" if argument.is_empty() => :inspect(none)
     "inspect" => :inspect(parse_number(name, argument))
+    "scores" => alone(:show_scores, name, argument)
     "forget" => :forget(parse_number(name, argument))
     "train" =>
       :train(if argument.is_empty() { usual_successors } else { parse_number(name, argument) })

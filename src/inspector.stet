@@ -11,12 +11,21 @@ type Mark = kept | drifted | lost
 data Finding { lesson: Size, said: List<Sentence>, mark: Mark }
 
 pub fn inspect(line: Lineage, generation: Size) -> List<Text> {
-  taught = line.plan.taught
-  findings =
-    lessons.latest(taught).map(at => examine(line.generations[generation].robot, taught, at))
+  findings = examine_all(line, generation, lessons.latest(line.plan.taught))
   details = findings.map(finding => describe(line, generation, finding))
   reports.under("The inspector visits {name(generation)}.", details)
     + [verdict(generation, findings)]
+}
+
+pub fn scores(line: Lineage) -> List<Text> {
+  listed = lessons.latest(line.plan.taught)
+  List.filled_by(line.generations.size, generation => {
+    verdict(generation, examine_all(line, generation, listed))
+  })
+}
+
+fn examine_all(line: Lineage, generation: Size, listed: [Size]) -> List<Finding> {
+  listed.map(lesson => examine(line.generations[generation].robot, line.plan.taught, lesson))
 }
 
 fn examine(bot: Robot, taught: [Lesson], lesson: Size) -> Finding {

@@ -111,6 +111,7 @@ pub fn Session.run(edit self, take command: Command) -> List<Text> {
     :show_mind => reports.mind(@line, @current)
     :show_history => @show_history()
     :inspect(number) => @inspect(number)
+    :show_scores => @show_scores()
     :set_demonstrations(count) => @set_demonstrations(count)
     :reroll => @reroll()
     :help => [commands.help]
@@ -170,6 +171,11 @@ fn Session.inspect(self, number: Positive?) -> List<Text> {
   generation = @named_or_current(number)
   if @line.plan.taught.is_empty() { fail Refusal { message: reports.nothing_taught } }
   inspector.inspect(@line, generation)
+}
+
+fn Session.show_scores(self) -> List<Text> {
+  if @line.plan.taught.is_empty() { fail Refusal { message: reports.nothing_taught } }
+  inspector.scores(@line)
 }
 
 fn Session.teach(edit self, take lesson: Lesson) -> List<Text> {

@@ -131,23 +131,25 @@ test "a correction to Robot 1 outranks a later lesson, and the player is told" {
   expect last_output("{script}\nHello") == "Robot 1: Shoo."
 }
 
-test "/inspect refuses a bad number, and then a game with no lessons" {
+test "the inspector refuses a bad argument, and then a game with no lessons" {
+  expect last_output("/scores 2") == "Type /scores with nothing after it."
   expect last_output("/inspect 0") == "/inspect needs a whole number from 1 up, as in /inspect 3."
   expect last_output("/inspect 2") == "There's no Robot 2 yet. /train makes more."
   for script in ["", "/correct Hi => Ho.\n", "{one_lesson}\n/forget 1\n"] {
-    expect last_output("{script}/inspect") == "You haven't taught Robot 1 anything yet."
+    expect last_output(script + each("/inspect", "/scores"))
+      == "You haven't taught Robot 1 anything yet."
   }
 }
 
-test "/inspect changes neither the chosen robot nor the last question" {
+test "the inspector changes neither the chosen robot nor the last question" {
   asked = "{one_lesson}\n/talk 2\nBye"
   expect last_output("{asked}\n/inspect").starts_with("The inspector visits Robot 2.")
-  expect last_output("{asked}\n/inspect 3\n/why") == last_output("{asked}\n/why")
+  expect last_output("{asked}\n/inspect 3\n/scores\n/why") == last_output("{asked}\n/why")
 }
 
 type Small = Int where 0 <= it <= 4
 type Counted = forget | train | talk | why | demos | inspect
-type Bare = samples | uncorrect | lessons | mind | history | reroll | why
+type Bare = samples | uncorrect | lessons | mind | history | reroll | why | scores
 
 type Move =
   | say(Tokens)
