@@ -12,9 +12,23 @@ pub data Plan {
   demonstrations: Int? = none,
   seed: Int = 1,
   correction: Correction? = none,
+  pins: List<Pin> = [],
 }
 
 pub data Correction { generation: Size, lesson: Lesson }
+
+// A question that's asked at every handover. It's kept as its keys, so that it doesn't depend on
+// any one lesson's number or wording.
+pub type Pin = List<Text>
+
+pub fn pin_for(lesson: Lesson) -> Pin { words.keys(lesson.question) }
+
+// The position of the last lesson for each pinned question, in order.
+fn Plan.pinned_lessons(self) -> List<Size> { @pins.map(pin => @last_lesson_for(pin)).sorted() }
+
+fn Plan.last_lesson_for(self, pin: Pin) -> Size {
+  @taught.find_last_where(lesson => pin_for(lesson) == pin) else panic("a pin has a lesson")
+}
 
 // The lessons that the player gives this generation in person. The correction is last, so it wins.
 pub fn Plan.given_to(self, generation: Int) -> List<Lesson> {
@@ -71,6 +85,12 @@ pub fn Plan.visits(self, generation: Size) -> List<Visit> {
 
   var rng = random.stream(@seed, generation)
   var visits = visitors.draw(@taught, @limit(), edit rng)
+
+  // Every place is drawn first, so that a pin changes no other visitor.
+  for place, lesson in @pinned_lessons() {
+    visits[place] = Visit { question: @taught[lesson].question, basis: :repeated(lesson) }
+  }
+
   if @correction is some(correction)
       and correction.generation < generation
       and (correction.generation == generation - 1 or rng.chance(correction_chance))
