@@ -20,6 +20,8 @@ pub type Command =
   | show_history
   | inspect(Positive?)
   | show_scores
+  | pin(Positive)
+  | unpin(Positive)
   | set_demonstrations(Positive)
   | reroll
   | help
@@ -49,6 +51,8 @@ pub const help = """
     /history             show what was lost and what took hold at each handover
     /inspect [N]         mark this robot, or Robot N, against your lessons
     /scores              show every robot's score
+    /pin N               have the question of your lesson N asked at every handover
+    /unpin N             take that pin back
     /demos N             let each successor overhear N conversations
     /reroll              train the successors again, with different visitors
     /help, /quit
@@ -70,6 +74,8 @@ pub fn parse(line: Str) -> Command {
     "inspect" if argument.is_empty() => :inspect(none)
     "inspect" => :inspect(parse_number(name, argument))
     "scores" => alone(:show_scores, name, argument)
+    "pin" => :pin(parse_number(name, argument))
+    "unpin" => :unpin(parse_number(name, argument))
     "forget" => :forget(parse_number(name, argument))
     "train" =>
       :train(if argument.is_empty() { usual_successors } else { parse_number(name, argument) })

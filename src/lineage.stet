@@ -21,7 +21,13 @@ pub data Correction { generation: Size, lesson: Lesson }
 // any one lesson's number or wording.
 pub type Pin = List<Text>
 
+pub const max_pins = 3
+
 pub fn pin_for(lesson: Lesson) -> Pin { words.keys(lesson.question) }
+
+pub fn Plan.is_pinned(self, lesson: Lesson) -> Bool { @pins.has(pin_for(lesson)) }
+
+pub fn Plan.unpin(edit self, lesson: Lesson) { @pins.retain(pin => pin != pin_for(lesson)) }
 
 // The position of the last lesson for each pinned question, in order.
 fn Plan.pinned_lessons(self) -> List<Size> { @pins.map(pin => @last_lesson_for(pin)).sorted() }

@@ -379,3 +379,46 @@ test "the correction is never the inspector's standard" with scenarios {
       """,
   )
 }
+
+test "a pinned question is an ordinary conversation" with scenarios {
+  expect_game(
+    """
+      Hello => Good day.
+      Achoo! => Bless you.
+      /pin 2
+      /pin 1
+      /train 3
+      /lessons
+      Achoo!
+      /why
+      /reroll
+      /scores
+      """,
+    """
+      Robot 1 learns lesson 1.
+      Robot 1 learns lesson 2.
+      Pinned: Achoo!
+      Pinned: Hello
+      Robot 2 overhears 3 conversations, and replaces Robot 1.
+      Robot 3 overhears 3 conversations, and replaces Robot 2.
+      Robot 4 overhears 3 conversations, and replaces Robot 3.
+      You're talking to Robot 4.
+      Robot 4 overheard Robot 3:
+        1. Hello => Good day.
+        2. Achoo! => Bless you.
+        3. Achoo! => Bless you.
+      Robot 4: Bless you.
+      You: Achoo!
+      Robot 4: Bless you.
+      Where "Bless you." came from:
+        Your lesson 2: Achoo! => Bless you.
+        Robots 1 to 4 repeated that word for word.
+      Different visitors come to the desk.
+      The successors are trained again. You're talking to Robot 4.
+      Robot 1 passes: 2 kept, 0 drifted, 0 lost.
+      Robot 2 passes: 2 kept, 0 drifted, 0 lost.
+      Robot 3 passes: 2 kept, 0 drifted, 0 lost.
+      Robot 4 passes: 2 kept, 0 drifted, 0 lost.
+      """,
+  )
+}

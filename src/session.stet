@@ -4,7 +4,7 @@ import ./explaining
 import ./history
 import ./inspector
 import ./lessons { Lesson }
-import ./lineage { Correction, Lineage, Plan, max_conversations }
+import ./lineage { Correction, Lineage, Plan, max_conversations, max_pins, pin_for }
 import ./promises
 import ./reports
 import ./samples
@@ -35,6 +35,8 @@ pub fn Session.run(edit self, take command: Command) -> List<Text> {
       | :correct(_)
       | :correct_last(_)
       | :uncorrect
+      | :pin(_)
+      | :unpin(_)
       | :set_demonstrations(_)
       | :reroll {
     identical(@line, old @line)
@@ -72,7 +74,9 @@ pub fn Session.run(edit self, take command: Command) -> List<Text> {
 
   // The limit on conversations is the last one that the player set.
   claim if old command is :set_demonstrations(count) {
-    succeeds == (count <= 50_000 and are_allowed(old @line.generations.size - 1, count))
+    succeeds
+        == (old @line.plan.pins.size < count <= 50_000
+          and are_allowed(old @line.generations.size - 1, count))
       and if succeeds { @line.plan.limit() == count }
   } else {
     @line.plan.demonstrations == old @line.plan.demonstrations
@@ -112,6 +116,8 @@ pub fn Session.run(edit self, take command: Command) -> List<Text> {
     :show_history => @show_history()
     :inspect(number) => @inspect(number)
     :show_scores => @show_scores()
+    :pin(number) => @pin(number)
+    :unpin(number) => @unpin(number)
     :set_demonstrations(count) => @set_demonstrations(count)
     :reroll => @reroll()
     :help => [commands.help]
@@ -208,12 +214,43 @@ fn new_samples(taught: [Lesson]) -> List<Lesson> {
 
 fn Session.forget(edit self, number: Positive) -> List<Text> {
   var plan = @line.plan
-  if number > plan.taught.size {
+  lesson = plan.taught.remove(@lesson_of(number))
+  if not plan.taught.any(other => other.is_about(lesson.question)) { plan.unpin(lesson) }
+  ["Robot 1 forgets: {lesson.text()}"] + @adopt(plan)
+}
+
+fn Session.pin(edit self, number: Positive) -> List<Text> {
+  var plan = @line.plan
+  lesson = plan.taught[@lesson_of(number)]
+  if plan.is_pinned(lesson) { fail Refusal { message: "That question is pinned already." } }
+  if plan.pins.size >= max_pins {
+    fail Refusal { message: "You can pin three questions at most." }
+  }
+
+  plan.pins.push(pin_for(lesson))
+  if plan.limit() <= plan.pins.size { fail no_room_for_visitors() }
+  ["Pinned: {words.show(lesson.question)}"] + @adopt(plan)
+}
+
+fn Session.unpin(edit self, number: Positive) -> List<Text> {
+  var plan = @line.plan
+  lesson = plan.taught[@lesson_of(number)]
+  if not plan.is_pinned(lesson) { fail Refusal { message: "That question isn't pinned." } }
+
+  plan.unpin(lesson)
+  ["Unpinned: {words.show(lesson.question)}"] + @adopt(plan)
+}
+
+fn no_room_for_visitors() -> Refusal {
+  Refusal { message: "That leaves no room for other visitors." }
+}
+
+fn Session.lesson_of(self, number: Positive) -> Size {
+  if number > @line.plan.taught.size {
     fail Refusal { message: "You haven't taught a lesson {number}." }
   }
 
-  lesson = plan.taught.remove(number - 1)
-  ["Robot 1 forgets: {lesson.text()}"] + @adopt(plan)
+  number - 1
 }
 
 fn Session.answer_to_last_question(self, reply: Str) -> Lesson {
@@ -259,6 +296,7 @@ fn Session.uncorrect(edit self) -> List<Text> {
 }
 
 fn Session.set_demonstrations(edit self, count: Positive) -> List<Text> {
+  if count <= @line.plan.pins.size { fail no_room_for_visitors() }
   if count > max_conversations { fail too_many_conversations() }
   ["Each successor overhears {count.with_noun("conversation", "conversations")}."]
     + @adopt(Plan { ..@line.plan, demonstrations: count })

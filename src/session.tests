@@ -147,8 +147,41 @@ test "the inspector changes neither the chosen robot nor the last question" {
   expect last_output("{asked}\n/inspect 3\n/scores\n/why") == last_output("{asked}\n/why")
 }
 
+const four_lessons = "A => One.\nB => Two.\nC => Three.\nD => Four."
+
+test "a pin is refused for the first reason that applies" {
+  full = "{four_lessons}\n/demos 4\n/pin 1\n/pin 2\n/pin 3"
+  expect last_output("{full}\n/pin 5") == "You haven't taught a lesson 5."
+  expect last_output("{full}\n/pin 3") == "That question is pinned already."
+  expect last_output("{full}\n/pin 4") == "You can pin three questions at most."
+  expect last_output("{full}\n/unpin 4") == "That question isn't pinned."
+  expect last_output("{full}\n/demos 3") == "That leaves no room for other visitors."
+  expect last_output("{full}\n/unpin 1\n/pin 4") == "Pinned: D"
+  expect last_output("{full}\n/unpin 1\n/demos 3\n/pin 4")
+    == "That leaves no room for other visitors."
+}
+
+test "any lesson with a pinned question can unpin it, and is quoted in its own words" {
+  taught = "Hi! => Ho.\nHI => Shoo."
+  expect last_output("{taught}\n/pin 1") == "Pinned: Hi!"
+  expect last_output("{taught}\n/pin 1\n/unpin 2") == "Unpinned: HI"
+  expect last_output("{taught}\n/pin 2\n/unpin 1") == "Unpinned: Hi!"
+}
+
+test "a pin goes with the last lesson that has its question, even if the correction has it too" {
+  pinned = "Hi! => Ho.\nHI => Shoo.\n/correct Hi => Yo.\n/pin 1\n/train 1"
+  expect last_output("{pinned}\n/forget 1\n/pin 1") == "That question is pinned already."
+  expect last_output("{pinned}\n/forget 1\n/forget 1\n/lessons") == "Robot 2 overheard nothing."
+  expect last_output("{pinned}\n/forget 1\n/forget 1\nHi => Ho.\n/unpin 1")
+    == "That question isn't pinned."
+}
+
+test "/help lists the inspector's commands and the pins'" {
+  expect last_output("/help").contains(each("/inspect [N] ", "/scores ", "/pin N ", "/unpin N "))
+}
+
 type Small = Int where 0 <= it <= 4
-type Counted = forget | train | talk | why | demos | inspect
+type Counted = forget | train | talk | why | demos | inspect | pin | unpin
 type Bare = samples | uncorrect | lessons | mind | history | reroll | why | scores
 
 type Move =
@@ -226,7 +259,7 @@ test "a typed game keeps the rules that a plain list of its lessons calls for" (
       }
       :counted(:train, count) => if not taught.is_empty() { robots += count }
       :counted(:talk, number) => if 1 <= number <= robots { current = number }
-      :counted(:demos, _) | :bare(:reroll) => unchanged = 1
+      :counted(:demos | :pin | :unpin, _) | :bare(:reroll) => unchanged = 1
       else => {}
     }
 
