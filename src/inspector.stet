@@ -50,13 +50,14 @@ fn last_keeper(line: Lineage, generation: Size, lesson: Size) -> Size? {
 }
 
 fn describe(line: Lineage, generation: Size, finding: Finding) -> Text {
+  lesson = line.plan.taught[finding.lesson]
   var label = "{finding.lesson + 1}. {finding.mark.name}"
+  if line.plan.is_pinned(lesson) { label.add(", pinned") }
   if finding.mark is not :kept and last_keeper(line, generation, finding.lesson) is some(keeper) {
     label.add(", last kept by {name(keeper)}")
   }
 
-  question = words.show(line.plan.taught[finding.lesson].question)
-  "{label}: {question} {lessons.arrow} {words.show_sentences(finding.said)}"
+  "{label}: {words.show(lesson.question)} {lessons.arrow} {words.show_sentences(finding.said)}"
 }
 
 fn verdict(generation: Size, findings: [Finding]) -> Text {
