@@ -344,3 +344,221 @@ test "the limit is on the conversations that are allowed, and can be reached" {
   expect last_output("/demos 50000") == "Each successor overhears 50,000 conversations."
   expect last_output("/demos 50001") == too_many
 }
+
+// Two spellings of one question, and others that visitors can swap or join into each other.
+table Asked   | text: Str {
+  tea         | "Any tea?"
+  tea_shouted | "ANY TEA"
+  soup        | "Any soup?"
+  hello       | "Hello"
+  hello_tea   | "Hello, any tea?"
+  hat         | "I lost a hat."
+}
+
+table Answered | text: Str {
+  no_tea       | "No tea. Sign here."
+  run_on       | "no tea, sign here"
+  soup         | "Try the soup."
+  hat          | "Poor hat. SIGN HERE!"
+}
+
+type Number = Int where 1 <= it <= 5
+
+type PinMove =
+  | teach(Asked, Answered)
+  | correct(Asked, Answered)
+  | uncorrect
+  | forget(Number)
+  | pin(Number)
+  | unpin(Number)
+  | demos(Number)
+  | talk(Number)
+  | reroll
+
+type PinMoves = List<PinMove> where it.size <= 12
+
+fn PinMove.typed(self) -> Text {
+  match self {
+    :teach(question, reply) => "{question.text} => {reply.text}"
+    :correct(question, reply) => "/correct {question.text} => {reply.text}"
+    :uncorrect => "/uncorrect"
+    :forget(number) => "/forget {number}"
+    :pin(number) => "/pin {number}"
+    :unpin(number) => "/unpin {number}"
+    :demos(count) => "/demos {count}"
+    :talk(number) => "/talk {number}"
+    :reroll => "/reroll"
+  }
+}
+
+// What a player could keep track of on paper, in a game of four robots.
+data Tally {
+  taught: List<Note> = [],
+  pins: Set<List<Text>> = Set(),
+  demos: Int? = none,
+  current: Int = 4,
+  correction: (Int, List<Text>)? = none,
+}
+
+fn Note.topic(self) -> List<Text> { plain_words(@question) }
+
+// Returns the first line that the move prints, if that depends on the pins.
+fn Tally.follow(edit self, move: PinMove) -> Text? {
+  no_room = "That leaves no room for other visitors."
+  match move {
+    :forget(number) | :pin(number) | :unpin(number) if number > @taught.size =>
+      return "You haven't taught a lesson {number}."
+    :pin(number) => {
+      note = @taught[number - 1]
+      if @pins.has(note.topic()) { return "That question is pinned already." }
+      if @pins.size == 3 { return "You can pin three questions at most." }
+      if @demos == @pins.size + 1 { return no_room }
+      @pins.add(note.topic())
+      return "Pinned: {note.question}"
+    }
+    :unpin(number) => {
+      note = @taught[number - 1]
+      if not @pins.has(note.topic()) { return "That question isn't pinned." }
+      _ = @pins.swap_remove(note.topic())
+      return "Unpinned: {note.question}"
+    }
+    :demos(count) => {
+      if count <= @pins.size { return no_room }
+      @demos = count
+      return "Each successor overhears {count.with_noun("conversation", "conversations")}."
+    }
+    :forget(number) => {
+      _ = @taught.remove(number - 1)
+      @pins = @pins.intersection(Set.of(@taught.map(note => note.topic())))
+    }
+    :teach(question, reply) => @taught.push(Note { question: question.text, reply: reply.text })
+    :correct(question, _) => if @correction is none {
+      @correction = (@current, plain_words(question.text))
+    }
+    :uncorrect => @correction = none
+    :talk(number) => if number <= 4 { @current = number }
+    :reroll => {}
+  }
+
+  none
+}
+
+fn reply_to_player(game: Session, robot: Int, question: Str) -> Text {
+  printed_reply(game, robot, question).strip_prefix("Robot {robot}: ") else panic("no reply")
+}
+
+fn plain_sentences(reply: Str) -> List<List<Text>> {
+  reply.replace("!", ".").replace("?", ".").split_text(". ").map(sentence => plain_words(sentence))
+}
+
+fn plain_mark(said: Str, note: Note) -> Str {
+  if plain_words(said) == plain_words(note.reply) { return "kept" }
+  standard = plain_sentences(note.reply)
+  if plain_sentences(said).any(sentence => standard.has(sentence)) { "drifted" } else { "lost" }
+}
+
+// What /inspect should print, worked out by putting each question to the robots.
+fn Tally.inspection(self, game: Session, robot: Int) -> List<Text> {
+  var lines: List<Text> = ["The inspector visits Robot {robot}."], marks = List<Text>()
+  for at, note in @taught {
+    if @taught[at + 1..].any(later => later.topic() == note.topic()) { continue }
+    said = reply_to_player(game, robot, note.question)
+    mark = plain_mark(said, note)
+    var keeper = ""
+    for earlier in 1..robot {
+      if mark != "kept"
+          and plain_mark(reply_to_player(game, earlier, note.question), note) == "kept" {
+        keeper = ", last kept by Robot {earlier}"
+      }
+    }
+
+    pinned = if @pins.has(note.topic()) { ", pinned" } else { "" }
+    lines.push("  {at + 1}. {mark}{pinned}{keeper}: {note.question} => {said}")
+    marks.push(mark)
+  }
+
+  counts = ["kept", "drifted", "lost"].map(kind => "{marks.count(mark => mark == kind)} {kind}")
+  passes = marks.count(mark => mark == "kept") >= marks.count(mark => mark != "kept")
+  lines + ["Robot {robot} {if passes { "passes" } else { "fails" }}: {counts.join(", ")}."]
+}
+
+const opening_moves: List<PinMove> = [
+  :teach(:tea, :no_tea),
+  :teach(:soup, :soup),
+  :teach(:hat, :hat),
+  :teach(:hello, :run_on),
+]
+
+// Also returns a game that was given the same accepted lines, but for /pin and /unpin.
+fn play_with_pins(moves: [PinMove]) -> (Session, Tally, Session) {
+  var game = Session(), tally = Tally {}
+  for move in opening_moves {
+    _ = tally.follow(move)
+    _ = game.run(commands.parse(move.typed()))
+  }
+
+  _ = game.run(:train(3))
+  var without_pins = copy game
+  for move in moves {
+    expected = tally.follow(move)
+    printed = game.run(commands.parse(move.typed())) catch refusal {
+      expect refusal.message == (expected else refusal.message)
+      continue
+    }
+
+    expect printed[0] == (expected else printed[0])
+    if move is not :pin(_) | :unpin(_) { _ = without_pins.run(commands.parse(move.typed())) }
+  }
+
+  (game, tally, without_pins)
+}
+
+// Few generated moves are pins, so each game starts with some.
+type FirstPins = List<Number> where it.size <= 4
+
+fn pin_moves(numbers: FirstPins) -> List<PinMove> { numbers.map(number => :pin(number)) }
+
+test "after any moves, each successor answers a pinned question as its predecessor does" (
+  pins: FirstPins,
+  moves: PinMoves,
+) {
+  (game, tally, _) = play_with_pins(pin_moves(pins) + moves)
+  for note in tally.taught.filter(note => tally.pins.has(note.topic())) {
+    for robot in 2..=4 {
+      if tally.correction == (robot, note.topic()) { continue }
+      expect reply_to_player(game, robot, note.question)
+        == reply_to_player(game, robot - 1, note.question)
+    }
+  }
+}
+
+test "after any moves, the inspector reports what the robots say to the player" (
+  pins: FirstPins,
+  moves: PinMoves,
+) {
+  (played, tally, _) = play_with_pins(pin_moves(pins) + moves)
+  if tally.taught.is_empty() { return }
+
+  var game = copy played
+  expected = [1, 2, 3, 4].map(robot => tally.inspection(played, robot))
+  for at, lines in expected {
+    expect game.run(commands.parse("/inspect {at + 1}")) == lines
+  }
+
+  expect game.run(commands.parse("/inspect")) == expected[tally.current - 1]
+  expect game.run(commands.parse("/scores")) == expected.map(lines => lines[lines.size - 1])
+}
+
+test "after any moves, taking every pin back gives the robots of a game without pins" (
+  pins: FirstPins,
+  moves: PinMoves,
+) {
+  (played, tally, without_pins) = play_with_pins(pin_moves(pins) + moves)
+  var game = copy played
+  for pin in tally.pins {
+    at = tally.taught.find_where(note => note.topic() == pin) else panic("a pin has a lesson")
+    _ = game.run(commands.parse("/unpin {at + 1}"))
+  }
+
+  expect game.line == without_pins.line
+}
