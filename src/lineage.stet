@@ -27,13 +27,60 @@ pub fn pin_for(lesson: Lesson) -> Pin { words.keys(lesson.question) }
 
 pub fn Plan.is_pinned(self, lesson: Lesson) -> Bool { @pins.has(pin_for(lesson)) }
 
-pub fn Plan.unpin(edit self, lesson: Lesson) { @pins.retain(pin => pin != pin_for(lesson)) }
+pub fn Plan.unpin(edit self, lesson: Lesson) {
+  claim self == Plan { ..old self, pins: @pins } and @pins.size <= old @pins.size
+  claim every pin: Pin {
+    @pins.has(pin) == ((old @pins).has(pin) and pin != pin_for(lesson))
+  }
 
-// The position of the last lesson for each pinned question, in order.
-fn Plan.pinned_lessons(self) -> List<Size> { @pins.map(pin => @last_lesson_for(pin)).sorted() }
+  claim if are_distinct(old @pins) { are_distinct(@pins) }
 
-fn Plan.last_lesson_for(self, pin: Pin) -> Size {
-  @taught.find_last_where(lesson => pin_for(lesson) == pin) else panic("a pin has a lesson")
+  @pins.retain(pin => pin != pin_for(lesson))
+}
+
+// There are at most three pins, each for a different question that the player has taught, and they
+// leave room for other visitors.
+pub spec fn Plan.has_sound_pins(self) -> Bool {
+  @pins.size <= 3
+    and (@pins.is_empty() or @pins.size < @limit())
+    and are_distinct(@pins)
+    and are_taught(@pins, @taught)
+}
+
+pub spec fn are_distinct(pins: [Pin]) -> Bool {
+  every at, pin in pins {
+    every earlier in 0..at { pins[earlier] != pin }
+  }
+}
+
+pub spec fn are_taught(pins: [Pin], taught: [Lesson]) -> Bool {
+  every pin in pins {
+    any lesson in taught { pin_for(lesson) == pin }
+  }
+}
+
+// This is why the usual limit always leaves room for other visitors.
+pub proof fn pins_dont_outnumber_lessons(pins: [Pin], taught: [Lesson]) {
+  require pins.size <= 3, are_distinct(pins), are_taught(pins, taught)
+  claim pins.size <= taught.size
+}
+
+// A visitor for each pin, who repeats its last lesson's question. They come in the lessons' order.
+fn pinned_visits(pins: [Pin], taught: [Lesson]) -> List<Visit> {
+  claim result.size == pins.size
+  claim every visit in result { visit.is_drawn_from(taught) }
+  claim every pin in pins {
+    any visit in result { words.keys(visit.question) == pin }
+  }
+
+  positions = pins.map(pin => last_lesson_for(pin, taught)).sorted()
+  positions.map(at => Visit { question: taught[at].question, basis: :repeated(at) })
+}
+
+fn last_lesson_for(pin: Pin, taught: [Lesson]) -> Size {
+  claim result < taught.size and pin_for(taught[result]) == pin
+
+  taught.find_last_where(lesson => pin_for(lesson) == pin) else panic("a pin has a lesson")
 }
 
 // The lessons that the player gives this generation in person. The correction is last, so it wins.
@@ -83,20 +130,21 @@ pub spec fn Plan.accounts_for(self, visit: Visit) -> Bool {
   @correction is some(correction) and visit.question == correction.lesson.question
 }
 
-// The visitors whom this generation overhears. It has its own random numbers, so a correction
-// changes no visitor but the last, and the player sees just what the correction did.
+// The visitors whom this generation overhears. Pinned questions take the first places. Its rules
+// are lemmas in promises.stet, since claims here would hide this body from proofs that compare two
+// plans.
 pub fn Plan.visits(self, generation: Size) -> List<Visit> {
+  pinned_visits(@pins, @taught) + @visits_without_pins(generation)[@pins.size..]
+}
+
+// Each generation has its own random numbers, so a correction changes no visitor but the last, and
+// the player sees just what the correction did.
+fn Plan.visits_without_pins(self, generation: Size) -> List<Visit> {
   claim result.size == if @taught.is_empty() { 0 } else { max(@limit(), 0) }
   claim every visit in result { @accounts_for(visit) }
 
   var rng = random.stream(@seed, generation)
   var visits = visitors.draw(@taught, @limit(), edit rng)
-
-  // Every place is drawn first, so that a pin changes no other visitor.
-  for place, lesson in @pinned_lessons() {
-    visits[place] = Visit { question: @taught[lesson].question, basis: :repeated(lesson) }
-  }
-
   if @correction is some(correction)
       and correction.generation < generation
       and (correction.generation == generation - 1 or rng.chance(correction_chance))
@@ -126,6 +174,10 @@ pub type Lineage { pub readonly plan: Plan, pub readonly generations: List<Gener
 
   // However the line came about, it's small enough to keep.
   claim (@generations.size - 1) * @plan.limit() <= max_conversations
+
+  // Every robot has a lesson for each pinned question.
+  claim @plan.has_sound_pins()
+  claim every generation in @generations { are_taught(@plan.pins, generation.robot.lessons) }
 
   // No lesson comes after the correction, so none can overrule it.
   claim if @plan.correction is some(given) and given.generation < @generations.size {
@@ -159,6 +211,7 @@ pub spec fn Generation.overheard(self, teacher: Robot) -> Bool {
 }
 
 pub fn Lineage.new(take plan: Plan) -> Lineage {
+  proved require plan.has_sound_pins()
   claim result.plan == old plan and result.generations.size == 1
 
   first = Generation { heard: [], robot: Robot(plan.given_to(0)) }
@@ -192,12 +245,17 @@ pub fn Lineage.add_successor(edit self) {
 
   successor =
     Robot(heard.map(demonstration => demonstration.lesson()) + @plan.given_to(@generations.size))
+  prove every at, visit in @plan.visits(@generations.size) {
+    successor.lessons[at].question == visit.question
+  }
+
+  prove are_taught(@plan.pins, successor.lessons)
   @generations.push(Generation { heard, robot: successor })
 }
 
 // Trains the same number of robots again, from the first, under a new plan.
 pub fn Lineage.retrain(edit self, take plan: Plan) {
-  proved require @has_room(plan)
+  proved require @has_room(plan) and plan.has_sound_pins()
   claim @plan == old plan and @generations.size == old @generations.size
 
   var line = Lineage(plan)

@@ -181,3 +181,67 @@ pub proof fn earlier_robots_ignore_correction(a: Lineage, b: Lineage, count: Siz
     }
   }
 }
+
+// A successor answers a pinned question, however it's written, just as its predecessor does, unless
+// it got the correction to that question.
+pub proof fn pinned_answer_is_never_lost(line: Lineage, generation: Size, question: Question) {
+  require 1 <= generation < line.generations.size, line.plan.pins.has(words.keys(question))
+  require not is_corrected_on(line.plan, generation, question)
+  claim if line.generations[generation - 1].robot.answer(question) returns before
+      and line.generations[generation].robot.answer(question) returns after {
+    after.size == before.size
+      and after.size > 0
+      and every at, remark in after { remark.sentence == before[at].sentence }
+  }
+
+  teacher = line.generations[generation - 1].robot
+  successor = line.generations[generation]
+  prove any lesson in teacher.lessons { lesson.is_about(question) }
+  prove any lesson in successor.robot.lessons { lesson.is_about(question) }
+  if teacher.lessons.find_last_where(lesson => lesson.is_about(question)) is some(taught)
+      and successor.robot.lessons.find_last_where(lesson => lesson.is_about(question))
+        is some(learned) {
+    // It overheard its last lesson on the question, and the teacher was reciting its own last one.
+    prove learned < successor.heard.size
+    demonstration = successor.heard[learned]
+    prove words.keys(demonstration.visit.question) == words.keys(question)
+    prove demonstration.remarks == teacher.answer(demonstration.visit.question)
+    prove says(demonstration.remarks, teacher.lessons[taught].reply)
+    prove successor.robot.lessons[learned].reply == teacher.lessons[taught].reply
+  }
+}
+
+spec fn is_corrected_on(plan: Plan, generation: Size, question: Question) -> Bool {
+  plan.correction is some(given)
+    and given.generation == generation
+    and given.lesson.is_about(question)
+}
+
+// With no pins left, the lessons and settings alone decide the robots, whatever was pinned before.
+pub proof fn unpinning_restores_the_robots(a: Lineage, b: Lineage) {
+  require a.plan.pins.is_empty(), b.plan == Plan { ..a.plan, pins: [] }
+  require a.generations.size == b.generations.size
+  claim a.shares_robots(b, a.generations.size)
+
+  earlier_robots_ignore_correction(a, b, a.generations.size)
+}
+
+// A successor has as many visitors as the limit, and they only use the player's words.
+pub proof fn visitors_fill_the_limit(plan: Plan, generation: Size) {
+  claim if plan.visits(generation) returns visits {
+    visits.size == (if plan.taught.is_empty() { 0 } else { max(plan.limit(), 0) })
+      and every visit in visits { plan.accounts_for(visit) }
+  }
+}
+
+// Only the first visitors make way for pins. The last is never one of them, so the correction keeps
+// its place.
+pub proof fn pins_change_no_other_visitor(plan: Plan, generation: Size) {
+  require plan.has_sound_pins()
+  claim if plan.visits(generation) returns pinned
+      and Plan { ..plan, pins: [] }.visits(generation) returns usual {
+    pinned.size == usual.size
+      and pinned.last() == usual.last()
+      and every place in plan.pins.size..pinned.size { pinned[place] == usual[place] }
+  }
+}

@@ -4,7 +4,7 @@ import ./explaining
 import ./history
 import ./inspector
 import ./lessons { Lesson }
-import ./lineage { Correction, Lineage, Plan, max_conversations, max_pins, pin_for }
+import ./lineage { Correction, Lineage, Pin, Plan, max_conversations, max_pins, pin_for }
 import ./promises
 import ./reports
 import ./samples
@@ -82,6 +82,17 @@ pub fn Session.run(edit self, take command: Command) -> List<Text> {
     @line.plan.demonstrations == old @line.plan.demonstrations
   }
 
+  // A question can be pinned if there's room, and stays pinned until it's unpinned or forgotten.
+  claim if old command is :pin(number) { succeeds == can_pin(old @line.plan, number) }
+  claim if old command is :unpin(number) { succeeds == can_unpin(old @line.plan, number) }
+  claim if succeeds { is_pinned_by(old command, old @line.plan, @line.plan) }
+
+  // Pins leave no other trace in the plan, which alone decides the robots.
+  claim if old command is :pin(_) | :unpin(_) {
+    @line.plan == Plan { ..old @line.plan, pins: @line.plan.pins }
+      and @line.generations.size == old @line.generations.size
+  }
+
   // There's one correction. It goes to the chosen robot, and stays there until it's taken back.
   claim if old command is :correct(_) | :correct_last(_) and old @line.plan.correction is not none {
     fails
@@ -142,6 +153,32 @@ spec fn is_taught_by(command: Command, before: [Lesson], after: [Lesson]) -> Boo
     :teach_samples => before.is_prefix_of(after)
       and every lesson in after[before.size..] { samples.all().has(lesson) }
     else => after == before
+  }
+}
+
+spec fn can_pin(plan: Plan, number: Int) -> Bool {
+  plan.taught.get(number - 1) is some(lesson)
+    and not plan.is_pinned(lesson)
+    and plan.pins.size < 3
+    and if plan.demonstrations is some(count) { count > plan.pins.size + 1 }
+}
+
+spec fn can_unpin(plan: Plan, number: Int) -> Bool {
+  plan.taught.get(number - 1) is some(lesson) and plan.is_pinned(lesson)
+}
+
+spec fn is_pinned_by(command: Command, before: Plan, after: Plan) -> Bool {
+  match command {
+    :pin(number) => before.taught.get(number - 1) is some(lesson)
+      and after.pins == before.pins + [pin_for(lesson)]
+    :unpin(number) => before.taught.get(number - 1) is some(lesson) and every pin: Pin {
+      after.pins.has(pin) == (before.pins.has(pin) and pin != pin_for(lesson))
+    }
+    :forget(_) => every pin: Pin {
+      after.pins.has(pin)
+        == (before.pins.has(pin) and any lesson in after.taught { pin_for(lesson) == pin })
+    }
+    else => after.pins == before.pins
   }
 }
 
@@ -213,13 +250,33 @@ fn new_samples(taught: [Lesson]) -> List<Lesson> {
 }
 
 fn Session.forget(edit self, number: Positive) -> List<Text> {
+  claim if succeeds {
+    is_taught_by(:forget(number), old @line.plan.taught, @line.plan.taught)
+      and is_pinned_by(:forget(number), old @line.plan, @line.plan)
+      and @follows(
+        Plan { ..old @line.plan, taught: @line.plan.taught, pins: @line.plan.pins },
+        old self,
+      )
+  } else {
+    identical(self, old self)
+  }
+
   var plan = @line.plan
   lesson = plan.taught.remove(@lesson_of(number))
   if not plan.taught.any(other => other.is_about(lesson.question)) { plan.unpin(lesson) }
+  proof lineage.pins_dont_outnumber_lessons(plan.pins, plan.taught)
   ["Robot 1 forgets: {lesson.text()}"] + @adopt(plan)
 }
 
 fn Session.pin(edit self, number: Positive) -> List<Text> {
+  claim succeeds == can_pin(old @line.plan, number)
+  claim if succeeds {
+    is_pinned_by(:pin(number), old @line.plan, @line.plan)
+      and @follows(Plan { ..old @line.plan, pins: @line.plan.pins }, old self)
+  } else {
+    identical(self, old self)
+  }
+
   var plan = @line.plan
   lesson = plan.taught[@lesson_of(number)]
   if plan.is_pinned(lesson) { fail Refusal { message: "That question is pinned already." } }
@@ -233,6 +290,14 @@ fn Session.pin(edit self, number: Positive) -> List<Text> {
 }
 
 fn Session.unpin(edit self, number: Positive) -> List<Text> {
+  claim succeeds == can_unpin(old @line.plan, number)
+  claim if succeeds {
+    is_pinned_by(:unpin(number), old @line.plan, @line.plan)
+      and @follows(Plan { ..old @line.plan, pins: @line.plan.pins }, old self)
+  } else {
+    identical(self, old self)
+  }
+
   var plan = @line.plan
   lesson = plan.taught[@lesson_of(number)]
   if not plan.is_pinned(lesson) { fail Refusal { message: "That question isn't pinned." } }
@@ -307,9 +372,19 @@ fn Session.reroll(edit self) -> List<Text> {
     + @adopt(Plan { ..@line.plan, seed: @line.plan.seed + 1 })
 }
 
+// The same number of robots are trained under `plan`, and nothing else has changed.
+spec fn Session.follows(self, plan: Plan, before: Session) -> Bool {
+  @line.plan == plan
+    and @line.generations.size == before.line.generations.size
+    and @current == before.current
+}
+
 // Changes the plan, and returns a notice if that retrains any successors.
 fn Session.adopt(edit self, take plan: Plan) -> List<Text> {
   proved require plan.correction is none or plan.correction == @line.plan.correction
+  proved require plan.has_sound_pins()
+  claim succeeds == (old @line).has_room(old plan)
+  claim if succeeds { @follows(old plan, old self) } else { identical(self, old self) }
 
   if not @line.has_room(plan) { fail too_many_conversations() }
   @line.retrain(plan)
