@@ -10,6 +10,26 @@ type Mark = kept | drifted | lost
 // What a robot says to the question of one of the player's lessons, and how that compares.
 data Finding { lesson: Size, said: List<Sentence>, mark: Mark }
 
+// It's the robot's own answer, and its mark follows from that and the player's lesson.
+spec fn Finding.is_true(self, bot: Robot, taught: [Lesson]) -> Bool {
+  @lesson < taught.size
+    and robot.says(bot.answer(taught[@lesson].question), @said)
+    and deserves(@mark, @said, taught[@lesson].reply)
+}
+
+spec fn deserves(mark: Mark, said: [Sentence], standard: [Sentence]) -> Bool {
+  has_same_words = wording(said) == wording(standard)
+  shares_a_sentence = any mine in said {
+    any theirs in standard { words.keys(mine) == words.keys(theirs) }
+  }
+
+  match mark {
+    :kept => has_same_words
+    :drifted => not has_same_words and shares_a_sentence
+    :lost => not has_same_words and not shares_a_sentence
+  }
+}
+
 pub fn inspect(line: Lineage, generation: Size) -> List<Text> {
   findings = examine_all(line, generation, lessons.latest(line.plan.taught))
   details = findings.map(finding => describe(line, generation, finding))
@@ -25,15 +45,24 @@ pub fn scores(line: Lineage) -> List<Text> {
 }
 
 fn examine_all(line: Lineage, generation: Size, listed: [Size]) -> List<Finding> {
+  claim result.size == listed.size and every at, finding in result {
+    finding.lesson == listed[at]
+      and finding.is_true(line.generations[generation].robot, line.plan.taught)
+  }
+
   listed.map(lesson => examine(line.generations[generation].robot, line.plan.taught, lesson))
 }
 
 fn examine(bot: Robot, taught: [Lesson], lesson: Size) -> Finding {
+  claim result.lesson == lesson and result.is_true(bot, taught)
+
   said = robot.sentences_of(bot.answer(taught[lesson].question))
   Finding { lesson, said, mark: mark_of(said, taught[lesson].reply) }
 }
 
 fn mark_of(said: [Sentence], standard: [Sentence]) -> Mark {
+  claim deserves(result, said, standard)
+
   if wording(said) == wording(standard) { return :kept }
   sentences = Set.of(standard.map(sentence => words.keys(sentence)))
   if said.any(sentence => sentences.has(words.keys(sentence))) { :drifted } else { :lost }
@@ -50,6 +79,8 @@ fn last_keeper(line: Lineage, generation: Size, lesson: Size) -> Size? {
 }
 
 fn describe(line: Lineage, generation: Size, finding: Finding) -> Text {
+  proved require finding.is_true(line.generations[generation].robot, line.plan.taught)
+
   lesson = line.plan.taught[finding.lesson]
   var label = "{finding.lesson + 1}. {finding.mark.name}"
   if line.plan.is_pinned(lesson) { label.add(", pinned") }

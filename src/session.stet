@@ -51,6 +51,9 @@ pub fn Session.run(edit self, take command: Command) -> List<Text> {
       and @current == old @current
   }
 
+  // The inspector changes nothing at all, even the chosen robot or the last question.
+  claim if old command is :inspect(_) | :show_scores { identical(self, old self) }
+
   claim if old command is :talk_to(number) {
     if number <= @line.generations.size { succeeds and @current == number - 1 } else { fails }
   }
