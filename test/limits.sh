@@ -57,3 +57,29 @@ The successors are trained again. You're talking to Robot 25001.
 Robot 1 learns lesson 2.
 The successors are trained again. You're talking to Robot 25001.
 END
+
+# Three pins last to the end of the longest line that has room for them.
+"$PROGRAM" > out <<END
+/samples
+/demos 4
+/pin 2
+/pin 8
+/train 12500
+/pin 9
+/inspect
+/scores
+END
+grep -qxF '  2. kept, pinned: Where is the library? => The library is down the hall. Mind the goose.' out
+grep -qxF '  8. kept, pinned: When do you close? => We close at six.' out
+grep -qxF '  9. kept, pinned: Achoo! => Bless you.' out
+[ "$(tail -n 12501 out | grep -cE '^Robot [0-9]+ (passes|fails): ([3-9]|10) kept, ')" -eq 12501 ]
+
+# The inspector looks back through the longest line of all.
+printf 'Hello => Good day.\nAchoo! => Bless you.\n/demos 1\n/train 50000\n/inspect\n' | "$PROGRAM" > out
+tail -n 4 out > replies
+diff - replies <<END
+The inspector visits Robot 50001.
+  1. kept: Hello => Good day.
+  2. lost, last kept by Robot 1: Achoo! => Good day.
+Robot 50001 passes: 1 kept, 0 drifted, 1 lost.
+END
