@@ -18,11 +18,18 @@ Type `QUESTION => REPLY` to teach Robot 1, or `/samples` for ten ready-made less
 
 Robot 6 will tell you "The toilet is down the hall. Mind the goose. Sign here.", and `/why` shows who is to blame for each part. `/help` lists the other commands. Nothing is saved, but the same lines always give the same game, so you can keep yours in a file and play on with `cat game.txt - | tmp/main`.
 
+## The inspector, and pins
+`/inspect` asks the robot each of your questions, and `/inspect N` asks Robot N. A reply is `kept` if it's your lesson's, word for word, whatever the capitals and punctuation. Otherwise it has `drifted` if the two share a sentence, and is `lost` if they don't. A robot passes if it keeps at least half, and `/scores` shows how every robot does.
+
+`/pin N` has the question of your lesson N asked at every handover, so that its answer is never lost, and `/unpin N` takes that back. You can pin three questions. Each takes the place of another visitor, so saving one lesson may cost you another.
+
+**A challenge.** Start a new game with `/samples` and `/train 10`. Robot 11 fails its inspection, without keeping a single lesson. Make it pass by pins alone. It can be done.
+
 ## How a robot learns
 - **Blanks.** Words that a reply copies from its question become a blank, as in "The ___ is down the hall." If different questions for that reply all have the same word, it stops being a blank. Ask a lesson's question with a new name or phrase in place of one blank's words, and just that blank changes. For any other question, the robot guesses which words go where.
 - **Words that matter.** A word calls for a reply if it's common in that reply's questions and rare in the others'. `/mind` shows them.
 - **Habits.** A courtesy that's heard twice gets attached to whichever word best foretells it, even "the". If the commonest is heard three times, and in half of the lessons, it becomes policy.
-- **Handover.** Visitors ask your questions, with their subjects swapped or two run together. The successor hears three conversations for every two lessons of yours, or as many as you set by `/demos`, and that's all it has to go on. The successors can overhear 50,000 conversations in all, and a line that would allow them more is refused.
+- **Handover.** Visitors ask your questions, with their subjects swapped or two run together, except that pinned questions come first, as you last taught them. The successor hears three conversations for every two lessons of yours, or as many as you set by `/demos`, and that's all it has to go on. The successors can overhear 50,000 conversations in all, and a line that would allow them more is refused.
 
 A single capital and a full stop, other than "I.", is an initial if the next word starts with a capital, and it ends neither a sentence nor a name. That keeps "Mr. A. Smith" whole, but it has limits. "Go to gate B. Hurry." counts as one sentence, and a robot that adds a sentence after "gate B." trails off with "...", as it does after "St." Initials need a space between them, so "J.K." still ends a sentence.
 
@@ -39,9 +46,12 @@ The numbers are those of the rules in NOTES.md. The proofs cover every call that
 
    Only tested: the wording of those steps, and that none is left out. A test reads them, with their robot and lesson numbers, and checks each against `/lessons`. The reasons that they give, such as a habit, are only tested on examples.
 5. **The correction.** Proved: it goes to the robot that you're talking to, and a second one is refused until you take it back. That robot gives its reply to its question, whatever else it learns. Giving it or taking it back changes no earlier robot. Only tested: that it reaches the next robot, and that taking it back restores the later ones.
-6. **Chatting.** Proved: only teaching, `/samples`, `/forget`, `/correct`, `/uncorrect`, `/demos` and `/reroll` can change a robot. `/train` adds robots, and leaves the others as they were. A reply depends on nothing that was said in earlier chat, and a command that the game refuses changes nothing.
+6. **Chatting.** Proved: only teaching, `/samples`, `/forget`, `/correct`, `/uncorrect`, `/pin`, `/unpin`, `/demos` and `/reroll` can change a robot. `/train` adds robots, and leaves the others as they were. A reply depends on nothing that was said in earlier chat, and a command that the game refuses changes nothing.
 7. **No snowballing.** Proved: in any generation, a sentence is at most 20 words longer than twice the longest question or sentence that you typed. Only tested: how many sentences a reply has.
 8. **Swapping a subject.** Only tested, on generated lessons with three subjects, side by side or apart, and on one question to successors.
-9. **The limit.** Proved: the successors have never overheard more than 50,000 conversations in all. A lesson, `/samples`, `/demos`, or a `/train` with something to pass on is refused exactly when it would allow more, or when it's `/demos` above 50,000. A refused command changes nothing. Only tested: the refusal's wording, and which samples `/samples` skips.
+9. **The limit.** Proved: the successors have never overheard more than 50,000 conversations in all. A lesson, `/samples`, `/demos`, or a `/train` with something to pass on is refused exactly when it would allow more, or when it's a `/demos` that's above 50,000 or leaves no room beside the pins. A refused command changes nothing. Only tested: the refusal's wording, and which samples `/samples` skips.
+10. **Pinned answers.** Proved: every successor gives its predecessor's very reply to a pinned question, unless it got the correction to that question. There are at most three pins, and they always leave room for another visitor. `/pin` and `/unpin` are refused exactly when the rules say, and a pin stays until you unpin it or forget the last lesson with its question. Only the first visitors make way for pins, and never the last, whose place the correction takes. Only tested: which questions count as the same, the pinned questions' wording and order, and which refusal is given.
+11. **The inspector.** Proved: each reply that it marks is that robot's own answer to your lesson's question, and the mark follows from that reply and your lesson's. `/inspect` and `/scores` change nothing. Only tested: which words count as the same, which robot and lessons are inspected, "last kept by", the scores, and what's printed. A test works those out by chatting with the robots, after generated moves.
+12. **Taking pins back.** Proved: `/pin` and `/unpin` leave your lessons, your correction, your settings and the number of robots alone. Two games that agree on those, and have no pins, have the same robots.
 
 Also only tested: turning a typed line into a command; which spellings count as the same word, what counts as punctuation, and which marks end a sentence; which blanks, rules and habits a robot finds; that a robot with lessons has a reply to your new question; that the reply on the screen is the chosen robot's, and the rest of what's printed; and that the game doesn't crash. That a robot with lessons has something to demonstrate is checked on every call.

@@ -176,6 +176,14 @@ test "a pin goes with the last lesson that has its question, even if the correct
     == "That question isn't pinned."
 }
 
+// This gives away an answer to the challenge in README.md.
+test "with the samples, Robot 11 fails, and pins alone can make it pass" {
+  trained = "/samples\n/train 10"
+  expect last_output("{trained}\n/inspect").ends_with("Robot 11 fails: 0 kept, 3 drifted, 7 lost.")
+  expect last_output("{trained}\n/pin 7\n/pin 8\n/pin 10\n/inspect")
+    .ends_with("Robot 11 passes: 5 kept, 0 drifted, 5 lost.")
+}
+
 test "/help lists the inspector's commands and the pins'" {
   expect last_output("/help").contains(each("/inspect [N] ", "/scores ", "/pin N ", "/unpin N "))
 }
