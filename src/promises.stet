@@ -117,8 +117,6 @@ proof fn learned_sentences_are_short(line: Lineage, generation: Size, place: Pla
     prove remark.is_drawn_from(teacher.lessons, demonstration.visit.question)
     learned_sentences_are_short(line, generation - 1, remark.source, longest)
 
-    prove line.plan.accounts_for(demonstration.visit)
-
     // A visitor asks at most two of the player's questions.
     prove demonstration.visit.question.size <= 2 * longest
   }
@@ -204,7 +202,6 @@ pub proof fn pinned_answer_is_never_lost(line: Lineage, generation: Size, questi
     // It overheard its last lesson on the question, and the teacher was reciting its own last one.
     prove learned < successor.heard.size
     demonstration = successor.heard[learned]
-    prove words.keys(demonstration.visit.question) == words.keys(question)
     prove demonstration.remarks == teacher.answer(demonstration.visit.question)
     prove says(demonstration.remarks, teacher.lessons[taught].reply)
     prove successor.robot.lessons[learned].reply == teacher.lessons[taught].reply
