@@ -18,7 +18,8 @@ spec fn Finding.is_true(self, bot: Robot, taught: [Lesson]) -> Bool {
 }
 
 spec fn deserves(mark: Mark, said: [Sentence], standard: [Sentence]) -> Bool {
-  has_same_words = wording(said) == wording(standard)
+  has_same_words = said.flat_map(sentence => words.keys(sentence))
+    == standard.flat_map(sentence => words.keys(sentence))
   shares_a_sentence = any mine in said {
     any theirs in standard { words.keys(mine) == words.keys(theirs) }
   }

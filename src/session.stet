@@ -375,7 +375,7 @@ fn Session.reroll(edit self) -> List<Text> {
     + @adopt(Plan { ..@line.plan, seed: @line.plan.seed + 1 })
 }
 
-// The same number of robots are trained under `plan`, and nothing else has changed.
+// The same number of robots are trained under `plan`, and the player is talking to the same one.
 spec fn Session.follows(self, plan: Plan, before: Session) -> Bool {
   @line.plan == plan
     and @line.generations.size == before.line.generations.size
