@@ -1,7 +1,7 @@
 # Notes
 
 ## Open questions about the spec
-- **Can two replies share a sentence that has no words?** Here they can, since punctuation is ignored. So "Shoo. :)" has drifted from "Good day. :)", and so has "Shoo. ?!"
+- **Can a new subject be a slip?** Here it can, since nothing tells the two apart. After `Is Maria in? => Maria is out.`, "Is Marie in?" gets "Maria is out.", just as "Is Mraia in?" does. So rule 8 is taken to be about the question once its slips are forgiven. Otherwise "Where is the libary?" would still get "The libary is down the hall."
 
 ## Rules that must always hold
 1. A successor knows only the demonstrations that it heard, and my correction if I gave it one. It's the same as a new Robot 1 that's taught its `/lessons` line for line, initials and signs included.
@@ -16,6 +16,8 @@
 10. A pinned answer is never lost. Every successor answers a pinned question exactly as its predecessor does, unless it's the robot that got my correction to that question.
 11. Each reply that the inspector shows is what that robot says when I ask it myself, and the marks and scores follow from those replies.
 12. Once every pin is taken back, the robots are those that the same lessons and settings give without pins.
+13. A robot answers a question as it would with each slip spelled right, whoever asks. Forgiving changes no reply to a question that has no slip.
+14. What a robot forgives depends on its own lessons alone. A successor doesn't recognize a word that it never heard.
 
 ## Other rules
 - Visitors ask variations of the player's questions, whatever the robots have forgotten. So a robot has to bluff in front of its successor.
@@ -23,6 +25,10 @@
 - A lesson's question needs at least one word, and its reply can't be blank. The first `=>` divides them, so a question that has one, as after `/all`, can't be corrected.
 - `/teach QUESTION => REPLY` teaches a lesson too, which is the way to teach a question that starts with `/`.
 - A robot is born with a short list of little English words, such as "the" and "is". They count for less in choosing a reply, and fill a blank only as part of a swapped subject.
+- A word is a slip for a known word if both have only the letters a to z, and they differ by one letter added, dropped or changed, or by two neighbours changing places. The asked word can't be a little word, or be anywhere in the robot's lessons. The known word has at least five letters, is in one of its lessons' questions, and is the only one that fits. Each word is judged alone.
+- Overruled lessons and the robot's correction count in judging a slip, and a little word such as "please" can be the known word. "Straße" isn't a to z, though it's the same word as "STRASSE".
+- A forgiven word keeps the asker's punctuation and capitals, so "LIBARY" fills a blank as "LIBRARY", and "Rpiya" as "Priya". A letter that was dropped comes back small, unless the word is all capitals, or it starts a word that's capitalized.
+- Nothing announces a slip. Lessons, corrections, pins and overheard questions stay as they were typed. `/why` quotes a question as it was asked, and explains the reply as it would for the right spelling.
 - A robot guesses when a question differs from its lesson's by more than one blank's words, so "Is the gym open now?" gets "Yes, the cafe is gym open now." It also guesses when the word that changes isn't a blank, as "cafe" isn't in `Is the cafe open? => Yes, it is open.`, or in two lessons that both have it.
 - A robot chooses its lesson by shared words, and doesn't prefer one that the question is a swap of. So a successor may answer "Is the gym open?" from a garbled reply to two questions run together, though it has also heard "Is the cafe open?"
 - A swapped subject stays inside one sentence, and doesn't end in a little word unless that's written as a name, such as "May". At either end of a question it also has no comma, colon or semicolon, and no little words but "of", "from", "and", "&", those like "the" or "my", and those like "in" or "at" that don't follow a name. One that starts the question drops its "a" or "the" if the reply has its own.
@@ -50,6 +56,7 @@
 - `/why` explains what the chosen robot says now to the last question, even if another robot was asked it.
 - `/inspect` lists the last of the player's lessons for each question, in the lessons' order. The correction is never the standard, even for Robot 1.
 - A reply is `kept` if it has the lesson's words in order, `drifted` if it otherwise shares a sentence with the lesson's, and `lost` if not. Words are compared as a question's are, so capitals and the punctuation around them don't count, but "don't" isn't "dont".
+- Two replies can share a sentence that has no words. So "Shoo. :)" has drifted from "Good day. :)", and so has "Shoo. ?!"
 - Unless a lesson is kept, `/inspect` names the latest earlier robot that kept it, if any did. A robot passes if it keeps at least half of those listed, and `/scores` prints just that verdict for each robot.
 - `/inspect` and `/scores` change nothing, even the chosen robot or the last question. They're refused if the player has no lessons, even if there's a correction, but a bad number is refused first.
 - A pin belongs to a question, so any lesson with that question can unpin it, and it outlasts renumbering and overruling. It goes silently when the last remaining lesson with that question is forgotten, and teaching it again doesn't bring it back.
