@@ -52,3 +52,22 @@ pub fn plain_words(text: Str) -> List<Text> {
 }
 
 const marks = ascii_set(".,!?-#")
+
+// All that one slip of the finger can make of an ASCII word, on a keyboard with these letters.
+pub fn mistypings(word: Str, letters: Str) -> Set<Text> {
+  var found = Set<Text>()
+  for at in 0..=word.size {
+    for letter in letters.chars {
+      found.add("{word[..at]}{letter}{word[at..]}")
+      if at < word.size { found.add("{word[..at]}{letter}{word[at + 1..]}") }
+    }
+
+    if at < word.size { found.add("{word[..at]}{word[at + 1..]}") }
+    if at + 1 < word.size {
+      found.add("{word[..at]}{word[at + 1..at + 2]}{word[at..at + 1]}{word[at + 2..]}")
+    }
+  }
+
+  _ = found.swap_remove(word)
+  found
+}
