@@ -1,7 +1,68 @@
 // Sees which word of a robot's lessons was meant by one that's mistyped.
+import ./lessons { Lesson }
+import ./words { Question, Word }
 
-// What's left of two words without the letters that they share at their start, and then at their
-// end.
+// `heard` has the key of every word in some lessons. `known` has the words that a slip can be for,
+// by their keys.
+pub type Vocabulary { heard: Set<Text>, known: Map<Text, Word> }
+
+const min_known_letters = 5
+
+pub fn Vocabulary.new(taught: [Lesson]) -> Vocabulary {
+  var heard = Set<Text>(), known = Map<Text, Word>()
+  for lesson in taught {
+    for word in lesson.question {
+      heard.add(word.key)
+      if word.spelling.size >= min_known_letters and is_a_to_z(word) { known[word.key] = word }
+    }
+
+    for sentence in lesson.reply {
+      for word in sentence { heard.add(word.key) }
+    }
+  }
+
+  Vocabulary { heard, known }
+}
+
+// This goes by the spelling, since the key of "Straße" is "strasse".
+fn is_a_to_z(word: Word) -> Bool { word.spelling.bytes.all(byte => byte.is_letter()) }
+
+// Returns the question with each slip spelled right.
+pub fn Vocabulary.forgive(self, question: Question) -> Question {
+  question.map(word => @meant_by(word))
+}
+
+fn Vocabulary.meant_by(self, asked: Word) -> Word {
+  if @heard.has(asked.key) or asked.is_inborn() or not is_a_to_z(asked) { return asked }
+  [known] = @known.filter_map((key, word) => if is_one_slip(asked.key, key) { word } else { none })
+    else return asked
+
+  asked.respelled(known, with_capitals_of(asked.spelling, known.key))
+}
+
+// Writes `right`, which is in small letters, as the asker would have but for the slip.
+fn with_capitals_of(typed: Str, right: Str) -> Text {
+  if typed == typed.upper_ascii() { return right.upper_ascii() }
+  if is_small(typed) { return right }
+  if is_small(typed[1..]) { return right[..1].upper_ascii() + right[1..] }
+
+  // In a word such as "McDonald", each letter has a case of its own.
+  found = difference(typed.lower_ascii(), right)
+  wrong = typed[found.start..found.start + found.typed]
+  var mended: Text = right[found.start..found.start + found.right]
+  if wrong.size == 2 {
+    mended = wrong[1..] + wrong[..1]
+  } else if not is_small(wrong) {
+    mended = mended.upper_ascii()
+  }
+
+  "{typed[..found.start]}{mended}{typed[found.start + found.typed..]}"
+}
+
+fn is_small(letters: Str) -> Bool { letters == letters.lower_ascii() }
+
+// Where two words first differ, and how many letters of each come between there and the ending that
+// they share.
 data Difference { start: Size, typed: Size, right: Size }
 
 fn difference(typed: [u8], right: [u8]) -> Difference {

@@ -1,4 +1,4 @@
-import ./helpers
+import ./helpers { lessons_in }
 
 test is_one_slip {
   "helo", "hello"   => true
@@ -28,4 +28,66 @@ test "one slip is just what a finger can do to a short word" {
     slips = helpers.mistypings(right, "abc")
     for typed in all { expect is_one_slip(typed, right) == slips.has(typed) }
   }
+}
+
+const desk = """
+  Hello, is Priya in? => Priya is out. Try the cello room.
+  Where is the LIBRARY, please? => Upstairs.
+  Is this McDonald? => No.
+  Paint or print? => Neither.
+  Any taxi, pint or Straße? => None.
+  Their room12 isn't ready => Sorry.
+  """
+
+fn forgiven(question: Str) -> Text {
+  words.show(Vocabulary(lessons_in(desk)).forgive(words.parse(question)))
+}
+
+test "each slip is spelled right, inside its own punctuation" {
+  expect forgiven("(helo!) - wehre is the libary, pleese?")
+    == "(hello!) - where is the library, please?"
+}
+
+test "a word that's in a lesson, or is a little word, is no slip" {
+  word = each("cello", "CELLO", "pint", "there", "here", "they")
+  expect forgiven(word) == word
+}
+
+test "a known word is in a question, and has at least five letters" {
+  word = each("upstars", "taxo", "taxis")
+  expect forgiven(word) == word
+}
+
+test "both words have only the letters a to z" {
+  word = each("hell0", "héllo", "hel-lo", "hello#", "where's", "Stra", "strase", "room1", "isnt")
+  expect forgiven(word) == word
+}
+
+test "only another known word makes a slip too doubtful to forgive" {
+  expect forgiven("point") == "point"
+  expect forgiven("pant jello") == "paint hello"
+}
+
+test "a word that's taught twice, or in an overruled lesson, is one known word" {
+  vocabulary = Vocabulary(lessons_in("Hello => Try the cello.\nHELLO! => Shoo."))
+  expect words.show(vocabulary.forgive(words.parse("helo cello"))) == "hello cello"
+}
+
+// The capitals are the asker's, and not the lesson's.
+test forgiven {
+  "libary"   => "library"
+  "Libary"   => "Library"
+  "PRYA"     => "PRIYA"
+  "prya"     => "priya"
+  "Rpiya"    => "Priya"
+  "Riya"     => "Priya"
+  "Opriya"   => "Priya"
+  "rPiya"    => "Priya"
+  "OPriya"   => "Priya"
+  "Mcdonlad" => "Mcdonald"
+  "McDonlad" => "McDonald"
+  "McFonald" => "McDonald"
+  "MDconald" => "McDonald"
+  "McDnald"  => "McDonald"
+  "LiBRaRx"  => "LiBRaRy"
 }

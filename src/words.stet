@@ -93,9 +93,10 @@ pub fn Word.text(self) -> Text { "{@opening}{@spelling}{@closing}" }
 
 // This depends on the next word too, since the "A." in "A. Smith" isn't a little word.
 pub fn is_little(text: [Word], at: Size) -> Bool {
-  key = text[at].key
-  (key.is_empty() or little_words.has(key)) and not is_initial(text, at)
+  (text[at].key.is_empty() or text[at].is_inborn()) and not is_initial(text, at)
 }
+
+pub fn Word.is_inborn(self) -> Bool { little_words.has(@key) }
 
 pub fn is_initial(text: [Word], at: Size) -> Bool {
   text.get(at + 1) is some(next) and text[at].is_initial_before(next)
@@ -140,6 +141,11 @@ pub fn Word.uncapitalized(self) -> Word {
 
   lowered = @recased(unicode.lower(@spelling))
   if lowered.capitalized() == self { lowered } else { self }
+}
+
+// Puts `right` inside this word's punctuation, written as `spelling` if that's the same word.
+pub fn Word.respelled(self, right: Word, take spelling: Text) -> Word {
+  Word { ..self, spelling: right.spelling, key: right.key }.recased(spelling)
 }
 
 // Keeps the old spelling if the new one is another word, as when "ılık" would become "Ilık".
