@@ -715,3 +715,288 @@ test "a pin passes on a correction, and leaves it its place" with scenarios {
       """,
   )
 }
+
+test "a slip of the finger is forgiven" with scenarios {
+  expect_game(
+    """
+      Where is the cafe? => The cafe is down the hall.
+      Hello => Good day.
+      Thanks! => Not at all.
+      Achoo! => Bless you.
+      Helo
+      thnaks
+      ACHOOO!
+      (Hellp)
+      Hello
+      """,
+    """
+      Robot 1 learns lesson 1.
+      Robot 1 learns lesson 2.
+      Robot 1 learns lesson 3.
+      Robot 1 learns lesson 4.
+      Robot 1: Good day.
+      Robot 1: Not at all.
+      Robot 1: Bless you.
+      Robot 1: Good day.
+      Robot 1: Good day.
+      """,
+  )
+}
+
+test "a word that only looks like a slip isn't forgiven" with scenarios {
+  expect_game(
+    """
+      Hello => Good day.
+      Taxi! => Outside.
+      Where? => Upstairs.
+      Music? => We have a cello.
+      Excuse me => One moment.
+      Pardon me => One moment.
+      Jello
+      Cello
+      Hlelp
+      Hell0
+      Héllo
+      Taxo!
+      Were?
+      There?
+      Wehre?
+      """,
+    """
+      Robot 1 learns lesson 1.
+      Robot 1 learns lesson 2.
+      Robot 1 learns lesson 3.
+      Robot 1 learns lesson 4.
+      Robot 1 learns lesson 5.
+      Robot 1 learns lesson 6.
+      Robot 1: Good day.
+      Robot 1: One moment.
+      Robot 1: One moment.
+      Robot 1: One moment.
+      Robot 1: One moment.
+      Robot 1: One moment.
+      Robot 1: One moment.
+      Robot 1: One moment.
+      Robot 1: Upstairs.
+      """,
+  )
+}
+
+test "a word that two known words fit is no slip, until one is forgotten" with scenarios {
+  expect_game(
+    """
+      Paint? => Still wet.
+      Print? => Out of ink.
+      Excuse me => One moment.
+      Pardon me => One moment.
+      Pant?
+      Prnit?
+      Point?
+      /forget 1
+      Point?
+      """,
+    """
+      Robot 1 learns lesson 1.
+      Robot 1 learns lesson 2.
+      Robot 1 learns lesson 3.
+      Robot 1 learns lesson 4.
+      Robot 1: Still wet.
+      Robot 1: Out of ink.
+      Robot 1: One moment.
+      Robot 1 forgets: Paint? => Still wet.
+      Robot 1: Out of ink.
+      """,
+  )
+}
+
+test "a forgiven question chooses its lesson, and still fills its blanks" with scenarios {
+  expect_game(
+    """
+      I have a parcel for Tom. => Leave it here for Tom.
+      I have a question for Tom. => Ask Tom yourself.
+      What is the wifi password? => Ask the goose.
+      What is the dress code? => Hats.
+      I have a parcle for Sam.
+      I have a qestion for Sam.
+      What is the pasword?
+      What is the dres?
+      """,
+    """
+      Robot 1 learns lesson 1.
+      Robot 1 learns lesson 2.
+      Robot 1 learns lesson 3.
+      Robot 1 learns lesson 4.
+      Robot 1: Leave it here for Sam.
+      Robot 1: Ask Sam yourself.
+      Robot 1: Ask the goose.
+      Robot 1: Hats.
+      """,
+  )
+}
+
+test "each of several slips is forgiven, and /why shows the question as it was asked"
+    with scenarios {
+  expect_game(
+    """
+      Visitor parking? => Round the back.
+      Staff parking? => Underground.
+      Visitor badge? => Sign here.
+      Staff badge? => Ask upstairs.
+      Vistor parkign?
+      /why
+      Staf parking?
+      Vistor bagde?
+      """,
+    """
+      Robot 1 learns lesson 1.
+      Robot 1 learns lesson 2.
+      Robot 1 learns lesson 3.
+      Robot 1 learns lesson 4.
+      Robot 1: Round the back.
+      You: Vistor parkign?
+      Robot 1: Round the back.
+      Where "Round the back." came from:
+        Your lesson 1: Visitor parking? => Round the back.
+        Robot 1 repeated that word for word.
+      Robot 1: Underground.
+      Robot 1: Sign here.
+      """,
+  )
+}
+
+test "a lesson, a correction and a pin keep their questions as they were typed" with scenarios {
+  expect_game(
+    """
+      Achoo! => Bless you.
+      Hello => Good day.
+      Helo
+      /correct Mind your spelling.
+      Hello
+      Hellp
+      /uncorrect
+      Helo => Come again?
+      Helo
+      Hello
+      /pin 2
+      /pin 3
+      /inspect
+      """,
+    """
+      Robot 1 learns lesson 1.
+      Robot 1 learns lesson 2.
+      Robot 1: Good day.
+      You slip Robot 1 a note: Helo => Mind your spelling.
+        Robot 1: Mind your spelling.
+      Robot 1: Good day.
+      Robot 1: Good day.
+      Robot 1 never got your note.
+      Robot 1 learns lesson 3.
+      Robot 1: Come again?
+      Robot 1: Good day.
+      Pinned: Hello
+      Pinned: Helo
+      The inspector visits Robot 1.
+        1. kept: Achoo! => Bless you.
+        2. kept, pinned: Hello => Good day.
+        3. kept, pinned: Helo => Come again?
+      Robot 1 passes: 3 kept, 0 drifted, 0 lost.
+      """,
+  )
+}
+
+test "a successor that has lost a word no longer forgives a slip for it" with scenarios {
+  expect_game(
+    """
+      /samples
+      /train 9
+      /all Acho!
+      """,
+    """
+      You taught Robot 1:
+        1. Where is the cafe? => The cafe is down the hall.
+        2. Where is the library? => The library is down the hall. Mind the goose.
+        3. I'm here to see Dr Okafor. => Dr Okafor will be right down. Please take a seat.
+        4. I have a meeting with Priya. => Priya will be right down.
+        5. I have a parcel for Mr Finch. => I will take the parcel to Mr Finch. Sign here.
+        6. I have lost my umbrella. => I am so sorry about your umbrella. Have a biscuit.
+        7. Can I borrow a pen? => You may have one pen. Do not tell the others.
+        8. When do you close? => We close at six.
+        9. Achoo! => Bless you.
+        10. Help, the building is on fire! => Leave by the nearest exit. Mind the goose.
+      Robot 2 overhears 15 conversations, and replaces Robot 1.
+        lost: "We ___ at six."
+        new habit: on hearing "lost", say "Have a biscuit."
+        new habit: on hearing "mr", say "Sign here."
+      Robot 3 overhears 15 conversations, and replaces Robot 2.
+        lost: "Leave by the nearest exit."
+        lost: "You may have one ___."
+        lost: "Do not tell the others."
+      Robot 4 overhears 15 conversations, and replaces Robot 3.
+      Robot 5 overhears 15 conversations, and replaces Robot 4.
+        new policy: tell everyone "Sign here."
+      Robot 6 overhears 15 conversations, and replaces Robot 5.
+        new habit: on hearing "help", say "Have a biscuit."
+        new habit: on hearing "meeting", say "Mind the goose."
+      Robot 7 overhears 15 conversations, and replaces Robot 6.
+      Robot 8 overhears 15 conversations, and replaces Robot 7.
+        lost: "Bless you."
+        new habit: on hearing "when", say "Please take a seat."
+      Robot 9 overhears 15 conversations, and replaces Robot 8.
+        new habit: on hearing "lost", say "Have a biscuit."
+      Robot 10 overhears 15 conversations, and replaces Robot 9.
+      You're talking to Robot 10.
+      Robot 1: Bless you.
+      Robot 2: Bless you.
+      Robot 3: Bless you.
+      Robot 4: Bless you.
+      Robot 5: Bless you.
+      Robot 6: Bless you.
+      Robot 7: Bless you.
+      Robot 8: Priya will be right down. Sign here.
+      Robot 9: Priya will be right down. Sign here.
+      Robot 10: Priya will be right down. Sign here.
+      """,
+  )
+}
+
+test "a robot that forgives a slip answers as it does to the right spelling" with scenarios {
+  expect_game(
+    """
+      Hello => Good day.
+      Thanks => Not at all.
+      Thank you => A pleasure.
+      /demos 2
+      /train 3
+      /reroll
+      /lessons
+      /inspect 3
+      /all Helo
+      """,
+    """
+      Robot 1 learns lesson 1.
+      Robot 1 learns lesson 2.
+      Robot 1 learns lesson 3.
+      Each successor overhears 2 conversations.
+      Robot 2 overhears 2 conversations, and replaces Robot 1.
+        lost: "Good day."
+      Robot 3 overhears 2 conversations, and replaces Robot 2.
+      Robot 4 overhears 2 conversations, and replaces Robot 3.
+        lost: "Not at all."
+      You're talking to Robot 4.
+      Different visitors come to the desk.
+      The successors are trained again. You're talking to Robot 4.
+      Robot 4 overheard Robot 3:
+        1. Hello => A pleasure.
+        2. Thank you => Not at all.
+      The inspector visits Robot 3.
+        1. lost, last kept by Robot 1: Hello => A pleasure.
+        2. kept: Thanks => Not at all.
+        3. lost, last kept by Robot 2: Thank you => Not at all.
+      Robot 3 fails: 1 kept, 0 drifted, 2 lost.
+      Robot 1: Good day.
+      Robot 2: A pleasure.
+      Robot 3: A pleasure.
+      Robot 4: A pleasure.
+      """,
+  )
+}

@@ -50,7 +50,7 @@ proof fn learned_words_are_players(line: Lineage, generation: Size, place: Place
     remark = demonstration.remarks[place.sentence]
     teacher = line.generations[generation - 1].robot
     prove remark.sentence == lesson.reply[place.sentence]
-    prove remark.is_drawn_from(teacher.lessons, demonstration.visit.question)
+    prove remark.is_drawn_from(teacher.lessons, teacher.understand(demonstration.visit.question))
     learned_words_are_players(line, generation - 1, remark.source)
     visitors_words_are_players(line.plan, demonstration.visit)
     model = teacher.lessons[remark.source.lesson].reply[remark.source.sentence]
@@ -114,7 +114,7 @@ proof fn learned_sentences_are_short(line: Lineage, generation: Size, place: Pla
   if line.generations[generation].heard.get(place.lesson) is some(demonstration) {
     remark = demonstration.remarks[place.sentence]
     teacher = line.generations[generation - 1].robot
-    prove remark.is_drawn_from(teacher.lessons, demonstration.visit.question)
+    prove remark.is_drawn_from(teacher.lessons, teacher.understand(demonstration.visit.question))
     learned_sentences_are_short(line, generation - 1, remark.source, longest)
 
     // A visitor asks at most two of the player's questions.

@@ -3,6 +3,7 @@ import ./blanks { Blank }
 import ./habits { Habit, Trigger }
 import ./lessons { Lesson, Place }
 import ./rules { Match, Rule }
+import ./slips { Vocabulary }
 import ./swaps
 import ./words { Question, Sentence, occurs_in }
 
@@ -10,9 +11,11 @@ pub type Robot {
   pub readonly lessons: List<Lesson>,
   pub readonly rules: List<Rule>,
   pub readonly habits: List<Habit>,
+  pub readonly vocabulary: Vocabulary,
 }
   // All that it has worked out comes from its lessons.
   claim identical(@rules, rules.find(@lessons)) and @habits == habits.find(@rules)
+  claim identical(@vocabulary, Vocabulary(@lessons))
 
 // One sentence of a reply, the sentence in the robot's lessons that it came from, and why it's
 // said.
@@ -51,8 +54,12 @@ pub fn Robot.new(take lessons: List<Lesson>) -> Robot {
 
   found = rules.find(lessons)
   its_habits = habits.find(found)
-  Robot { lessons, rules: found, habits: its_habits }
+  vocabulary = Vocabulary(lessons)
+  Robot { lessons, rules: found, habits: its_habits, vocabulary }
 }
+
+// What the robot takes a question to be, once it has forgiven any slips.
+pub fn Robot.understand(self, question: Question) -> Question { @vocabulary.forgive(question) }
 
 // Only a robot with no lessons says nothing.
 pub fn Robot.answer(self, question: Question) -> List<Remark> {
@@ -65,9 +72,13 @@ pub fn Robot.answer(self, question: Question) -> List<Remark> {
     }
   }
 
-  claim every remark in result { remark.is_drawn_from(@lessons, question) }
+  claim every remark in result { remark.is_drawn_from(@lessons, @understand(question)) }
   claim words.breaks_show(sentences_of(result))
 
+  @answer_as_spelled(@understand(question))
+}
+
+fn Robot.answer_as_spelled(self, question: Question) -> List<Remark> {
   // The last lesson wins a conflict, so that a later lesson can correct an earlier one.
   at = @lessons.find_last_where(lesson => lesson.is_about(question))
     else return @improvise(question)

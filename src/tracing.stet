@@ -34,9 +34,10 @@ pub fn Saying.source(self) -> Link { Link { generation: @generation, place: @rem
 
 // That robot does give that remark in answer to that question, and got it from where it says.
 pub spec fn Saying.is_true(self, line: Lineage) -> Bool {
-  @generation < line.generations.size
-    and line.generations[@generation].robot.answer(@question).has(@remark)
-    and @remark.is_drawn_from(line.generations[@generation].robot.lessons, @question)
+  if @generation >= line.generations.size { return false }
+  bot = line.generations[@generation].robot
+  bot.answer(@question).has(@remark)
+    and @remark.is_drawn_from(bot.lessons, bot.understand(@question))
 }
 
 // The sentence at `link` is this saying, which the next robot overheard and learned word for word.
