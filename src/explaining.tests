@@ -1,5 +1,5 @@
 // These tests read /why as a player would, and check each line against what /lessons prints.
-import ./helpers { Exchanges, Tokens, lessons_from, lessons_in, spoken }
+import ./helpers { Exchanges, Tokens, lessons_from, lessons_in, spelled_right, spoken }
 import ./lessons { Lesson }
 import ./lineage { Correction, Plan }
 import ./samples
@@ -51,15 +51,28 @@ fn read_origin(line: Lineage, printed: Str) -> Reader {
   Reader { robot, candidates: learned_from(quoted_lesson) }
 }
 
+// The words of a question, once this robot has forgiven its slips.
+fn meant(line: Lineage, robot: Int, question: Str) -> List<Text> {
+  keys_of(spelled_right(listed(line, robot), question))
+}
+
 // The robot said one of the candidates: to the player if it's the last, or else to its successor.
-fn Reader.pass_on(edit self, line: Lineage, last: Int, question: Str) {
+// A lesson that it recites may have been asked for with a slip.
+fn Reader.pass_on(edit self, line: Lineage, last: Int, question: Str, is_recital: Bool = false) {
   heard = if @robot == last {
     learned_from([Lesson(words.parse(question), reply_of(line, last, question))])
   } else {
     learned_from(listed(line, @robot + 1))
   }
 
-  @candidates.retain(candidate => heard.has(candidate))
+  @candidates = heard.filter(said => {
+    @candidates.has(said)
+      or (is_recital and @candidates.any(candidate => {
+        candidate.sentence == said.sentence
+          and candidate.question == meant(line, @robot, said.question.join(" "))
+      }))
+  })
+
   expect not @candidates.is_empty()
   @robot += 1
 }
@@ -71,7 +84,7 @@ fn reply_of(line: Lineage, robot: Int, question: Str) -> lessons.Reply {
 
 fn Reader.read_step(edit self, line: Lineage, last: Int, question: Str, printed: Str) {
   if between(printed, "It copied \"", "\" from ") is some(copied) {
-    expect Set.of(keys_of(@asked)).has_all(Set.of(keys_of(copied)))
+    expect Set.of(meant(line, @robot - 1, @asked)).has_all(Set.of(keys_of(copied)))
     expect printed.ends_with("from your question.") == (@robot > last)
     if printed.cut_text("whose words are from your ").1 is some(sources) {
       expect words_of_sources(line, sources).has_all(Set.of(keys_of(@asked)))
@@ -82,7 +95,10 @@ fn Reader.read_step(edit self, line: Lineage, last: Int, question: Str, printed:
 
   expect number_after(printed.replace("Robots", "Robot"), "Robot ") == @robot
   if printed.ends_with(" repeated that word for word.") {
-    for _ in @robot..=(number_after(printed, " to ") else @robot) { @pass_on(line, last, question) }
+    for _ in @robot..=(number_after(printed, " to ") else @robot) {
+      @pass_on(line, last, question, is_recital: true)
+    }
+
     return
   }
 
@@ -155,7 +171,14 @@ test "every line of /why agrees with /lessons, as the samples drift" {
     correction: Correction { generation: each(0, 2), lesson },
   }
 
-  for question in ["Where is my mum?", "Is Al in today?", "I have a cake for Sam", "Achoo!"] {
+  for question in [
+    "Where is my mum?",
+    "Is Al in today?",
+    "I have a cake for Sam",
+    "Achoo!",
+    "Acho!",
+    "Is Pirya in the libary?",
+  ] {
     expect_true_stories(plan, 7, question)
   }
 }

@@ -1,5 +1,6 @@
 // Helpers that the tests share.
 import ./lessons { Lesson }
+import ./words
 
 // Reads a lesson from each line, as in "Hello => Good day."
 pub fn lessons_in(text: Str) -> List<Lesson> {
@@ -28,6 +29,9 @@ pub table Token | text: Str {
   number        | "1#"
   sharp         | "C#."
   dashed        | "-cafe"
+  mistyped      | "Helo"
+  rival         | "moose"
+  doubtful      | "loose?"
 }
 
 pub type Tokens = List<Token> where it.size <= 6
@@ -71,3 +75,26 @@ pub fn mistypings(word: Str, letters: Str) -> Set<Text> {
   _ = found.swap_remove(word)
   found
 }
+
+const alphabet = "abcdefghijklmnopqrstuvwxyz"
+
+// A slow model of forgiving. It takes ASCII words that have no capital but their first letter.
+pub fn spelled_right(taught: [Lesson], question: Str) -> Text {
+  everywhere = taught.flat_map(lesson => plain_words(lesson.text()))
+  known = Set.of(taught.flat_map(lesson => plain_words(words.show(lesson.question))))
+    .filter(word => word.size >= 5 and word.bytes.all(letter => alphabet.has(letter)))
+
+  question.words()
+    .map(token => {
+      [asked] = plain_words(token) else return "{token}"
+      if everywhere.has(asked) or words.parse(asked)[0].is_inborn() { return "{token}" }
+      [right] = known.intersection(mistypings(asked, alphabet)).keys() else return "{token}"
+      if not asked.bytes.all(letter => alphabet.has(letter)) { return "{token}" }
+
+      if token.contains(asked) { return token.replace(asked, right) }
+      token.replace(capitalized(asked), capitalized(right))
+    })
+    .join(" ")
+}
+
+fn capitalized(word: Str) -> Text { word[..1].upper_ascii() + word[1..] }

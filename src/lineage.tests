@@ -56,7 +56,10 @@ test "a successor is the same as a new robot that's taught its printed lessons" 
   }
 }
 
-test "a successor is its printed lessons, whatever characters they have" (a: Text, b: Text) {
+// Thousands of sentences are too slow to learn here, so test/large.sh has those.
+type Phrase = Text where it.size <= 1000
+
+test "a successor is its printed lessons, whatever characters they have" (a: Phrase, b: Phrase) {
   taught = [
     ("Any {a}?", "{a} {b}"),
     ("Any {b}?", "No {b}. {a}"),

@@ -1,4 +1,4 @@
-import ./helpers { lessons_in }
+import ./helpers { lessons_in, spelled_right }
 
 test is_one_slip {
   "helo", "hello"   => true
@@ -90,4 +90,31 @@ test forgiven {
   "MDconald" => "McDonald"
   "McDnald"  => "McDonald"
   "LiBRaRx"  => "LiBRaRy"
+}
+
+// Words that are a slip or two from each other, or that only look it.
+table Near     | text: Str {
+  paint        | "paint"
+  print        | "Print?"
+  point        | "point"
+  pint         | "pint,"
+  pant         | "Pant"
+  swapped      | "pirnt"
+  plural       | "paints"
+  digit        | "pa1nt"
+  little       | "there"
+  short_little | "here"
+  place        | "Where"
+}
+
+type Line = List<Near> where it.size <= 3
+type Taught = List<(Line, Line)> where it.size <= 4
+
+fn typed(line: Line) -> Text { line.map(word => word.text).join(" ") }
+
+test "slips are forgiven as a slow model forgives them" (pairs: Taught) {
+  taught = pairs.filter_map(((question, reply)) => lessons.parse(typed(question), typed(reply)))
+  question = Near.all.map(word => word.text).join(" ")
+  expect words.show(Vocabulary(taught).forgive(words.parse(question)))
+    == spelled_right(taught, question)
 }

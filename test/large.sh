@@ -27,3 +27,11 @@ grep -qxF 'Robot 1: Ask clerk77 about room77. Mind the step.' out
 long=$(seq 5000 | tr '\n' ' ')
 printf '%s => %s\n/train\nSay %s\n' "$long" "$long" "$long" | "$PROGRAM" > out
 [ "$(tail -n 1 out) " = "Robot 6: say $long" ]
+
+# A successor is its printed lessons, even if they have thousands of sentences.
+dots=$(seq 3000 | sed 's/.*/./' | tr '\n' ' ')
+printf 'Any %s? => No %s. %s\n%s now => Yes. %s\n/train 1\n/lessons\nAny tea?\n' \
+  "$dots" "$dots" "$dots" "$dots" "$dots" | "$PROGRAM" > out
+{ sed -n 's/^  [0-9]*\. //p' out; echo 'Any tea?'; } | "$PROGRAM" > twin
+[ "$(sed -n 's/^Robot 2: //p' out)" = "$(sed -n 's/^Robot 1: //p' twin)" ]
+grep -q '^Robot 1: ' twin
