@@ -570,3 +570,43 @@ test "after any moves, taking every pin back gives the robots of a game without 
 
   expect game.line == without_pins.line
 }
+
+test "a forgiven word fills a blank, and so does a new subject that's no slip" {
+  expect last_output("/samples\nWhere is the libary?")
+    == "Robot 1: The library is down the hall. Mind the goose."
+  expect last_output("/samples\nI have a meeting with Dr Okafro.")
+    == "Robot 1: Dr Okafor will be right down."
+  expect last_output("Is Maria in? => Maria is out.\nIs Marie in?") == "Robot 1: Maria is out."
+  expect last_output("Is Maria in? => Maria is out.\nIs Martin in?") == "Robot 1: Martin is out."
+}
+
+const fallback = "Excuse me => One moment.\nPardon me => One moment."
+
+test "a word that only one robot has heard is forgiven by that robot alone" {
+  corrected = "{fallback}\n/train 2\n/correct Hello => Good day."
+  expect last_output("{corrected}\n/all Helo")
+    == "Robot 1: One moment.\nRobot 2: One moment.\nRobot 3: Good day."
+}
+
+// Robot 2 only hears the pinned questions and one other, which isn't "Helo".
+test "the inspector's question is forgiven too, and is listed as it was taught" {
+  taught = "Helo => Come again?\nHello => Good day.\n{fallback}"
+  trained = "{taught}\n/demos 4\n/pin 2\n/pin 3\n/pin 4\n/train 1"
+  expect not last_output("{trained}\n/lessons").contains("Helo")
+  expect last_output("{trained}\n/inspect").lines()[1]
+    == "  1. lost, last kept by Robot 1: Helo => Good day."
+}
+
+test "/why differs from that for the right spelling in its first line alone" (seed: Int) {
+  var game = Session { line: Lineage(Plan { taught: samples.all(), seed }) }
+  _ = game.run(:train(3))
+  for robot in 1..=4 {
+    known = game.line.generations[robot - 1].robot.lessons
+    for question in ["Wehre is the libary?", "Has Pirya my umbrela?", "When do you clsoe?"] {
+      _ = game.run(commands.parse(helpers.spelled_right(known, question)))
+      expected = game.run(:explain(robot))
+      _ = game.run(commands.parse(question))
+      expect game.run(:explain(robot)) == ["You: {question}"] + expected[1..]
+    }
+  }
+}
