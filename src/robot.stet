@@ -15,7 +15,7 @@ pub type Robot {
 }
   // All that it has worked out comes from its lessons.
   claim identical(@rules, rules.find(@lessons)) and @habits == habits.find(@rules)
-  claim identical(@vocabulary, Vocabulary(@lessons))
+  claim identical(@vocabulary, Vocabulary(@lessons)) and @vocabulary.is_of(@lessons)
 
 // One sentence of a reply, the sentence in the robot's lessons that it came from, and why it's
 // said.
@@ -59,7 +59,27 @@ pub fn Robot.new(take lessons: List<Lesson>) -> Robot {
 }
 
 // What the robot takes a question to be, once it has forgiven any slips.
-pub fn Robot.understand(self, question: Question) -> Question { @vocabulary.forgive(question) }
+pub fn Robot.understand(self, question: Question) -> Question {
+  claim result.size == question.size
+
+  // It only supplies words from its own lessons' questions.
+  claim every word in result {
+    occurs_in(word, question) or any lesson in @lessons { occurs_in(word, lesson.question) }
+  }
+
+  // A question from its lessons has no slips.
+  claim if @lessons.any(lesson => lesson.is_about(question)) { result == question }
+
+  prove every lesson in @lessons {
+    if lesson.is_about(question) {
+      every word in question { word.key.is_empty() or lesson.has_word(word) }
+    }
+  } by {
+    words.keys_cover_words(question, lesson.question)
+  }
+
+  @vocabulary.forgive(question)
+}
 
 // Only a robot with no lessons says nothing.
 pub fn Robot.answer(self, question: Question) -> List<Remark> {

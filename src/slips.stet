@@ -1,6 +1,6 @@
 // Sees which word of a robot's lessons was meant by one that's mistyped.
 import ./lessons { Lesson }
-import ./words { Question, Word }
+import ./words { Question, Word, occurs_in }
 
 // `heard` has the key of every word in some lessons. `known` has the words that a slip can be for,
 // by their keys.
@@ -8,24 +8,50 @@ pub type Vocabulary { heard: Set<Text>, known: Map<Text, Word> }
 
 const min_known_letters = 5
 
+pub spec fn Vocabulary.is_of(self, taught: [Lesson]) -> Bool {
+  (every word: Word {
+    @heard.has(word.key) == any lesson in taught { lesson.has_word(word) }
+  })
+    and (every key, word in @known {
+      key == word.key and can_be_known(word) and any lesson in taught { lesson.question.has(word) }
+    })
+    and every lesson in taught {
+      every word in lesson.question {
+        if can_be_known(word) { @known.has(word.key) }
+      }
+    }
+}
+
+spec fn has_only_a_to_z(word: Word) -> Bool {
+  every byte in word.spelling.bytes { byte is 'a'..='z' | 'A'..='Z' }
+}
+
+spec fn can_be_known(word: Word) -> Bool { has_only_a_to_z(word) and word.spelling.size >= 5 }
+
 pub fn Vocabulary.new(taught: [Lesson]) -> Vocabulary {
-  var heard = Set<Text>(), known = Map<Text, Word>()
-  for lesson in taught {
-    for word in lesson.question {
-      heard.add(word.key)
-      if word.spelling.size >= min_known_letters and is_a_to_z(word) { known[word.key] = word }
-    }
+  claim result.is_of(taught)
 
-    for sentence in lesson.reply {
-      for word in sentence { heard.add(word.key) }
-    }
-  }
+  heard = Set.of(taught.flat_map(keys_in))
+  known = taught.flat_map(lesson => {
+    lesson.question.filter(word => word.spelling.size >= min_known_letters and is_a_to_z(word))
+  })
 
-  Vocabulary { heard, known }
+  Vocabulary { heard, known: Map.of(known, word => (word.key, word)) }
+}
+
+fn keys_in(lesson: Lesson) -> List<Text> {
+  claim every word: Word { result.has(word.key) == lesson.has_word(word) }
+
+  lesson.question.map(word => word.key)
+    + lesson.reply.flat_map(sentence => sentence.map(word => word.key))
 }
 
 // This goes by the spelling, since the key of "Straße" is "strasse".
-fn is_a_to_z(word: Word) -> Bool { word.spelling.bytes.all(byte => byte.is_letter()) }
+fn is_a_to_z(word: Word) -> Bool {
+  claim result == has_only_a_to_z(word)
+
+  word.spelling.bytes.all(byte => byte.is_letter())
+}
 
 // Returns the question with each slip spelled right.
 pub fn Vocabulary.forgive(self, question: Question) -> Question {
@@ -33,7 +59,10 @@ pub fn Vocabulary.forgive(self, question: Question) -> Question {
 }
 
 fn Vocabulary.meant_by(self, asked: Word) -> Word {
-  if @heard.has(asked.key) or asked.is_inborn() or not is_a_to_z(asked) { return asked }
+  if asked.key.is_empty() or asked.is_inborn() or @heard.has(asked.key) or not is_a_to_z(asked) {
+    return asked
+  }
+
   [known] = @known.filter_map((key, word) => if is_one_slip(asked.key, key) { word } else { none })
     else return asked
 
