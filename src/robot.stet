@@ -5,7 +5,7 @@ import ./lessons { Lesson, Place }
 import ./rules { Match, Rule }
 import ./slips { Vocabulary }
 import ./swaps
-import ./words { Question, Sentence, occurs_in }
+import ./words { Question, Sentence, Word, occurs_in }
 
 pub type Robot {
   pub readonly lessons: List<Lesson>,
@@ -60,7 +60,9 @@ pub fn Robot.new(take lessons: List<Lesson>) -> Robot {
 
 // What the robot takes a question to be, once it has forgiven any slips.
 pub fn Robot.understand(self, question: Question) -> Question {
+  // It forgives each slip and nothing else, going by its own lessons alone.
   claim result.size == question.size
+    and every at, asked in question { slips.is_read_as(asked, result[at], @lessons) }
 
   // It only supplies words from its own lessons' questions.
   claim every word in result {
@@ -78,6 +80,7 @@ pub fn Robot.understand(self, question: Question) -> Question {
     words.keys_cover_words(question, lesson.question)
   }
 
+  proof slips.slips_are_forgiven(@vocabulary, @lessons, question)
   @vocabulary.forgive(question)
 }
 
@@ -96,6 +99,35 @@ pub fn Robot.answer(self, question: Question) -> List<Remark> {
   claim words.breaks_show(sentences_of(result))
 
   @answer_as_spelled(@understand(question))
+}
+
+// A question with no slip is answered just as it's spelled.
+pub proof fn only_slips_change_a_reply(bot: Robot, question: Question) {
+  require every asked in question {
+    every known: Word { not slips.is_slip_for(asked, known, bot.lessons) }
+  }
+
+  claim if bot.answer(question) returns said and bot.answer_as_spelled(question) returns literal {
+    said == literal
+  }
+}
+
+// A question gets the same remarks, for the same reasons, as it does with its slips spelled right.
+pub proof fn slips_get_the_right_reply(bot: Robot, question: Question) {
+  claim if bot.understand(question) returns meant
+      and bot.answer(question) returns said
+      and bot.answer(meant) returns right {
+    said == right
+  }
+
+  if bot.understand(question) returns meant and bot.understand(meant) returns again {
+    prove every at, word in meant { again[at] == word } by {
+      prove slips.is_read_as(question[at], word, bot.lessons)
+      prove every known: Word { not slips.is_slip_for(word, known, bot.lessons) }
+    }
+
+    prove again == meant
+  }
 }
 
 fn Robot.answer_as_spelled(self, question: Question) -> List<Remark> {
