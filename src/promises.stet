@@ -33,7 +33,6 @@ pub proof fn no_word_is_made_up(line: Lineage, generation: Size, question: Quest
       learned_words_are_players(line, generation, remark.source)
       model = bot.lessons[remark.source.lesson].reply[remark.source.sentence]
       copies_are_players(line.plan, model, remark.sentence)
-      prove remark.is_drawn_from(bot.lessons, meant)
       prove occurs_in(word, model) or occurs_in(word, meant)
     }
   }
@@ -58,7 +57,6 @@ proof fn learned_words_are_players(line: Lineage, generation: Size, place: Place
     learned_words_are_players(line, generation - 1, remark.source)
     visitors_words_are_players(line.plan, demonstration.visit)
     understood_words_are_players(line, generation - 1, demonstration.visit.question)
-    copies_are_players(line.plan, demonstration.visit.question, meant)
     copies_are_players(line.plan, meant, remark.sentence)
     model = teacher.lessons[remark.source.lesson].reply[remark.source.sentence]
     copies_are_players(line.plan, model, remark.sentence)
@@ -80,9 +78,6 @@ proof fn understood_words_are_players(line: Lineage, generation: Size, question:
   prove every at, lesson in learner.robot.lessons { are_players(line.plan, lesson.question) } by {
     if learner.heard.get(at) is some(demonstration) {
       visitors_words_are_players(line.plan, demonstration.visit)
-    } else {
-      prove line.plan.taught.has(lesson)
-        or (line.plan.correction is some(correction) and correction.lesson == lesson)
     }
   }
 }

@@ -1,6 +1,6 @@
 // Sees which word of a robot's lessons was meant by one that's mistyped.
 import ./lessons { Lesson }
-import ./words { Question, Word, occurs_in }
+import ./words { Question, Word }
 
 // `heard` has the key of every word in some lessons. `known` has the words that a slip can be for,
 // by their keys.
@@ -8,6 +8,7 @@ pub type Vocabulary { heard: Set<Text>, known: Map<Text, Word> }
 
 const min_known_letters = 5
 
+// It has all of the lessons' words, and no others.
 pub spec fn Vocabulary.is_of(self, taught: [Lesson]) -> Bool {
   (every word: Word {
     @heard.has(word.key) == any lesson in taught { lesson.has_word(word) }
@@ -105,7 +106,6 @@ proof fn slip_is_forgiven(vocabulary: Vocabulary, taught: [Lesson], asked: Word)
     }
 
     if found is some(known) {
-      prove fits(asked, known, taught)
       prove is_slip_for(asked, known, taught)
     } else {
       prove every known: Word { not is_slip_for(asked, known, taught) } by {
@@ -144,6 +144,7 @@ fn Vocabulary.known_for(self, asked: Word) -> Word? {
 
   var found: Word? = none
   for key, word in @known {
+    // `found` is the only word so far that fits.
     invariant if found is some(known) {
       any fit, each in @known {
         each == known
@@ -217,9 +218,6 @@ fn difference(typed: [u8], right: [u8]) -> Difference {
 
   var typed_end = typed.size, right_end = right.size
   while typed_end > start and right_end > start and typed[typed_end - 1] == right[right_end - 1] {
-    invariant start <= typed_end <= typed.size and start <= right_end <= right.size
-    invariant typed[typed_end..] == right[right_end..]
-
     typed_end -= 1
     right_end -= 1
   }
@@ -252,20 +250,9 @@ fn is_one_slip(typed: [u8], right: [u8]) -> Bool {
 
   found = difference(typed, right)
   at = found.start
-  is_slip = match (found.typed, found.right) {
+  match (found.typed, found.right) {
     (1, 0) | (0, 1) | (1, 1) => true
     (2, 2) => typed[at] == right[at + 1] and typed[at + 1] == right[at]
     else => false
   }
-
-  prove if is_slip { is_slip_at(typed, right, at) and typed != right }
-  prove every place in 0..max(typed.size, right.size) {
-    if typed != right and is_slip_at(typed, right, place) { is_slip }
-  } by {
-    prove place <= at
-    cases typed.size < right.size
-    cases typed.size > right.size
-  }
-
-  is_slip
 }
