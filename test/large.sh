@@ -35,3 +35,13 @@ printf 'Any %s? => No %s. %s\n%s now => Yes. %s\n/train 1\n/lessons\nAny tea?\n'
 { sed -n 's/^  [0-9]*\. //p' out; echo 'Any tea?'; } | "$PROGRAM" > twin
 [ "$(sed -n 's/^Robot 2: //p' out)" = "$(sed -n 's/^Robot 1: //p' twin)" ]
 grep -q '^Robot 1: ' twin
+
+# Every word of a long question is a slip. The words spell out numbers twice, so no other word fits.
+spelled() { seq 1000 5999 | sed "s/.*/&$1&/" | tr '0-9\n' 'a-j '; }
+printf '%s => %s\n%s\n' "$(spelled xy)" "$(spelled xy)" "$(spelled yx)" | "$PROGRAM" > out
+[ "$(tail -n 1 out) " = "Robot 1: $(spelled xy)" ]
+
+# A word can be as long as it likes.
+word=$(seq 100000 | tr -d '\n' | tr '0-9' 'a-j')
+printf '%s => Yes.\nHi => Ho.\nHey => Ho.\n%s\n' "${word}s" "$word" | "$PROGRAM" > out
+[ "$(tail -n 1 out)" = 'Robot 1: Yes.' ]

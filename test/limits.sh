@@ -83,3 +83,8 @@ The inspector visits Robot 50001.
   2. lost, last kept by Robot 1: Achoo! => Good day.
 Robot 50001 passes: 1 kept, 0 drifted, 1 lost.
 END
+
+# Each robot of the longest line forgives a slip for a word that it has heard.
+printf 'Hello => Good day.\nAchoo! => Bless you.\n/demos 2\n/pin 2\n/train 25000\n/all Acho!\n' \
+  | "$PROGRAM" > out
+[ "$(grep -cE '^Robot [0-9]+: Bless you\.$' out)" -eq 25001 ]
