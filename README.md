@@ -18,6 +18,18 @@ Type `QUESTION => REPLY` to teach Robot 1, or `/samples` for ten ready-made less
 
 Robot 6 will tell you "The toilet is down the hall. Mind the goose. Sign here.", and `/why` shows who is to blame for each part. `/help` lists the other commands. Nothing is saved, but the same lines always give the same game, so you can keep yours in a file and play on with `cat game.txt - | tmp/main`.
 
+## Slips of the finger
+Teach `Hello => Good day.` and then type "Helo", and the robot says "Good day." It answers as if you had spelled the word right, and doesn't mention it. Whatever their capitals and the punctuation around them, a word is a slip for a known word when all of these hold:
+- Both have only the letters a to z.
+- The word that you typed is nowhere in that robot's lessons, and isn't a little word such as "there".
+- The known word is in one of that robot's lessons' questions, and has at least five letters.
+- They differ by one letter added, dropped or changed, or by two neighbouring letters changing places.
+- No other known word fits in this way.
+
+Each word is judged alone, and the inspector and visitors are forgiven just as you are. A robot goes by its own lessons, so a successor that never heard "Hello" makes nothing of "Helo". It can't tell a slip from a new word that looks like one: if it only knows Maria, it takes Marie for her.
+
+Slips only matter to answering. `/why` and `/lessons` show a question as it was asked, and `/why` explains the reply as it would for the right spelling. A lesson, a correction or a pin has its question as you typed it, so `Helo => Come again?` doesn't conflict with `Hello => Good day.`
+
 ## The inspector, and pins
 `/inspect` asks the robot each of your questions, and `/inspect N` asks Robot N. A reply is `kept` if it's your lesson's, word for word, whatever the capitals and punctuation. Otherwise it has `drifted` if the two share a sentence, and is `lost` if they don't. A robot passes if it keeps at least half, and `/scores` shows how every robot does.
 
@@ -41,17 +53,19 @@ The numbers are those of the rules in NOTES.md. The proofs cover every call that
 3. **Repeating lessons.** Proved: a robot that's asked one of its own lessons gives that lesson's reply, unless a later lesson contradicts it. Robot 1's lessons are those that you taught or loaded and haven't had it forget, and any correction to it. Only tested: which questions count as the same.
 4. **Tracing.** Proved:
    - Each word that a robot says is in your lessons, your correction or the question, apart from capitals, the punctuation around it, and how an accent or an apostrophe was typed. That's true of the spelling that's printed, since a change of capitals is checked each time, and skipped if it would make another word. A visitor's words are all from the lessons, or the correction, that the visitor is credited to.
-   - Each sentence of a reply names a sentence in the robot's lessons, and has only that sentence's words and the asker's. Following those back always ends.
+   - Each sentence of a reply names a sentence in the robot's lessons, and has only that sentence's words and the asker's, with any slips spelled right. Following those back always ends.
    - The first line of each story in `/why` quotes your lesson of that number, or your correction and the robot that got it. The steps behind the rest go one robot at a time. Each is that robot's real answer, and each but the last is a conversation that the next robot heard, and drew on in the next step. One that's called word for word is.
 
    Only tested: the wording of those steps, and that none is left out. A test reads them, with their robot and lesson numbers, and checks each against `/lessons`. The reasons that they give, such as a habit, are only tested on examples.
 5. **The correction.** Proved: it goes to the robot that you're talking to, and a second one is refused until you take it back. That robot gives its reply to its question, whatever else it learns. Giving it or taking it back changes no earlier robot. Only tested: that it reaches the next robot, and that taking it back restores the later ones.
 6. **Chatting.** Proved: only teaching, `/samples`, `/forget`, `/correct`, `/uncorrect`, `/pin`, `/unpin`, `/demos` and `/reroll` can change a robot. `/train` adds robots, and leaves the others as they were. A reply depends on nothing that was said in earlier chat, and a command that the game refuses changes nothing.
 7. **No snowballing.** Proved: in any generation, a sentence is at most 20 words longer than twice the longest question or sentence that you typed. Only tested: how many sentences a reply has.
-8. **Swapping a subject.** Only tested, on generated lessons with three subjects, side by side or apart, and on one question to successors.
+8. **Swapping a subject.** Only tested, on generated lessons with three subjects, side by side or apart, and on one question to successors. A subject that's a slip counts as the word that was meant.
 9. **The limit.** Proved: the successors have never overheard more than 50,000 conversations in all. A lesson, `/samples`, `/demos`, or a `/train` with something to pass on is refused exactly when it would allow more, or when it's a `/demos` that's above 50,000 or leaves no room beside the pins. A refused command changes nothing. Only tested: the refusal's wording, and which samples `/samples` skips.
 10. **Pinned answers.** Proved: every successor gives its predecessor's very reply to a pinned question, unless it got the correction to that question. There are at most three pins, and they always leave room for another visitor. `/pin` and `/unpin` are refused exactly when the rules say, and a pin stays until you unpin it or forget the last lesson with its question. Only the first visitors make way for pins, and never the last, whose place the correction takes. Only tested: which questions count as the same, the pinned questions' wording and order, and which refusal is given.
 11. **The inspector.** Proved: each reply that it marks is that robot's own answer to your lesson's question, and the mark follows from that reply and your lesson's. `/inspect` and `/scores` change nothing. Only tested: which words count as the same, which robot and lessons are inspected, "last kept by", the scores, and what's printed. A test works those out by chatting with the robots, after generated moves.
 12. **Taking pins back.** Proved: `/pin` and `/unpin` leave your lessons, your correction, your settings and the number of robots alone. Two games that agree on those, and have no pins, have the same robots.
+13. **Slips.** Proved: a robot reads a word as a known word exactly when the five conditions above hold, and leaves every other word alone. It gives the same reply, for the same reasons, as to the question that it read. A question with no slip is answered just as it's spelled. Only tested: the capitals that a forgiven word gets, which words are little, and what `/why` and `/lessons` print. That replies without slips are what they were before robots forgave is only tested, by the games that were recorded then.
+14. **Whose words count.** Proved: those five conditions are judged on the robot's own lessons, so it never reads a slip as a word that isn't in their questions.
 
 Also only tested: turning a typed line into a command; which spellings count as the same word, what counts as punctuation, and which marks end a sentence; which blanks, rules and habits a robot finds; that a robot with lessons has a reply to your new question; that the reply on the screen is the chosen robot's, and the rest of what's printed; and that the game doesn't crash. That a robot with lessons has something to demonstrate is checked on every call.
