@@ -46,26 +46,32 @@ Slips only matter to answering. `/why` and `/lessons` show a question as it was 
 A single capital and a full stop, other than "I.", is an initial if the next word starts with a capital, and it ends neither a sentence nor a name. That keeps "Mr. A. Smith" whole, but it has limits. "Go to gate B. Hurry." counts as one sentence, and a robot that adds a sentence after "gate B." trails off with "...", as it does after "St." Initials need a space between them, so "J.K." still ends a sentence.
 
 ## What's checked
-The numbers are those of the rules in NOTES.md. The proofs cover every call that returns. They start from a command that has been parsed, and mostly end at the list of words that's to be printed.
+The numbers are those of the rules in NOTES.md. Some jobs are only tested, whichever rule relies on them:
+- Turning a typed line into a command.
+- Which spellings count as the same word, and so which questions count as the same. Also which words are little, what counts as punctuation, and which marks end a sentence.
+- Which blanks, rules and habits a robot finds, and that a robot with lessons has a reply to your new question. That it has one for a visitor is checked on every call.
+- What's printed, except where a rule below says otherwise. That includes showing the chosen robot's reply, and which refusal you get.
+- That the game doesn't crash or hang. The proofs say what's true once a command has finished, and not how long it takes.
 
-1. **What a successor knows.** Proved: its lessons are the conversations that it heard, word for word, and nothing else but a correction that was meant for it. All that it works out comes from those lessons. Anyone who splits a lesson's words into sentences finds the same breaks that the robot has. Only tested: that printed text reads back as the same words, and so that a new Robot 1 taught from `/lessons` is the same robot.
+The rules:
+
+1. **What a successor knows.** Proved: its lessons are the conversations that it heard, word for word, and nothing else but a correction that was meant for it. All that it works out comes from those lessons, and their sentences end just where the punctuation shows. Only tested: that a new Robot 1 taught from its `/lessons` is the same robot.
 2. **What it hears.** Proved: each reply is its predecessor's own answer, and there are no more of them than the limit, which is your last accepted `/demos` if you gave one. Only tested: the size of the usual limit.
-3. **Repeating lessons.** Proved: a robot that's asked one of its own lessons gives that lesson's reply, unless a later lesson contradicts it. Robot 1's lessons are those that you taught or loaded and haven't had it forget, and any correction to it. Only tested: which questions count as the same.
+3. **Repeating lessons.** Proved: a robot that's asked one of its own lessons gives that lesson's reply, unless a later lesson contradicts it. Robot 1's lessons are those that you taught or loaded and haven't had it forget, and any correction to it. Only tested: which samples `/samples` loads.
 4. **Tracing.** Proved:
-   - Each word that a robot says is in your lessons, your correction or the question, apart from capitals, the punctuation around it, and how an accent or an apostrophe was typed. That's true of the spelling that's printed, since a change of capitals is checked each time, and skipped if it would make another word. A visitor's words are all from the lessons, or the correction, that the visitor is credited to.
-   - Each sentence of a reply names a sentence in the robot's lessons, and has only that sentence's words and the asker's, with any slips spelled right. Following those back always ends.
-   - The first line of each story in `/why` quotes your lesson of that number, or your correction and the robot that got it. The steps behind the rest go one robot at a time. Each is that robot's real answer, and each but the last is a conversation that the next robot heard, and drew on in the next step. One that's called word for word is.
+   - Each word that a robot says is in your lessons, your correction or the question, apart from capitals, the punctuation around it, and how an accent or an apostrophe was typed. A change of capitals is checked on every call, and skipped if it would make another word.
+   - Each sentence of a reply comes from a sentence in the robot's lessons, and has only that sentence's words and the asker's, with any slips spelled right. Following those sentences back always ends at one of yours.
+   - Each story in `/why` starts by quoting your lesson of that number, or your correction and the robot that got it. It then goes one robot at a time. Each step is that robot's real answer, and each but the last is a conversation that the next robot heard and drew on. A sentence that's said to be repeated word for word is unchanged.
+   - A visitor's words, as they were asked, are all from the lessons or the correction that the visitor is credited to. That doesn't hold once a slip is forgiven. If a robot takes a visitor's "Marcel" for "Parcel", `/why` says that it copied "Parcel" from that visitor, and may not name the lesson that has the word.
 
-   Only tested: the wording of those steps, and that none is left out. A test reads them, with their robot and lesson numbers, and checks each against `/lessons`. The reasons that they give, such as a habit, are only tested on examples.
-5. **The correction.** Proved: it goes to the robot that you're talking to, and a second one is refused until you take it back. That robot gives its reply to its question, whatever else it learns. Giving it or taking it back changes no earlier robot. Only tested: that it reaches the next robot, and that taking it back restores the later ones.
-6. **Chatting.** Proved: only teaching, `/samples`, `/forget`, `/correct`, `/uncorrect`, `/pin`, `/unpin`, `/demos` and `/reroll` can change a robot. `/train` adds robots, and leaves the others as they were. A reply depends on nothing that was said in earlier chat, and a command that the game refuses changes nothing.
+   Only tested: the wording of the steps in `/why`, the reasons that they give, such as a habit, and that no step is left out when they're printed.
+5. **The correction.** Proved: it goes to the robot that you're talking to, and a second one is refused until you take it back. That robot gives its reply to its question, spelled as you typed it, whatever else it learns. Giving it or taking it back changes no earlier robot. Only tested: that it reaches the next robot, in place of the last visitor, and that taking it back restores the later robots.
+6. **Chatting.** Proved: only teaching, `/samples`, `/forget`, `/correct`, `/uncorrect`, `/pin`, `/unpin`, `/demos` and `/reroll` can change a robot. `/train` adds robots, and leaves the others as they were. A reply depends on nothing that was said in earlier chat.
 7. **No snowballing.** Proved: in any generation, a sentence is at most 20 words longer than twice the longest question or sentence that you typed. Only tested: how many sentences a reply has.
-8. **Swapping a subject.** Only tested, on generated lessons with three subjects, side by side or apart, and on one question to successors. A subject that's a slip counts as the word that was meant.
-9. **The limit.** Proved: the successors have never overheard more than 50,000 conversations in all. A lesson, `/samples`, `/demos`, or a `/train` with something to pass on is refused exactly when it would allow more, or when it's a `/demos` that's above 50,000 or leaves no room beside the pins. A refused command changes nothing. Only tested: the refusal's wording, and which samples `/samples` skips.
-10. **Pinned answers.** Proved: every successor gives its predecessor's very reply to a pinned question, unless it got the correction to that question. There are at most three pins, and they always leave room for another visitor. `/pin` and `/unpin` are refused exactly when the rules say, and a pin stays until you unpin it or forget the last lesson with its question. Only the first visitors make way for pins, and never the last, whose place the correction takes. Only tested: which questions count as the same, the pinned questions' wording and order, and which refusal is given.
-11. **The inspector.** Proved: each reply that it marks is that robot's own answer to your lesson's question, and the mark follows from that reply and your lesson's. `/inspect` and `/scores` change nothing. Only tested: which words count as the same, which robot and lessons are inspected, "last kept by", the scores, and what's printed. A test works those out by chatting with the robots, after generated moves.
-12. **Taking pins back.** Proved: `/pin` and `/unpin` leave your lessons, your correction, your settings and the number of robots alone. Two games that agree on those, and have no pins, have the same robots.
-13. **Slips.** Proved: a robot reads a word as a known word exactly when the five conditions above hold, and leaves every other word alone. It gives the same reply, for the same reasons, as to the question that it read. A question with no slip is answered just as it's spelled. Only tested: the capitals that a forgiven word gets, which words are little, and what `/why` and `/lessons` print. That replies without slips are what they were before robots forgave is only tested, by the games that were recorded then.
+8. **Swapping a subject.** Only tested: that a new subject in a lesson's question changes just that subject in the reply. Robot 1 is tried on generated lessons, and successors on one question. A subject that's a slip counts as the known word.
+9. **The limit.** Proved: the successors have never overheard more than 50,000 conversations in all. A lesson, `/samples`, `/demos` or `/train` is refused if it would allow more. Otherwise it's accepted, except for a `/train` with nothing to pass on, or a `/demos` that's above 50,000 or leaves no room beside the pins. A refused command of any kind changes nothing.
+10. **Pinned answers.** Proved: every successor gives exactly its predecessor's reply to a pinned question, unless it got the correction to that question. There are at most three pins, and they always leave room for another visitor. Within those limits you can pin any of your questions, once, and you can always unpin it. A pin stays until you unpin it or forget the last lesson with its question. Only the first visitors make way for pins, and never the last. Only tested: the pinned questions' wording and order.
+11. **The inspector.** Proved: each reply that it marks is that robot's own answer to your lesson's question, and is marked `kept`, `drifted` or `lost` as described above. `/inspect` and `/scores` change nothing. Only tested: which robot and lessons are inspected, "last kept by", and the scores.
+12. **Taking pins back.** Proved: `/pin` and `/unpin` leave your lessons, your correction, your `/demos`, your rerolls and the number of robots alone. Two games that agree on those, and have no pins, have the same robots.
+13. **Slips.** Proved: a robot reads a word as a known word exactly when the five conditions under "Slips of the finger" hold, and leaves every other word alone. It gives the same reply, for the same reasons, as if you had typed what it read. A question with no slip is answered just as it's spelled. Only tested: the capitals that a forgiven word gets, and that a question with no slip gets the reply that it got before robots forgave slips.
 14. **Whose words count.** Proved: those five conditions are judged on the robot's own lessons, so it never reads a slip as a word that isn't in their questions.
-
-Also only tested: turning a typed line into a command; which spellings count as the same word, what counts as punctuation, and which marks end a sentence; which blanks, rules and habits a robot finds; that a robot with lessons has a reply to your new question; that the reply on the screen is the chosen robot's, and the rest of what's printed; and that the game doesn't crash. That a robot with lessons has something to demonstrate is checked on every call.
