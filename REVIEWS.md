@@ -25,3 +25,47 @@ None of these breaks the ticket or NOTES.md, but each could mislead or annoy a p
 3. **A slip can waste the one correction.** Type `/samples`, `/train`, `/talk 4`, `When do you clsoe?` and `/correct We close at six.` Robots 4 and 5 are shown giving the new reply, but both still answer "When do you close?" with "Close will be right down." The ticket says that a correction keeps its question as typed. Should `/correct REPLY` warn of a slip?
 4. **Two gaps that README.md and NOTES.md name garble ordinary questions.** After `I am here to see Sam. => Sam will be right down.`, "I am here to see J.K. Rowling." gets "J.K will be right down." After `Is the cafe open? => Yes, the cafe is open.`, "Is the gym open now?" gets "Yes, the cafe is gym open now." Are those acceptable from Robot 1?
 5. **A long saved game is slow to load,** though no one line is. A file of 3,000 lessons takes 30 s, and 300 lessons after `/samples` and `/train` take 35 s. Do games of that size matter?
+
+## 2027-01-07, a second look, at 11b387e
+### What was tried
+The review above was mostly about slips, so this one looked at blanks and at what the reports print.
+- 2,000 random games with pins, corrections, `/forget`, `/demos` and rerolls. Half had everyday lessons that share sentences, and half had odd text, some of it like the game's own output. Nothing crashed, and these all held:
+  - `/inspect` and `/scores` agreed with a separate tally of what's kept, pinned and "last kept by", in 32,309 marks. The tally didn't tell `drifted` from `lost`.
+  - Pinned questions came first in `/lessons`, in the right wording and order.
+  - Each of 5,911 successors had the same `/mind` and replies as a new Robot 1 taught its `/lessons`.
+  - None of 62,619 stories in `/why` skipped or repeated a robot.
+- In the everyday games, `/history`'s losses against what the robots still say. That found bug 1.
+- By hand: new subjects with brackets, quotes, signs, titles, single letters and names that are little words.
+- The reports on games of several shapes at the limit of 50,000 conversations.
+
+There are two bugs. Neither loses data.
+
+### Bug 1: `/train` and `/history` report a sentence as lost when it isn't
+    Hello => Please take a seat.
+    Can I take a seat? => Please take a seat.
+    /train 1
+
+**Right:** no `lost:` line. `/help` says that `/history` shows "what was lost", and the only sentence in this game was passed on. It's the reply in all three of Robot 2's `/lessons`, it's in its `/mind`, and `/inspect` says "2 kept, 0 drifted, 0 lost."
+
+**Seen:** `/train 1` and `/history` both print `lost: "Please take a seat."` With `Can I wait?` as the second question, nothing is reported.
+
+### Bug 2: swapping a subject leaves half of a pair of brackets or quotes
+Type `/samples`, and ask Robot 1:
+
+| Question | Right | Seen |
+|-|-|-|
+| `I have a meeting with Jo (Accounts).` | `Jo (Accounts) will be right down.` | `Jo (Accounts will be right down.` |
+| `Where is the "Blue" room?` | `The "Blue" room is down the hall. Mind the goose.` | `The Blue" room is down the hall. Mind the goose.` |
+
+By NOTES.md each of these is one subject, and rule 8 says that it's swapped into the reply. Dropping both marks would be fair too, as happens to `"Blue Room"`, but no owner would want just one.
+
+Half a pair can also stay behind. In a new game, after `I have a parcel for Jo (Accounts). => I will take it to Jo (Accounts).`, `I have a parcel for Sam.` gets `I will take it to Sam).` It should get `I will take it to Sam.`
+
+### For the owner to decide
+These follow from rules or gaps that NOTES.md or README.md gives, but each could mislead or annoy a player. The numbers go on from the list above.
+
+6. **"%" counts as punctuation, so amounts change their meaning.** After `Can I get £5 off? => Yes, £5 is fine.`, "Can I get 10% off?" gets "Yes, 10 is fine." After `Can I get 10% off? => Yes, 10% is fine.`, "Can I get £7 off?" gets "Yes, £7% is fine." A lesson for "Can I get 10 off?" overrules that one. Should a "%" after a digit be part of the word, like the "#" of "C#"?
+7. **A name that's also a little word is missed.** After `Where is gate A? => Gate A is upstairs.`, "Where is gate C?" gets "Gate A is upstairs.", and "Where is gate 5?" gets "Gate 5 A is upstairs." Both are right if the lesson has gate B. After `Is Will in? => Will is out.`, "Is Sam in?" gets "Will is out." After `Sam is expecting me. => I will call Sam.`, "Will Smith is expecting me." gets "I will call Smith." Should such names count, as "May" does in "Is May free?"
+8. **A title that isn't in NOTES.md's list loses the name.** With the samples, "I'm here to see Rev. Green." gets "Rev will be right down. Please take a seat." The same goes for "Sgt." and "Capt." Should the list be longer?
+9. **A robot can say a sentence twice running.** Teach `Hello => Good morning! How can I help?`, `Nice day, isn't it? => It is. Have a nice day.` and `Where is the gym? => The gym is upstairs. Have a nice day.`, and type `/train 2`. "Hello" gets "It is. Have a nice day. Have a nice day." Is that welcome drift?
+10. **The inspector is slow on the longest line of robots.** With 100 lessons and `/demos 1`, `/train 50000` takes 3 to 6 s, and then `/inspect` or `/scores` takes 40 to 60 s. With just the samples, all of that takes 9 s. Do games of that size matter?
