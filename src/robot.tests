@@ -1,4 +1,6 @@
-import ./helpers { lessons_in }
+import ./helpers { Exchanges, Tokens, lessons_from, lessons_in, spoken }
+import ./lineage { Lineage, Plan }
+import ./samples
 
 fn reply(taught: Str, question: Str) -> Text {
   show(Robot(lessons_in(taught)).answer(words.parse(question)))
@@ -199,4 +201,48 @@ test "an initial isn't mistaken for another use of its letter" {
     == "Mr. B. Smith is out."
   expect reply("Tea, please => Here is your tea.", each("A. Smith, please", "A. Smith"))
     == "Here is your A. Smith."
+}
+
+// A slow model of choosing a lesson, which looks through every lesson, rule and example.
+fn plain_choice(bot: Robot, question: Question) -> Size? {
+  if bot.lessons.find_last_where(lesson => lesson.is_about(question)) is some(at) { return at }
+
+  keys = Set.of(words.keys(question))
+  rule = try bot.rules.max_by(each_rule => {
+    weights = keys.filter_map(key => each_rule.cues.get(key)).sorted_by(weight => -weight)
+    (weights.sum(), each_rule.examples.size)
+  })
+
+  closest = try rule.examples.max_by(example => {
+    heard = rule.examples.count(other => other.patterns() == example.patterns())
+    (example.keys.intersection(keys).size, heard, example.lesson)
+  })
+
+  closest.lesson
+}
+
+fn expect_plain_choices(plan: Plan, asked: Question) {
+  var line = Lineage(plan)
+  for _ in 0..2 { line.add_successor() }
+
+  for generation in line.generations {
+    bot = generation.robot
+    for question in [asked] + plan.visits(3).map(visit => visit.question) {
+      main = bot.answer(question).first_where(remark => remark.reason is not :habit(_))
+      expect main?.source.lesson == plain_choice(bot, bot.understand(question))
+    }
+  }
+}
+
+test "a robot answers from the lesson that a slow model chooses" (
+  exchanges: Exchanges,
+  asked: Tokens,
+  seed: Int,
+) {
+  expect_plain_choices(Plan { taught: lessons_from(exchanges), seed }, words.parse(spoken(asked)))
+}
+
+test "so does a robot that has overheard many conversations" {
+  plan = Plan { taught: samples.all(), demonstrations: each(15, 60), seed: each(0..10) }
+  expect_plain_choices(plan, words.parse("Is my pen in the cafe?"))
 }
