@@ -35,15 +35,19 @@ pub fn Lesson.is_about(self, question: Question) -> Bool {
   words.keys(@question) == words.keys(question)
 }
 
+// The position of the last lesson for each question, by the question's keys.
+pub fn last_asked(lessons: [Lesson]) -> Map<List<Text>, Size> {
+  var found = Map<List<Text>, Size>()
+  for at, lesson in lessons { found[words.keys(lesson.question)] = at }
+  found
+}
+
 // The positions of the lessons that aren't overruled: each has the last reply to its question.
 pub fn standing(lessons: [Lesson]) -> List<Size> {
-  questions = lessons.map(lesson => words.keys(lesson.question))
-  var last_asked = Map<List<Text>, Size>()
-  for at, question in questions { last_asked[question] = at }
-
+  last_positions = last_asked(lessons)
   var found = List<Size>()
   for at, lesson in lessons {
-    last = last_asked.get(questions[at]) else panic("every question is listed")
+    last = last_positions.get(words.keys(lesson.question)) else panic("every question is listed")
     if last == at or lessons[last].reply == lesson.reply { found.push(at) }
   }
 
@@ -51,11 +55,7 @@ pub fn standing(lessons: [Lesson]) -> List<Size> {
 }
 
 // The position of the last lesson for each question, in order.
-pub fn latest(lessons: [Lesson]) -> List<Size> {
-  var last_asked = Map<List<Text>, Size>()
-  for at, lesson in lessons { last_asked[words.keys(lesson.question)] = at }
-  last_asked.values().sorted()
-}
+pub fn latest(lessons: [Lesson]) -> List<Size> { last_asked(lessons).values().sorted() }
 
 pub spec fn Lesson.has_word(self, word: Word) -> Bool {
   occurs_in(word, @question) or any sentence in @reply { occurs_in(word, sentence) }

@@ -2,7 +2,8 @@
 import ./blanks { Blank }
 import ./habits { Habit, Trigger }
 import ./lessons { Lesson, Place }
-import ./rules { Match, Rule }
+import ./recall { Index, Match }
+import ./rules { Rule }
 import ./slips { Vocabulary }
 import ./swaps
 import ./words { Question, Sentence, Word, occurs_in }
@@ -12,10 +13,12 @@ pub type Robot {
   pub readonly rules: List<Rule>,
   pub readonly habits: List<Habit>,
   pub readonly vocabulary: Vocabulary,
+  pub readonly index: Index,
 }
   // All that it has worked out comes from its lessons.
   claim identical(@rules, rules.find(@lessons)) and @habits == habits.find(@rules)
   claim identical(@vocabulary, Vocabulary(@lessons)) and @vocabulary.is_of(@lessons)
+  claim identical(@index, Index(@lessons, @rules))
 
 // One sentence of a reply, the sentence in the robot's lessons that it came from, and why it's
 // said.
@@ -55,7 +58,8 @@ pub fn Robot.new(take lessons: List<Lesson>) -> Robot {
   found = rules.find(lessons)
   its_habits = habits.find(found)
   vocabulary = Vocabulary(lessons)
-  Robot { lessons, rules: found, habits: its_habits, vocabulary }
+  index = Index(lessons, found)
+  Robot { lessons, rules: found, habits: its_habits, vocabulary, index }
 }
 
 // What the robot takes a question to be, once it has forgiven any slips.
@@ -132,8 +136,7 @@ pub proof fn slips_get_the_right_reply(bot: Robot, question: Question) {
 
 fn Robot.answer_as_spelled(self, question: Question) -> List<Remark> {
   // The last lesson wins a conflict, so that a later lesson can correct an earlier one.
-  at = @lessons.find_last_where(lesson => lesson.is_about(question))
-    else return @improvise(question)
+  at = @index.last_lesson_about(question) else return @improvise(question)
 
   @recite(at)
 }
@@ -157,7 +160,7 @@ fn Robot.improvise(self, question: Question) -> List<Remark> {
   claim every remark in result { remark.is_drawn_from(@lessons, question) }
   claim words.breaks_show(sentences_of(result))
 
-  best = rules.best_match(@rules, question) else return []
+  best = @index.best_match(@rules, question) else return []
   original = @lessons[best.example.lesson].question
   swapped = swaps.find(original, best.example.blanks(), question)
 

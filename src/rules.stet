@@ -13,9 +13,6 @@ pub data Example { lesson: Size, keys: Set<Text>, templates: List<Template>, mai
 // Examples whose main sentences have the same pattern. `cues` says how much each word matters.
 pub data Rule { pattern: Text, examples: List<Example>, cues: Map<Text, F64> }
 
-// The example to imitate, and the question's words that called for its rule, strongest first.
-pub data Match { example: Example, cues: List<Text> }
-
 // How much a word matters, compared with an ordinary one.
 const blank_weight = 0.5
 const little_weight = 0.2
@@ -122,25 +119,4 @@ fn weigh_cues(
 // Returns the rule's cues that are among `keys`, strongest first.
 pub fn Rule.cues_in(self, keys: Set<Text>) -> List<(Text, F64)> {
   keys.filter_map(key => (key, try @cues.get(key))).sorted_by(((_, weight)) => -weight)
-}
-
-// If no word rings a bell, this falls back on the rule with the most examples.
-pub fn best_match(rules: [Rule], question: Question) -> Match? {
-  keys = Set.of(words.keys(question))
-  rule = try rules.max_by(each_rule => {
-    (each_rule.cues_in(keys).sum(((_, weight)) => weight), each_rule.examples.size)
-  })
-
-  Match { example: rule.closest_example(keys), cues: rule.cues_in(keys).map(((key, _)) => key) }
-}
-
-// A tie goes to the commonest wording, which is one way that a rare courtesy gets lost.
-fn Rule.closest_example(self, keys: Set<Text>) -> Example {
-  var wordings = Map<List<Text>, Int>()
-  for example in @examples { wordings.increment(example.patterns()) }
-
-  @examples.max_by(example => {
-    heard = wordings.get(example.patterns()) else panic("every wording is counted")
-    (example.keys.count(key => keys.has(key)), heard, example.lesson)
-  }) else panic("a rule has an example")
 }

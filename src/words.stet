@@ -318,7 +318,7 @@ pub fn Word.standard_ending(self) -> Text {
 
 // Two questions are the same if they have the same keys.
 pub fn keys(words: [Word]) -> List<Text> {
-  words.filter(word => not word.key.is_empty()).map(word => word.key)
+  words.filter_map(word => if word.key.is_empty() { none } else { word.key })
 }
 
 pub spec fn occurs_in(word: Word, text: [Word]) -> Bool {
