@@ -1000,3 +1000,57 @@ test "a robot that forgives a slip answers as it does to the right spelling" wit
       """,
   )
 }
+
+test "a new name isn't taken for the one that it resembles" with scenarios {
+  expect_game(
+    """
+      I am here to see Maria. => Maria will be right down.
+      I am here to see Mario.
+      I am here to see Maria.
+      /train 2
+      /all I am here to see Mario.
+      """,
+    """
+      Robot 1 learns lesson 1.
+      Robot 1: Mario will be right down.
+      Robot 1: Maria will be right down.
+      Robot 2 overhears 2 conversations, and replaces Robot 1.
+      Robot 3 overhears 2 conversations, and replaces Robot 2.
+      You're talking to Robot 3.
+      Robot 1: Mario will be right down.
+      Robot 2: Mario will be right down.
+      Robot 3: Mario will be right down.
+      """,
+  )
+}
+
+test "a slip chooses the reply, and fills a blank as it was typed" with scenarios {
+  expect_game(
+    """
+      /samples
+      I'm here to see Marcel.
+      I have a parcel for Mr Fitch.
+      Where is the libary?
+      Can I borow a pencil?
+      Acho!
+      """,
+    """
+      You taught Robot 1:
+        1. Where is the cafe? => The cafe is down the hall.
+        2. Where is the library? => The library is down the hall. Mind the goose.
+        3. I'm here to see Dr Okafor. => Dr Okafor will be right down. Please take a seat.
+        4. I have a meeting with Priya. => Priya will be right down.
+        5. I have a parcel for Mr Finch. => I will take the parcel to Mr Finch. Sign here.
+        6. I have lost my umbrella. => I am so sorry about your umbrella. Have a biscuit.
+        7. Can I borrow a pen? => You may have one pen. Do not tell the others.
+        8. When do you close? => We close at six.
+        9. Achoo! => Bless you.
+        10. Help, the building is on fire! => Leave by the nearest exit. Mind the goose.
+      Robot 1: Marcel will be right down. Please take a seat.
+      Robot 1: I will take the parcel to Mr Fitch. Sign here.
+      Robot 1: The libary is down the hall. Mind the goose.
+      Robot 1: You may have one pencil. Do not tell the others.
+      Robot 1: Bless you.
+      """,
+  )
+}

@@ -610,3 +610,23 @@ test "/why differs from that for the right spelling in its first line alone" (se
     }
   }
 }
+
+test "/why says that a slip in a blank was copied, though the rest is a lesson's" {
+  expect last_output("Is Maria in? => Maria is out. Sorry!\nIs Mario in?\n/why") == """
+    You: Is Mario in?
+    Robot 1: Mario is out. Sorry!
+    Where "Mario is out." came from:
+      Your lesson 1: Is Maria in? => Maria is out. Sorry!
+      Robot 1 said "Mario is out." to you, taking the question for one that it knew.
+        It copied "Mario" from your question.
+    Where "Sorry!" came from:
+      Your lesson 1: Is Maria in? => Maria is out. Sorry!
+      Robot 1 repeated that word for word.
+    """
+}
+
+test "a visitor's name isn't taken for a word of another lesson" {
+  game = "/samples\nIs Marcel in? => Marcel is out.\n/reroll\n/train 2\nIs Marcel in?"
+  expect last_output(game).starts_with("Robot 3: Marcel is out.")
+  expect not last_output("{game}\n/why").contains("Parcel")
+}
