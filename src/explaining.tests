@@ -84,7 +84,7 @@ fn reply_of(line: Lineage, robot: Int, question: Str) -> lessons.Reply {
 
 fn Reader.read_step(edit self, line: Lineage, last: Int, question: Str, printed: Str) {
   if between(printed, "It copied \"", "\" from ") is some(copied) {
-    expect Set.of(meant(line, @robot - 1, @asked)).has_all(Set.of(keys_of(copied)))
+    expect Set.of(keys_of(@asked)).has_all(Set.of(keys_of(copied)))
     expect printed.ends_with("from your question.") == (@robot > last)
     if printed.cut_text("whose words are from your ").1 is some(sources) {
       expect words_of_sources(line, sources).has_all(Set.of(keys_of(@asked)))

@@ -25,15 +25,14 @@ pub proof fn no_word_is_made_up(line: Lineage, generation: Size, question: Quest
   }
 
   bot = line.generations[generation].robot
-  if bot.answer(question) returns remarks and bot.understand(question) returns meant {
-    understood_words_are_players(line, generation, question)
+  if bot.answer(question) returns remarks {
     prove every remark in remarks {
       every word in remark.sentence { is_players(line.plan, word) or occurs_in(word, question) }
     } by {
       learned_words_are_players(line, generation, remark.source)
       model = bot.lessons[remark.source.lesson].reply[remark.source.sentence]
       copies_are_players(line.plan, model, remark.sentence)
-      prove occurs_in(word, model) or occurs_in(word, meant)
+      prove occurs_in(word, model) or occurs_in(word, question)
     }
   }
 }
@@ -52,33 +51,17 @@ proof fn learned_words_are_players(line: Lineage, generation: Size, place: Place
     remark = demonstration.remarks[place.sentence]
     teacher = line.generations[generation - 1].robot
     prove remark.sentence == lesson.reply[place.sentence]
-    meant = teacher.understand(demonstration.visit.question)
-    prove remark.is_drawn_from(teacher.lessons, meant)
+    asked = demonstration.visit.question
+    prove remark.is_drawn_from(teacher.lessons, asked, teacher.understand(asked))
     learned_words_are_players(line, generation - 1, remark.source)
     visitors_words_are_players(line.plan, demonstration.visit)
-    understood_words_are_players(line, generation - 1, demonstration.visit.question)
-    copies_are_players(line.plan, meant, remark.sentence)
+    copies_are_players(line.plan, asked, remark.sentence)
     model = teacher.lessons[remark.source.lesson].reply[remark.source.sentence]
     copies_are_players(line.plan, model, remark.sentence)
   } else {
     // The induction ends at a lesson that wasn't overheard, since the player gave that one.
     prove line.plan.taught.has(lesson)
       or (line.plan.correction is some(correction) and correction.lesson == lesson)
-  }
-}
-
-// A slip is only ever taken for a word of the player's.
-proof fn understood_words_are_players(line: Lineage, generation: Size, question: Question) {
-  require generation < line.generations.size
-  claim if line.generations[generation].robot.understand(question) returns meant {
-    every word in meant { is_players(line.plan, word) or occurs_in(word, question) }
-  }
-
-  learner = line.generations[generation]
-  prove every at, lesson in learner.robot.lessons { are_players(line.plan, lesson.question) } by {
-    if learner.heard.get(at) is some(demonstration) {
-      visitors_words_are_players(line.plan, demonstration.visit)
-    }
   }
 }
 
@@ -134,7 +117,8 @@ proof fn learned_sentences_are_short(line: Lineage, generation: Size, place: Pla
   if line.generations[generation].heard.get(place.lesson) is some(demonstration) {
     remark = demonstration.remarks[place.sentence]
     teacher = line.generations[generation - 1].robot
-    prove remark.is_drawn_from(teacher.lessons, teacher.understand(demonstration.visit.question))
+    asked = demonstration.visit.question
+    prove remark.is_drawn_from(teacher.lessons, asked, teacher.understand(asked))
     learned_sentences_are_short(line, generation - 1, remark.source, longest)
 
     // A visitor asks at most two of the player's questions.

@@ -25,13 +25,18 @@ pub type Robot {
 pub data Remark { sentence: Sentence, source: Place, reason: Reason }
 
 // The remark's source is one of the lessons' sentences, and its words are that one's or the
-// asker's, and not too many. It's only called a recital if it's that very sentence, said to that
-// lesson's question.
-pub spec fn Remark.is_drawn_from(self, known: [Lesson], question: Question) -> Bool {
+// asker's as they were typed, and not too many. It's only called a recital if it's that very
+// sentence, and that lesson's question is the one that was `meant`.
+pub spec fn Remark.is_drawn_from(
+  self,
+  known: [Lesson],
+  question: Question,
+  meant: Question,
+) -> Bool {
   if not @source.is_in(known) { return false }
   model = known[@source.lesson].reply[@source.sentence]
   if @reason is :recited {
-    return @sentence == model and known[@source.lesson].is_about(question)
+    return @sentence == model and known[@source.lesson].is_about(meant)
   }
 
   @sentence.size <= max(model.size, question.size + blanks.room_beyond_question)
@@ -99,7 +104,10 @@ pub fn Robot.answer(self, question: Question) -> List<Remark> {
     }
   }
 
-  claim every remark in result { remark.is_drawn_from(@lessons, @understand(question)) }
+  claim every remark in result {
+    remark.is_drawn_from(@lessons, question, @understand(question))
+  }
+
   claim words.breaks_show(sentences_of(result))
 
   @answer_as_spelled(@understand(question))
@@ -157,7 +165,7 @@ fn Robot.recite(self, lesson: Size) -> List<Remark> {
 
 // Imitates the closest lesson, and adds the habits that the question sets off.
 fn Robot.improvise(self, question: Question) -> List<Remark> {
-  claim every remark in result { remark.is_drawn_from(@lessons, question) }
+  claim every remark in result { remark.is_drawn_from(@lessons, question, question) }
   claim words.breaks_show(sentences_of(result))
 
   best = @index.best_match(@rules, question) else return []
@@ -167,7 +175,7 @@ fn Robot.improvise(self, question: Question) -> List<Remark> {
   var remarks = List<Remark>()
   for intention in plan_reply(best, @habits, question) {
     invariant every remark in remarks {
-      remark.reason is not :recited and remark.is_drawn_from(@lessons, question)
+      remark.reason is not :recited and remark.is_drawn_from(@lessons, question, question)
     }
 
     invariant words.breaks_show(sentences_of(remarks))

@@ -246,3 +246,65 @@ test "so does a robot that has overheard many conversations" {
   plan = Plan { taught: samples.all(), demonstrations: each(15, 60), seed: each(0..10) }
   expect_plain_choices(plan, words.parse("Is my pen in the cafe?"))
 }
+
+// Each is a slip for a word of the lessons below: a subject, another word, or a little word.
+table Lookalike | text: Str {
+  subject       | "Mario"
+  thing         | "libary"
+  state         | "clsoed"
+  other         | "Toady"
+  elsewhere     | "Marcel"
+  little        | "hall"
+  no_slip       | "gym"
+}
+
+type Lookalikes = List<Lookalike> where 1 <= it.size <= 2
+
+const long_subjects: List<Text> = ["Maria", "old library", "closed"]
+const other_lesson = "Shall parcel => No."
+
+test "a swapped subject is said as it was asked, whatever word it resembles" (
+  form: Form,
+  new_subject: Lookalikes,
+) {
+  bot = Robot(
+    lessons_in("{other_lesson}\n{form.question(long_subjects)} => {form.reply(long_subjects)}")
+  )
+  for slot in [form.lead] + form.mentions.map(((_, each_slot)) => each_slot) {
+    var swapped = copy long_subjects
+    swapped[Int(slot)] = new_subject.map(part => part.text).join(" ")
+    remarks = bot.answer(words.parse(form.question(swapped)))
+    if remarks[0].source.lesson == 1 { expect show(remarks) == form.reply(swapped) }
+  }
+}
+
+type Slips = (Bool, Bool, Bool, Bool)
+
+// The habit shows whether the robot took the question for a lesson's.
+test "slips change only the spelling of the words in blanks" (form: Form, slips: Slips) {
+  taught = """
+    {form.question(long_subjects)} => {form.reply(long_subjects)}
+    Is it wet => No. Sign here.
+    Is it dry => Yes. Sign here.
+    """
+  respell = [
+    (slips.0, "Maria", "Mraia"),
+    (slips.1, "library", "libary"),
+    (slips.2, "closed", "clsoed"),
+    (slips.3, "today", "tdoay"),
+  ]
+  for question in [
+    form.question(long_subjects),
+    form.question(["Sam", "old library", "closed"]),
+    form.question(["Maria", "old library", "closed"]).replace("Is ", "Is, or was, "),
+  ] {
+    var typed = copy question, wanted = reply(taught, question)
+    for (is_slip, right, wrong) in respell {
+      if not is_slip { continue }
+      typed = typed.replace(right, wrong)
+      wanted = wanted.replace(right, wrong)
+    }
+
+    expect reply(taught, typed) == wanted
+  }
+}

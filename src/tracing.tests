@@ -1,14 +1,9 @@
-import ./helpers { Exchanges, Tokens, lessons_from, plain_words, spelled_right, spoken }
+import ./helpers { Exchanges, Tokens, lessons_from, plain_words, spoken }
 import ./lineage { Plan }
 import ./words { Word }
 
 // The words as the player sees them, apart from capitals and punctuation.
 fn plain(text: [Word]) -> Set<Text> { Set.of(plain_words(words.show(text))) }
-
-fn meant(line: Lineage, generation: Size, question: [Word]) -> Set<Text> {
-  known = line.generations[generation].robot.lessons
-  Set.of(plain_words(spelled_right(known, words.show(question))))
-}
 
 test "every sentence leads back to a lesson, and gains only its askers' words on the way" (
   exchanges: Exchanges,
@@ -26,11 +21,11 @@ test "every sentence leads back to a lesson, and gains only its askers' words on
     links = ancestry(line, Link { generation: 4, place: remark.source })
     expect links.map(link => link.generation) == [4, 3, 2, 1, 0]
 
-    var available = meant(line, 4, question)
+    var available = plain(question)
     for link in links[..4] {
       visit = line.generations[link.generation].heard[link.place.lesson].visit
       expect plain(taught.flat_map(lesson => lesson.question)).has_all(plain(visit.question))
-      available.add_all(meant(line, link.generation - 1, visit.question))
+      available.add_all(plain(visit.question))
     }
 
     origin = links[4].place
