@@ -1,7 +1,7 @@
 # Notes
 
 ## Open questions about the spec
-- **Can a new subject be a slip?** Here it can, since nothing tells the two apart. After `Is Maria in? => Maria is out.`, "Is Marie in?" gets "Maria is out.", just as "Is Mraia in?" does. So rule 8 is taken to be about the question once its slips are forgiven. Otherwise "Where is the libary?" would still get "The libary is down the hall."
+- **Is a slip for a little word part of a subject?** Here it is, since rule 8 goes by what was typed. A robot that knows "shall" and "please" gets "Where is the main hall?" right, but answers "Where is the gym pleese?" with "The gym pleese is down the hall.", as one that doesn't know "please" does.
 
 ## Rules that must always hold
 1. A successor knows only the demonstrations that it heard, and my correction if I gave it one. It's the same as a new Robot 1 that's taught its `/lessons` line for line, initials and signs included.
@@ -11,12 +11,12 @@
 5. There's at most one correction. The robot that gets it obeys it, and earlier robots don't change.
 6. Chatting with a robot, or looking into it, teaches it nothing. Training a successor changes no existing robot.
 7. Replies don't snowball. However many generations there are, no sentence is more than 20 words longer than twice the longest question or sentence that I typed.
-8. Swapping one subject in a lesson's question swaps just that subject in its reply, whenever the robot answers from that lesson and has room. A subject is the words of one blank.
+8. Swapping one subject in a lesson's question swaps just that subject in its reply, whenever the robot answers from that lesson and has room. A subject is the words of one blank. The new one is said as it was asked, even if it looks like a slip.
 9. The successors never overhear more than 50,000 conversations in all, and a refused line changes nothing.
 10. A pinned answer is never lost. Every successor answers a pinned question exactly as its predecessor does, unless it's the robot that got my correction to that question.
 11. Each reply that the inspector shows is what that robot says when I ask it myself, and the marks and scores follow from those replies.
 12. Once every pin is taken back, the robots are those that the same lessons and settings give without pins.
-13. A robot answers a question as it would with each slip spelled right, whoever asks. Forgiving changes no reply to a question that has no slip.
+13. A robot chooses its reply as it would with each slip spelled right, but a word that fills a blank is spelled as it was typed, whoever asks. Forgiving changes no reply to a question that has no slip.
 14. What a robot forgives depends on its own lessons alone. A successor doesn't recognize a word that it never heard.
 
 ## Other rules
@@ -27,8 +27,8 @@
 - A robot is born with a short list of little English words, such as "the" and "is". They count for less in choosing a reply, and fill a blank only as part of a swapped subject.
 - A word is a slip for a known word if both have only the letters a to z, and they differ by one letter added, dropped or changed, or by two neighbours changing places. The asked word can't be a little word, or be anywhere in the robot's lessons. The known word has at least five letters, is in one of its lessons' questions, and is the only one that fits. Each word is judged alone.
 - Overruled lessons and the robot's correction count in judging a slip, and a little word such as "please" can be the known word. "Straße" isn't a to z, though it's the same word as "STRASSE".
-- A forgiven word keeps the asker's punctuation and capitals, so "LIBARY" fills a blank as "LIBRARY", and "Rpiya" as "Priya". A letter that was dropped comes back small, unless the word is all capitals, or it starts a word that's capitalized.
-- Nothing announces a slip. Lessons, corrections, pins and overheard questions stay as they were typed. `/why` quotes a question as it was asked, and explains the reply as it would for the right spelling.
+- If a question is a lesson's but for slips, or for slips and one new subject, each blank that has a slip takes the asker's words. A lesson that's repeated in this way gets no habits.
+- Nothing announces a slip. Lessons, corrections, pins and overheard questions stay as they were typed. `/why` quotes a question as it was asked. It says that a slip in a blank was copied, and that the robot was "taking the question for one that it knew" if it would otherwise have repeated that sentence word for word.
 - A robot guesses when a question differs from its lesson's by more than one blank's words, so "Is the gym open now?" gets "Yes, the cafe is gym open now." It also guesses when the word that changes isn't a blank, as "cafe" isn't in `Is the cafe open? => Yes, it is open.`, or in two lessons that both have it.
 - A robot chooses its lesson by shared words, and doesn't prefer one that the question is a swap of. So a successor may answer "Is the gym open?" from a garbled reply to two questions run together, though it has also heard "Is the cafe open?"
 - A swapped subject stays inside one sentence, and doesn't end in a little word unless that's written as a name, such as "May". At either end of a question it also has no comma, colon or semicolon, and no little words but "of", "from", "and", "&", those like "the" or "my", and those like "in" or "at" that don't follow a name. One that starts the question drops its "a" or "the" if the reply has its own.

@@ -84,19 +84,21 @@ pub fn pattern(sentence: Sentence, blanks: [Blank]) -> Text {
 
 // Rewrites a sentence that answered `original` so that it answers `question`. A blank that nothing
 // fits keeps its old words, which is how one visitor's name ends up being said to everybody. If
-// there are `swaps`, they say which blanks change. Otherwise it has to guess.
+// there are `swaps`, they say which blanks change. Otherwise it has to guess, and goes by what was
+// `meant`, which is the question with its slips spelled right.
 pub fn fill(
   sentence: Sentence,
   blanks: [Blank],
   original: Question,
   question: Question,
+  meant: Question,
   swaps: Swaps,
 ) -> Sentence {
   claim every word in result { occurs_in(word, sentence) or occurs_in(word, question) }
   claim result.size <= max(sentence.size, question.size + room_beyond_question)
 
   fillers = if swaps.is_empty() {
-    guess_fillers(blanks, original, question)
+    guess_fillers(blanks, original, meant)
   } else {
     swapped_fillers(sentence, blanks, question, swaps)
   }

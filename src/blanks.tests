@@ -10,8 +10,8 @@ fn refill(taught: Str, question: Str) -> Text {
   lesson = lessons_in(taught)[0]
   found = find(lesson.question, lesson.reply[0], Set())
   asked = words.parse(question)
-  swapped = swaps.find(lesson.question, found, asked)
-  words.show(fill(lesson.reply[0], found, lesson.question, asked, swapped))
+  swapped = swaps.find(lesson.question, found, asked, asked)
+  words.show(fill(lesson.reply[0], found, lesson.question, asked, asked, swapped))
 }
 
 const parcel = "I have a parcel for Dr. Lee. => I will take the parcel to Dr. Lee!"
@@ -126,8 +126,14 @@ test "a subject that's cut short at its punctuation still reads back" {
   taught = lessons_in("Any tea? => No (tea){" so".repeat(21)}")[0]
   found = find(taught.question, taught.reply[0], Set())
   asked = words.parse("Any fish & chips?")
-  filled =
-    fill(taught.reply[0], found, taught.question, asked, swaps.find(taught.question, found, asked))
+  filled = fill(
+    taught.reply[0],
+    found,
+    taught.question,
+    asked,
+    asked,
+    swaps.find(taught.question, found, asked, asked),
+  )
   expect words.show(filled).starts_with("No & chips) so")
   expect words.parse(words.show(filled)) == filled
 }

@@ -112,6 +112,7 @@ fn describe_improvisation(line: Lineage, saying: Saying) -> List<Text> {
 fn describe_reason(reason: Reason) -> Text {
   match reason {
     :recited => "word for word"
+    :recognized => "taking the question for one that it knew"
     :cued(keys) => "going by {keys.first_items(cues_shown).map(key => quoted(key)).join(", ")}"
     :guessed => "as a wild guess"
     :came_along => "since it came with the answer"

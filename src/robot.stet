@@ -1,5 +1,5 @@
 // One robot. It's made from a list of lessons and nothing else, and never changes afterward.
-import ./blanks { Blank }
+import ./blanks { Blank, Swaps }
 import ./habits { Habit, Trigger }
 import ./lessons { Lesson, Place }
 import ./recall { Index, Match }
@@ -49,6 +49,7 @@ pub spec fn says(remarks: [Remark], reply: [Sentence]) -> Bool {
 
 pub type Reason =
   | recited           // The question is one of its lessons.
+  | recognized        // It's one of them but for a slip, which changed this sentence.
   | cued(List<Text>)  // These words called for the rule.
   | guessed           // No word rang a bell.
   | came_along        // It's a courtesy in the lesson that the robot imitated.
@@ -110,7 +111,7 @@ pub fn Robot.answer(self, question: Question) -> List<Remark> {
 
   claim words.breaks_show(sentences_of(result))
 
-  @answer_as_spelled(@understand(question))
+  @answer_as_meant(question, @understand(question))
 }
 
 // A question with no slip is answered just as it's spelled.
@@ -119,17 +120,23 @@ pub proof fn only_slips_change_a_reply(bot: Robot, question: Question) {
     every known: Word { not slips.is_slip_for(asked, known, bot.lessons) }
   }
 
-  claim if bot.answer(question) returns said and bot.answer_as_spelled(question) returns literal {
+  claim if bot.answer(question) returns said
+      and bot.answer_as_meant(question, question) returns literal {
     said == literal
   }
 }
 
-// A question gets the same remarks, for the same reasons, as it does with its slips spelled right.
+// A question gets the same sentences of the same lessons, for the same reasons, as it does with its
+// slips spelled right. But a sentence that a slip has changed is no recital.
 pub proof fn slips_get_the_right_reply(bot: Robot, question: Question) {
   claim if bot.understand(question) returns meant
       and bot.answer(question) returns said
       and bot.answer(meant) returns right {
-    said == right
+    said.size == right.size and every at, remark in said {
+      remark.source == right[at].source
+        and (remark.reason == right[at].reason
+          or (remark.reason is :recognized and right[at].reason is :recited))
+    }
   }
 
   if bot.understand(question) returns meant and bot.understand(meant) returns again {
@@ -142,11 +149,11 @@ pub proof fn slips_get_the_right_reply(bot: Robot, question: Question) {
   }
 }
 
-fn Robot.answer_as_spelled(self, question: Question) -> List<Remark> {
+// What was `meant` chooses the reply, and the question's own words fill its blanks.
+fn Robot.answer_as_meant(self, question: Question, meant: Question) -> List<Remark> {
   // The last lesson wins a conflict, so that a later lesson can correct an earlier one.
-  at = @index.last_lesson_about(question) else return @improvise(question)
-
-  @recite(at)
+  at = @index.last_lesson_about(meant) else return @improvise(question, meant)
+  if question == meant { @recite(at) } else { @recite_with_slips(at, question, meant) }
 }
 
 fn Robot.recite(self, lesson: Size) -> List<Remark> {
@@ -163,27 +170,63 @@ fn Robot.recite(self, lesson: Size) -> List<Remark> {
   remarks
 }
 
-// Imitates the closest lesson, and adds the habits that the question sets off.
-fn Robot.improvise(self, question: Question) -> List<Remark> {
-  claim every remark in result { remark.is_drawn_from(@lessons, question, question) }
-  claim words.breaks_show(sentences_of(result))
+fn Robot.recite_with_slips(
+  self,
+  lesson: Size,
+  question: Question,
+  meant: Question,
+) -> List<Remark> {
+  example = rules.example_for(@rules, lesson)
+  swapped = swaps.find(@lessons[lesson].question, example.blanks(), question, meant)
+  if swapped.is_empty() { return @recite(lesson) }
 
-  best = @index.best_match(@rules, question) else return []
+  reply = @lessons[lesson].reply
+  plan = List.filled_by(reply.size, at => {
+    source = Place { lesson, sentence: at }
+    Intention { source, blanks: example.templates[at].blanks, reason: :recognized }
+  })
+
+  @say(plan, question, meant, swapped).map(remark => {
+    is_unchanged = remark.sentence == reply[remark.source.sentence]
+    if is_unchanged { Remark { ..remark, reason: :recited } } else { remark }
+  })
+}
+
+// Imitates the closest lesson, and adds the habits that the question sets off.
+fn Robot.improvise(self, question: Question, meant: Question) -> List<Remark> {
+  best = @index.best_match(@rules, meant) else return []
   original = @lessons[best.example.lesson].question
-  swapped = swaps.find(original, best.example.blanks(), question)
+  swapped = swaps.find(original, best.example.blanks(), question, meant)
+  @say(plan_reply(best, @habits, meant), question, meant, swapped)
+}
+
+fn Robot.say(
+  self,
+  plan: [Intention],
+  question: Question,
+  meant: Question,
+  swapped: Swaps,
+) -> List<Remark> {
+  proved require every intention in plan { intention.reason is not :recited }
+  claim every remark in result { remark.is_drawn_from(@lessons, question, meant) }
+  claim words.breaks_show(sentences_of(result))
+  claim result.size == plan.size and every at, remark in result {
+    remark.source == plan[at].source and remark.reason == plan[at].reason
+  }
 
   var remarks = List<Remark>()
-  for intention in plan_reply(best, @habits, question) {
+  for intention in plan {
     invariant every remark in remarks {
-      remark.reason is not :recited and remark.is_drawn_from(@lessons, question, question)
+      remark.reason is not :recited and remark.is_drawn_from(@lessons, question, meant)
     }
 
     invariant words.breaks_show(sentences_of(remarks))
 
     lesson = @lessons[intention.source.lesson]
     template = lesson.reply[intention.source.sentence]
-    sentence =
-      words.unbroken(blanks.fill(template, intention.blanks, lesson.question, question, swapped))
+    sentence = words.unbroken(
+      blanks.fill(template, intention.blanks, lesson.question, question, meant, swapped)
+    )
 
     // A listener has only the punctuation to tell it where a sentence ends.
     if edit remarks.last() is some(previous) {

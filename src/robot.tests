@@ -288,21 +288,29 @@ test "slips change only the spelling of the words in blanks" (form: Form, slips:
     Is it dry => Yes. Sign here.
     """
   respell = [
-    (slips.0, "Maria", "Mraia"),
-    (slips.1, "library", "libary"),
-    (slips.2, "closed", "clsoed"),
-    (slips.3, "today", "tdoay"),
-  ]
-  for question in [
-    form.question(long_subjects),
-    form.question(["Sam", "old library", "closed"]),
-    form.question(["Maria", "old library", "closed"]).replace("Is ", "Is, or was, "),
+    (slips.0, "Maria", "MaRia", "Mraia"),
+    (slips.1, "library", "libRary", "libary"),
+    (slips.2, "closed", "cloSed", "clsoed"),
+    (slips.3, "today", "toDay", "tdoay"),
+  ].filter(each_slip => each_slip.0)
+  is_first_a_blank = form.reply(long_subjects).contains("Maria")
+  for (question, is_guess) in [
+    (form.question(long_subjects), false),
+    (form.question(["Sam", "old library", "closed"]), not is_first_a_blank),
+    (form.question(long_subjects).replace("Is ", "Tell me, is "), true),
   ] {
-    var typed = copy question, wanted = reply(taught, question)
-    for (is_slip, right, wrong) in respell {
-      if not is_slip { continue }
+    // A guess may leave a blank its old words. An inner capital shows which it takes from the
+    // asker.
+    var typed = copy question, marked = copy question
+    for (_, right, marker, wrong) in respell {
       typed = typed.replace(right, wrong)
-      wanted = wanted.replace(right, wrong)
+      marked = marked.replace(right, marker)
+    }
+
+    var wanted = reply(taught, marked)
+    for (_, right, marker, wrong) in respell {
+      wanted = wanted.replace(marker, wrong)
+      if not is_guess { wanted = wanted.replace(right, wrong) }
     }
 
     expect reply(taught, typed) == wanted

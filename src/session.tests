@@ -571,12 +571,12 @@ test "after any moves, taking every pin back gives the robots of a game without 
   expect game.line == without_pins.line
 }
 
-test "a forgiven word fills a blank, and so does a new subject that's no slip" {
+test "a slip fills a blank as it was typed, like any other new subject" {
   expect last_output("/samples\nWhere is the libary?")
-    == "Robot 1: The library is down the hall. Mind the goose."
+    == "Robot 1: The libary is down the hall. Mind the goose."
   expect last_output("/samples\nI have a meeting with Dr Okafro.")
-    == "Robot 1: Dr Okafor will be right down."
-  expect last_output("Is Maria in? => Maria is out.\nIs Marie in?") == "Robot 1: Maria is out."
+    == "Robot 1: Dr Okafro will be right down."
+  expect last_output("Is Maria in? => Maria is out.\nIs Marie in?") == "Robot 1: Marie is out."
   expect last_output("Is Maria in? => Maria is out.\nIs Martin in?") == "Robot 1: Martin is out."
 }
 
@@ -597,7 +597,9 @@ test "the inspector's question is forgiven too, and is listed as it was taught" 
     == "  1. lost, last kept by Robot 1: Helo => Good day."
 }
 
-test "/why differs from that for the right spelling in its first line alone" (seed: Int) {
+fn origins_in(story: [Text]) -> List<Text> { story.filter(line => line.starts_with("  Your ")) }
+
+test "/why tells the same stories as for the right spelling, until a slip is copied" (seed: Int) {
   var game = Session { line: Lineage(Plan { taught: samples.all(), seed }) }
   _ = game.run(:train(3))
   for robot in 1..=4 {
@@ -606,7 +608,9 @@ test "/why differs from that for the right spelling in its first line alone" (se
       _ = game.run(commands.parse(helpers.spelled_right(known, question)))
       expected = game.run(:explain(robot))
       _ = game.run(commands.parse(question))
-      expect game.run(:explain(robot)) == ["You: {question}"] + expected[1..]
+      printed = game.run(:explain(robot))
+      if printed[1] == expected[1] { expect printed == ["You: {question}"] + expected[1..] }
+      expect origins_in(printed) == origins_in(expected)
     }
   }
 }

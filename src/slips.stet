@@ -126,7 +126,7 @@ pub fn Vocabulary.forgive(self, question: Question) -> Question {
 
 fn Vocabulary.meant_by(self, asked: Word) -> Word {
   known = @known_for(asked) else return asked
-  asked.respelled(known, with_capitals_of(asked.spelling, known.key))
+  asked.respelled(known)
 }
 
 // Returns none unless the asked word is a slip.
@@ -173,27 +173,6 @@ spec fn Vocabulary.is_only_fit(self, asked: Word, key: Text) -> Bool {
     if differ_by_a_slip(asked.key.bytes, other.bytes) { other == key }
   }
 }
-
-// Writes `right`, which is in small letters, as the asker would have but for the slip.
-fn with_capitals_of(typed: Str, right: Str) -> Text {
-  if typed == typed.upper_ascii() { return right.upper_ascii() }
-  if is_small(typed) { return right }
-  if is_small(typed[1..]) { return right[..1].upper_ascii() + right[1..] }
-
-  // In a word such as "McDonald", each letter has a case of its own.
-  found = difference(typed.lower_ascii(), right)
-  wrong = typed[found.start..found.start + found.typed]
-  var mended: Text = right[found.start..found.start + found.right]
-  if wrong.size == 2 {
-    mended = wrong[1..] + wrong[..1]
-  } else if not is_small(wrong) {
-    mended = mended.upper_ascii()
-  }
-
-  "{typed[..found.start]}{mended}{typed[found.start + found.typed..]}"
-}
-
-fn is_small(letters: Str) -> Bool { letters == letters.lower_ascii() }
 
 // Where two words first differ, and how many letters of each come between there and the ending that
 // they share.

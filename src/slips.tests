@@ -73,23 +73,17 @@ test "a word that's taught twice, or in an overruled lesson, is one known word" 
   expect words.show(vocabulary.forgive(words.parse("helo cello"))) == "hello cello"
 }
 
-// The capitals are the asker's, and not the lesson's.
+// A word is read as a name if the asker gave it a capital, and not if the lesson did.
 test forgiven {
   "libary"   => "library"
   "Libary"   => "Library"
-  "PRYA"     => "PRIYA"
+  "PRYA"     => "Priya"
   "prya"     => "priya"
   "Rpiya"    => "Priya"
   "Riya"     => "Priya"
   "Opriya"   => "Priya"
-  "rPiya"    => "Priya"
-  "OPriya"   => "Priya"
-  "Mcdonlad" => "Mcdonald"
-  "McDonlad" => "McDonald"
-  "McFonald" => "McDonald"
-  "MDconald" => "McDonald"
-  "McDnald"  => "McDonald"
-  "LiBRaRx"  => "LiBRaRy"
+  "rPiya"    => "priya"
+  "McDonlad" => "Mcdonald"
 }
 
 // Words that are a slip or two from each other, or that only look it.

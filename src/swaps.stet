@@ -2,24 +2,55 @@
 import ./blanks { Blank, Span, Swaps }
 import ./words { Question }
 
-// `copied` has the blanks of all of the lesson's sentences. The result is empty unless `question`
-// is `original` with a new subject in place of one of them.
-pub fn find(original: Question, copied: [Blank], question: Question) -> Swaps {
-  old_places = places_of_keys(original)
-  new_places = places_of_keys(question)
-  old_keys = words.keys(original)
-  new_keys = words.keys(question)
-  same_at_start = count_same(old_keys, new_keys)
-  same_at_end = count_same(old_keys.reversed(), new_keys.reversed())
+// `copied` has the blanks of all of the lesson's sentences, and `meant` is `question` with its
+// slips spelled right. The result is empty unless the question is `original` with a new subject in
+// place of one of those blanks, or with a slip in some of them, or both.
+pub fn find(original: Question, copied: [Blank], question: Question, meant: Question) -> Swaps {
+  // What was typed comes first, since a new subject may only look like a slip.
+  var found = new_subject(original, copied, question)
+  if not found.is_empty() or meant == question { return found }
 
+  if words.keys(meant) != words.keys(original) {
+    found = new_subject(original, copied, meant)
+    if found.is_empty() { return found }
+  }
+
+  for asked, span in unchanged(original, copied, meant) {
+    if question[span.start..span.end] != meant[span.start..span.end] {
+      _ = found.get_or_insert(asked, span)
+    }
+  }
+
+  found
+}
+
+// Where `question` has the words of each blank that's in the start or the end that it shares with
+// `original`.
+fn unchanged(original: Question, copied: [Blank], question: Question) -> Swaps {
+  found = compare(original, question)
+  Map.of_pairs(copied.filter_map(blank => {
+    (before, after) = found.keys_around(blank)
+    size = blank.asked.size()
+    if before + size <= found.same_at_start {
+      return (blank.asked, found.span_between(before, found.new_places.size - before - size))
+    }
+
+    if after + size > found.same_at_end { return none }
+    (blank.asked, found.span_between(found.new_places.size - after - size, after))
+  }))
+}
+
+fn new_subject(original: Question, copied: [Blank], question: Question) -> Swaps {
+  found = compare(original, question)
   candidates = copied.filter_map(blank => {
-    before = old_places.partition_point(at => at < blank.asked.start)
-    after = old_places.size - old_places.partition_point(at => at < blank.asked.end)
-    if before > same_at_start or after > same_at_end or before + after >= new_places.size {
+    (before, after) = found.keys_around(blank)
+    if before > found.same_at_start
+        or after > found.same_at_end
+        or before + after >= found.new_places.size {
       return none
     }
 
-    new = Span { start: new_places[before], end: new_places[new_places.size - after - 1] + 1 }
+    new = found.span_between(before, after)
     if is_subject(question, new, before > 0 and after > 0) { (blank.asked, new) } else { none }
   })
 
@@ -27,6 +58,36 @@ pub fn find(original: Question, copied: [Blank], question: Question) -> Swaps {
   // that overlap, such as "Dr Lee" and "Lee", are one subject.
   first_end = candidates.map(((asked, _)) => asked.end).min() else return Map()
   Map.of_pairs(candidates.filter(((asked, _)) => asked.start < first_end))
+}
+
+// Where a lesson's question and a new one have their keys, and how many they share at each end.
+data Comparison {
+  old_places: List<Size>,
+  new_places: List<Size>,
+  same_at_start: Int,
+  same_at_end: Int,
+}
+
+fn compare(original: Question, question: Question) -> Comparison {
+  old_keys = words.keys(original)
+  new_keys = words.keys(question)
+  Comparison {
+    old_places: places_of_keys(original),
+    new_places: places_of_keys(question),
+    same_at_start: count_same(old_keys, new_keys),
+    same_at_end: count_same(old_keys.reversed(), new_keys.reversed()),
+  }
+}
+
+// How many keys come before and after a blank in the lesson's question.
+fn Comparison.keys_around(self, blank: Blank) -> (Int, Int) {
+  before = @old_places.partition_point(at => at < blank.asked.start)
+  (before, @old_places.size - @old_places.partition_point(at => at < blank.asked.end))
+}
+
+// The words of the new question that have this many keys before and after them.
+fn Comparison.span_between(self, before: Int, after: Int) -> Span {
+  Span { start: @new_places[before], end: @new_places[@new_places.size - after - 1] + 1 }
 }
 
 // Where `words.keys` finds each key, since it skips punctuation that stands alone.

@@ -143,9 +143,11 @@ pub fn Word.uncapitalized(self) -> Word {
   if lowered.capitalized() == self { lowered } else { self }
 }
 
-// Puts `right` inside this word's punctuation, written as `spelling` if that's the same word.
-pub fn Word.respelled(self, right: Word, take spelling: Text) -> Word {
-  Word { ..self, spelling: right.spelling, key: right.key }.recased(spelling)
+// Puts `right` inside this word's punctuation. It starts with a capital if this word does, since
+// that's what marks a name.
+pub fn Word.respelled(self, right: Word) -> Word {
+  small = Word { ..self, spelling: right.spelling, key: right.key }.recased(right.key)
+  if @is_capitalized() { small.capitalized() } else { small }
 }
 
 // Keeps the old spelling if the new one is another word, as when "ılık" would become "Ilık".
