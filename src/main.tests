@@ -1054,3 +1054,63 @@ test "a slip chooses the reply, and fills a blank as it was typed" with scenario
       """,
   )
 }
+
+test "a pair around part of a new subject comes with it" with scenarios {
+  expect_game(
+    """
+      /samples
+      I have a meeting with Jo (Accounts).
+      Where is the "Blue" room?
+      I have a meeting with Tom "Tiny" Jones.
+      Where is the "Blue Room"?
+      Where is the girls' room?
+      """,
+    """
+      You taught Robot 1:
+        1. Where is the cafe? => The cafe is down the hall.
+        2. Where is the library? => The library is down the hall. Mind the goose.
+        3. I'm here to see Dr Okafor. => Dr Okafor will be right down. Please take a seat.
+        4. I have a meeting with Priya. => Priya will be right down.
+        5. I have a parcel for Mr Finch. => I will take the parcel to Mr Finch. Sign here.
+        6. I have lost my umbrella. => I am so sorry about your umbrella. Have a biscuit.
+        7. Can I borrow a pen? => You may have one pen. Do not tell the others.
+        8. When do you close? => We close at six.
+        9. Achoo! => Bless you.
+        10. Help, the building is on fire! => Leave by the nearest exit. Mind the goose.
+      Robot 1: Jo (Accounts) will be right down.
+      Robot 1: The "Blue" room is down the hall. Mind the goose.
+      Robot 1: Tom "Tiny" Jones will be right down.
+      Robot 1: The Blue Room is down the hall. Mind the goose.
+      Robot 1: The girls' room is down the hall. Mind the goose.
+      """,
+  )
+}
+
+test "a pair around part of an old subject goes with it" with scenarios {
+  expect_game(
+    """
+      I have a parcel for Jo (Accounts). => I will take it to Jo (Accounts).
+      I have a parcel for Sam.
+      I have a parcel for Sam (Sales).
+      /forget 1
+      Is floor 2 open? => Yes, floor 2 is open.
+      Is floor (-1) open?
+      /forget 1
+      Is Tom in? => Ask at the desk (Tom is away).
+      Is Sam in?
+      Is Jo (Accounts) in?
+      """,
+    """
+      Robot 1 learns lesson 1.
+      Robot 1: I will take it to Sam.
+      Robot 1: I will take it to Sam (Sales).
+      Robot 1 forgets: I have a parcel for Jo (Accounts). => I will take it to Jo (Accounts).
+      Robot 1 learns lesson 1.
+      Robot 1: Yes, floor (-1) is open.
+      Robot 1 forgets: Is floor 2 open? => Yes, floor 2 is open.
+      Robot 1 learns lesson 1.
+      Robot 1: Ask at the desk (Sam is away).
+      Robot 1: Ask at the desk (Jo (Accounts) is away).
+      """,
+  )
+}
