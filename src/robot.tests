@@ -316,3 +316,112 @@ test "slips change only the spelling of the words in blanks" (form: Form, slips:
     expect reply(taught, typed) == wanted
   }
 }
+
+table Pair | open: Str | close: Str {
+  round    | "("       | ")"
+  square   | "["       | "]"
+  straight | "\""      | "\""
+  single   | "'"       | "'"
+  curly    | "“"       | "”"
+  angled   | "«"       | "»"
+}
+
+fn Pair.around(self, text: Str) -> Text { "{@open}{text}{@close}" }
+
+fn subjects_with(pair: Pair) -> List<Text> {
+  [
+    "Sam",
+    "Sam {pair.around("Sales")}",
+    "{pair.around("Big")} Sam",
+    "Sam {pair.around("Tiny")} Jones",
+    "Sam {pair.around("Head of Sales")}",
+    "{pair.around("Big")} Sam {pair.around("Sales \{East}")}",
+    "Sam {pair.around("10%")}",
+    "Sam(uel)",
+    "Sam's girls' club",
+  ]
+}
+
+test "a subject is swapped with all of its pairs, and the reply keeps its own" (
+  old_pair: Pair,
+  new_pair: Pair,
+  outer: Pair,
+) {
+  olds: List<Text> = [
+    "Jo",
+    "Jo {old_pair.around("Accounts")}",
+    "Jo {old_pair.around("5%")}",
+    "Jo(an)",
+  ]
+  for form in [
+    "Ask for _.",
+    "_ is out.",
+    "Wait {outer.around("_ is out")}.",
+    "Try {outer.around("_")}!",
+  ] {
+    for old_subject in olds {
+      for subject in subjects_with(new_pair) {
+        for question in ["Is _ in?", "I want _."] {
+          taught = "{question} => {form}".replace("_", old_subject)
+          expect reply(taught, question.replace("_", subject)) == form.replace("_", subject)
+        }
+      }
+    }
+  }
+}
+
+table Plain | text: Str {
+  name      | "Jo"
+  other     | "Sam"
+  thing     | "room"
+  place     | "desk"
+  little    | "of"
+  article   | "the"
+  pause     | "now,"
+  slip      | "Mraia"
+  known     | "Maria"
+}
+
+// Up to two words, which may be in a pair, or in two.
+data Piece { first: Plain, second: Plain?, inner: Pair?, outer: Pair? }
+type Pieces = List<Piece> where 1 <= it.size <= 3
+type Taught = List<(Pieces, Pieces)> where 1 <= it.size <= 3
+
+fn Piece.text(self) -> Text {
+  var text: Text = @first.text
+  if @inner is some(pair) { text = pair.around(text) }
+  if @second is some(word) { text = "{word.text} {text}" }
+  if @outer is some(pair) { text = pair.around(text) }
+  text
+}
+
+fn written(pieces: Pieces) -> Text { pieces.map(piece => piece.text()).join(" ") }
+
+fn is_balanced(text: Str) -> Bool {
+  Pair.all.all(pair => {
+    text.count(pair.open) == text.count(pair.close)
+      and (text.count(pair.open) % 2 == 0 or pair.open != pair.close)
+  })
+}
+
+test "if the player's marks are in pairs, so are those of every visitor, reply and rule" (
+  pairs: Taught,
+  asked: Pieces,
+  seed: Int,
+) {
+  taught = pairs.flat_map(((question, more)) => {
+    lessons_in("Is {written(question)} in? => Try {written(question)} {written(more)}.")
+      + lessons_in("Get {written(more)} => {written(question)} has {written(more)}!")
+  })
+
+  var line = Lineage(Plan { taught, seed })
+  for _ in 0..2 { line.add_successor() }
+  for generation in line.generations {
+    bot = generation.robot
+    texts = bot.lessons.map(lesson => words.show(lesson.question))
+      + bot.lessons.map(lesson => words.show_sentences(lesson.reply))
+      + bot.rules.map(rule => rule.pattern)
+      + [show(bot.answer(words.parse("Is {written(asked)} in?")))]
+    expect texts.filter(text => not is_balanced(text)).is_empty()
+  }
+}
