@@ -2,6 +2,7 @@
 
 ## Open questions about the spec
 - **Is a slip for a little word part of a subject?** Here it is, since rule 8 goes by what was typed. A robot that knows "shall" and "please" gets "Where is the main hall?" right, but answers "Where is the gym pleese?" with "The gym pleese is down the hall.", as one that doesn't know "please" does.
+- **Is `"Blue" room` one subject in a lesson?** Here it's two, since a closing mark ends a blank, as it always has. After `Where is the "Blue" room? => The "Blue" room is upstairs.`, "Where is the gym?" gets `The "gym" room is upstairs.` As a new subject it's one.
 
 ## Rules that must always hold
 1. A successor knows only the demonstrations that it heard, and my correction if I gave it one. It's the same as a new Robot 1 that's taught its `/lessons` line for line, initials and signs included.
@@ -11,7 +12,7 @@
 5. There's at most one correction. The robot that gets it obeys it, and earlier robots don't change.
 6. Chatting with a robot, or looking into it, teaches it nothing. Training a successor changes no existing robot.
 7. Replies don't snowball. However many generations there are, no sentence is more than 20 words longer than twice the longest question or sentence that I typed.
-8. Swapping one subject in a lesson's question swaps just that subject in its reply, whenever the robot answers from that lesson and has room. A subject is the words of one blank. The new one is said as it was asked, even if it looks like a slip.
+8. Swapping one subject in a lesson's question swaps just that subject in its reply, whenever the robot answers from that lesson and has room. A subject is the words of one blank. The new one is said as it was asked, even if it looks like a slip, and never with half of a pair of brackets or quotes.
 9. The successors never overhear more than 50,000 conversations in all, and a refused line changes nothing.
 10. A pinned answer is never lost. Every successor answers a pinned question exactly as its predecessor does, unless it's the robot that got my correction to that question.
 11. Each reply that the inspector shows is what that robot says when I ask it myself, and the marks and scores follow from those replies.
@@ -33,6 +34,8 @@
 - A robot chooses its lesson by shared words, and doesn't prefer one that the question is a swap of. So a successor may answer "Is the gym open?" from a garbled reply to two questions run together, though it has also heard "Is the cafe open?"
 - A swapped subject stays inside one sentence, and doesn't end in a little word unless that's written as a name, such as "May". At either end of a question it also has no comma, colon or semicolon, and no little words but "of", "from", "and", "&", those like "the" or "my", and those like "in" or "at" that don't follow a name. One that starts the question drops its "a" or "the" if the reply has its own.
 - At the end of a question, "the man in black", "Sam from Acme" and "the manager at two" are each one subject. "Sam at two" and "Sam in Accounts" aren't, so Sam is the one who'll be right down.
+- A pair of brackets or quotes belongs to a subject if either mark is inside it, as in "Jo (Accounts)" or "friend(s)". Both marks come with a new subject, in a reply or a visitor's question, and both go with an old one, as they do from a blank in `/mind` and `/history`. A pair around a whole subject, or a lone mark at either end of one, stays in its own sentence and isn't copied.
+- A pair that runs past a new subject is closed at its end, so "Al (Sales, floor 2)" can give "Al (Sales)", unless the old subject left the same pair open. An old pair stays, around the new subject, if its far mark stands alone or is inside a word. A stop just inside a pair, as in `Jo "Tiny."`, is the sentence's unless another follows or it's an abbreviation's.
 - A word that's added between two blanks goes with the first that it can end. Blanks that overlap, such as "Dr Lee" and "Lee", are swapped together if the change is inside both.
 - The full stop of Dr., Mr., Mrs., Ms., Mx., Prof., St., e.g., i.e., a.m. or p.m. doesn't end a sentence, except that of "a.m." or "p.m." before a capital, with no comma, colon or semicolon between.
 - A single capital letter with just a full stop after it, other than "I.", is an initial when the next word starts with a capital. An initial ends neither a sentence nor a name, keeps its capital in a blank, and isn't a little word even if it's "A."
@@ -43,7 +46,7 @@
 - Sentences that differ only in their final full stops count as one in rules and habits, and `/mind` and `/history` show them with one. Any other difference, even a capital, makes them two.
 - Habits and policy only affect new questions, never a lesson that's repeated. A robot has one policy at most.
 - Habits can lengthen a reply to three sentences. Past that, they crowd out its other courtesies.
-- Blanks can lengthen a sentence until it's 20 words longer than the question. Past that, a blank takes just the last words of what it's offered, down to as many as it had. Below that, subjects that share a word can stutter, as in "the big big meeting room".
+- Blanks can lengthen a sentence until it's 20 words longer than the question. Past that, a blank takes just the last words of what it's offered, down to as many as it had, less any punctuation that stands alone in front of them. Below that, subjects that share a word can stutter, as in "the big big meeting room".
 - A robot that recognizes no word uses the kind of reply that it heard most. A blank that nothing fits keeps its old words.
 - Teaching, `/forget`, `/demos`, `/reroll`, `/pin`, `/unpin`, `/correct` and `/uncorrect` retrain all of the successors. Lessons always go to Robot 1, whichever robot the player is talking to.
 - A `/train`, `/demos`, `/samples` or lesson is refused if the number of successors times the conversations that each is allowed would pass 50,000, even if they have nobody to overhear. So is `/demos` above 50,000. Any other refusal comes first.

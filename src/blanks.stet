@@ -1,4 +1,5 @@
 // Finds the words that a reply copies from its question, and swaps in another question's words.
+import ./pairs
 import ./words { Question, Sentence, Word, occurs_in }
 
 // The words from `start` up to, but not including, `end`.
@@ -9,6 +10,9 @@ pub data Blank { asked: Span, said: Span }
 
 // For a blank's words in a lesson's question, the words that replace them in another question.
 pub type Swaps = Map<Span, Span>
+
+// The words at `from` in one text take the place of those at `into` in another.
+pub data Graft { into: Span, from: Span }
 
 // Blanks can lengthen a sentence until it has this many more words than the question.
 pub const room_beyond_question = 20
@@ -64,12 +68,14 @@ fn copy_from(
 pub fn one_word(at: Size) -> Span { Span { start: at, end: at + 1 } }
 fn Span.longer(self) -> Span { Span { ..self, end: @end + 1 } }
 fn Span.last_words(self, count: Int) -> Span { Span { ..self, start: max(@start, @end - count) } }
+fn Span.moved(self, offset: Size) -> Span { Span { start: @start + offset, end: @end + offset } }
 pub fn Span.size(self) -> Int { @end - @start }
 pub fn Span.has(self, at: Int) -> Bool { @start <= at < @end }
 
 // Shows a sentence as in "The ___ is down the hall." Robots tell sentences apart by this, so it has
 // a full stop whether or not the sentence was heard with one.
-pub fn pattern(sentence: Sentence, blanks: [Blank]) -> Text {
+pub fn pattern(heard: Sentence, blanks: [Blank]) -> Text {
+  sentence = pairs.edited(heard, pairs.shed(heard, blanks.map(blank => blank.said)))
   var pieces = List<Text>(), done = 0
   for blank in blanks {
     for word in sentence[done..blank.said.start] { pieces.push(word.text()) }
@@ -82,45 +88,100 @@ pub fn pattern(sentence: Sentence, blanks: [Blank]) -> Text {
   pieces.join(" ").trim_suffix(last.closing) + last.standard_ending()
 }
 
-// Rewrites a sentence that answered `original` so that it answers `question`. A blank that nothing
-// fits keeps its old words, which is how one visitor's name ends up being said to everybody. If
-// there are `swaps`, they say which blanks change. Otherwise it has to guess, and goes by what was
-// `meant`, which is the question with its slips spelled right.
+// Rewrites a reply to `original`, whose sentences have these `blanks`, so that it answers
+// `question`. A blank that nothing fits keeps its old words, which is how one visitor's name ends
+// up being said to everybody. If there are `swaps`, they say which blanks change. Otherwise it has
+// to guess, and goes by what was `meant`, which is the question with its slips spelled right.
 pub fn fill(
-  sentence: Sentence,
-  blanks: [Blank],
+  reply: [Sentence],
+  blanks: [List<Blank>],
   original: Question,
   question: Question,
   meant: Question,
   swaps: Swaps,
-) -> Sentence {
-  claim every word in result { occurs_in(word, sentence) or occurs_in(word, question) }
-  claim result.size <= max(sentence.size, question.size + room_beyond_question)
+) -> List<Sentence> {
+  claim result.size == reply.size
+    and every at, sentence in result { is_filled_from(sentence, reply[at], question) }
 
-  fillers = if swaps.is_empty() {
-    guess_fillers(blanks, original, meant)
-  } else {
-    swapped_fillers(sentence, blanks, question, swaps)
+  var grafts = List<List<Graft>>(), starts = List<Size>(), all_grafts = List<Graft>(), start = 0
+  for at, sentence in reply {
+    offered = if swaps.is_empty() {
+      guess_fillers(blanks[at], original, meant)
+    } else {
+      swapped_fillers(sentence, blanks[at], question, swaps)
+    }
+
+    fitted = within_room(sentence, question, offered)
+    for graft in fitted {
+      all_grafts.push(Graft { ..graft, into: graft.into.moved(start) })
+    }
+
+    grafts.push(fitted)
+    starts.push(start)
+    start += sentence.size
   }
 
-  // Without a limit, a phrase that's part of its own filler would grow at every handover.
-  longest = max(sentence.size, question.size + room_beyond_question)
+  // A pair may close in a later sentence, as in "Ask Jo (ext. 12)."
+  edits = pairs.exchange(reply.flat_map(sentence => sentence), question, all_grafts)
+  List.filled_by(reply.size, at => {
+    grafted(pairs.edited(reply[at], edits, starts[at]), question, grafts[at])
+  })
+}
+
+// The sentence has only the model's words and the question's, and not too many.
+pub spec fn is_filled_from(sentence: Sentence, model: Sentence, question: Question) -> Bool {
+  sentence.size <= max(model.size, question.size + room_beyond_question)
+    and every word in sentence { occurs_in(word, model) or occurs_in(word, question) }
+}
+
+spec fn growth(grafts: [Graft]) -> Int {
+  grafts.sum(graft => (graft.from.end - graft.from.start) - (graft.into.end - graft.into.start))
+}
+
+// Without a limit, a phrase that's part of its own filler would grow at every handover.
+fn within_room(sentence: Sentence, question: Question, offered: [Graft]) -> List<Graft> {
+  claim sentence.size + growth(result) <= max(sentence.size, question.size + room_beyond_question)
+
+  var fitted = List<Graft>(), spare = max(0, question.size + room_beyond_question - sentence.size)
+  for graft in offered {
+    var from = graft.from.last_words(graft.into.size() + spare)
+
+    // Punctuation that stands alone can't take the blank's opening bracket.
+    while question[from.start].key.is_empty() { from = from.last_words(from.size() - 1) }
+
+    spare -= from.size() - graft.into.size()
+    fitted.push(Graft { ..graft, from })
+  }
+
+  fitted
+}
+
+// Returns `target` with one subject from `source` in place of one of its own.
+pub fn swap_one(target: Sentence, source: [Word], graft: Graft) -> Sentence {
+  claim every word in result { occurs_in(word, target) or occurs_in(word, source) }
+  claim result.size <= target.size + source.size
+
+  grafted(pairs.edited(target, pairs.exchange(target, source, [graft])), source, [graft])
+}
+
+fn grafted(target: Sentence, source: [Word], grafts: [Graft]) -> Sentence {
+  claim every word in result { occurs_in(word, target) or occurs_in(word, source) }
+  claim result.size == target.size + growth(grafts)
+
   var filled = List<Word>(), done = 0
-  for (said, offered) in fillers {
-    spare = longest - (filled.size + sentence.size - done)
-    filler = offered.last_words(said.size() + spare)
-    filled.extend(sentence[done..said.start])
-    filled.extend(transplant(question, filler, sentence, said))
-    done = said.end
+  for graft in grafts {
+    filled.extend(target[done..graft.into.start])
+    filled.extend(transplant(source, graft.from, target, graft.into))
+    done = graft.into.end
   }
 
-  filled.extend(sentence[done..])
+  filled.extend(target[done..])
   filled
 }
 
 // Returns the words at `from` in `source`, with the punctuation and capitals to replace the words
 // at `into` in `target`.
-pub fn transplant(source: [Word], from: Span, target: [Word], into: Span) -> List<Word> {
+fn transplant(source: [Word], from: Span, target: [Word], into: Span) -> List<Word> {
   claim every word in result { occurs_in(word, source) }
   claim result.size == from.size()
 
@@ -148,13 +209,13 @@ pub fn is_name(text: [Word], span: Span) -> Bool {
   text[span.start].is_capitalized() and not starts_sentence(text, span.start)
 }
 
-// Pairs a blank's place in its sentence with the words of `question` that go there.
+// Says which words of `question` go in which of the sentence's blanks.
 fn swapped_fillers(
   sentence: Sentence,
   blanks: [Blank],
   question: Question,
   swaps: Swaps,
-) -> List<(Span, Span)> {
+) -> List<Graft> {
   blanks.filter_map(blank => {
     new = try swaps.get(blank.asked)
 
@@ -165,13 +226,14 @@ fn swapped_fillers(
       and not words.is_initial(question, 0)
       and sentence.get(blank.said.start - 1) is some(previous)
       and previous.is_determiner()
-    (blank.said, if has_two_determiners { new.last_words(new.size() - 1) } else { new })
+    from = if has_two_determiners { new.last_words(new.size() - 1) } else { new }
+    Graft { into: blank.said, from }
   })
 }
 
 // The same, for any other question. A run of words is only offered to the blanks that it fits best,
 // so that it doesn't fill them all.
-fn guess_fillers(blanks: [Blank], original: Question, question: Question) -> List<(Span, Span)> {
+fn guess_fillers(blanks: [Blank], original: Question, question: Question) -> List<Graft> {
   var frame = Set<Text>()
   for at, word in original {
     if not words.is_little(original, at) { frame.add(word.key) }
@@ -189,7 +251,7 @@ fn guess_fillers(blanks: [Blank], original: Question, question: Question) -> Lis
     (run, _) = try offers
       .filter(((run, best)) => best > 0 and fit(original, blank.asked, question, run) == best)
       .max_by(((_, best)) => best)
-    (blank.said, run)
+    Graft { into: blank.said, from: run }
   })
 }
 

@@ -6,13 +6,15 @@ fn pattern_of(taught: Str, fixed: List<Text> = []) -> Text {
   pattern(lesson.reply[0], find(lesson.question, lesson.reply[0], Set.of(fixed)))
 }
 
-fn refill(taught: Str, question: Str) -> Text {
+fn filled_for(taught: Str, question: Str) -> Sentence {
   lesson = lessons_in(taught)[0]
   found = find(lesson.question, lesson.reply[0], Set())
   asked = words.parse(question)
   swapped = swaps.find(lesson.question, found, asked, asked)
-  words.show(fill(lesson.reply[0], found, lesson.question, asked, asked, swapped))
+  fill(lesson.reply[..1], [found], lesson.question, asked, asked, swapped)[0]
 }
+
+fn refill(taught: Str, question: Str) -> Text { words.show(filled_for(taught, question)) }
 
 const parcel = "I have a parcel for Dr. Lee. => I will take the parcel to Dr. Lee!"
 
@@ -123,18 +125,8 @@ test "blanks that overlap are swapped together" {
 }
 
 test "a subject that's cut short at its punctuation still reads back" {
-  taught = lessons_in("Any tea? => No (tea){" so".repeat(21)}")[0]
-  found = find(taught.question, taught.reply[0], Set())
-  asked = words.parse("Any fish & chips?")
-  filled = fill(
-    taught.reply[0],
-    found,
-    taught.question,
-    asked,
-    asked,
-    swaps.find(taught.question, found, asked, asked),
-  )
-  expect words.show(filled).starts_with("No & chips) so")
+  filled = filled_for("Any tea? => No (tea){" so".repeat(21)}", "Any fish & chips?")
+  expect words.show(filled).starts_with("No (chips) so")
   expect words.parse(words.show(filled)) == filled
 }
 

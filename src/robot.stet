@@ -1,9 +1,9 @@
 // One robot. It's made from a list of lessons and nothing else, and never changes afterward.
-import ./blanks { Blank, Swaps }
+import ./blanks { Swaps }
 import ./habits { Habit, Trigger }
 import ./lessons { Lesson, Place }
 import ./recall { Index, Match }
-import ./rules { Rule }
+import ./rules { Example, Rule }
 import ./slips { Vocabulary }
 import ./swaps
 import ./words { Question, Sentence, Word, occurs_in }
@@ -39,8 +39,7 @@ pub spec fn Remark.is_drawn_from(
     return @sentence == model and known[@source.lesson].is_about(meant)
   }
 
-  @sentence.size <= max(model.size, question.size + blanks.room_beyond_question)
-    and every word in @sentence { occurs_in(word, model) or occurs_in(word, question) }
+  blanks.is_filled_from(@sentence, model, question)
 }
 
 pub spec fn says(remarks: [Remark], reply: [Sentence]) -> Bool {
@@ -182,11 +181,10 @@ fn Robot.recite_with_slips(
 
   reply = @lessons[lesson].reply
   plan = List.filled_by(reply.size, at => {
-    source = Place { lesson, sentence: at }
-    Intention { source, blanks: example.templates[at].blanks, reason: :recognized }
+    Intention { source: Place { lesson, sentence: at }, reason: :recognized }
   })
 
-  @say(plan, question, meant, swapped).map(remark => {
+  @say(plan, example, question, meant, swapped).map(remark => {
     is_unchanged = remark.sentence == reply[remark.source.sentence]
     if is_unchanged { Remark { ..remark, reason: :recited } } else { remark }
   })
@@ -197,12 +195,14 @@ fn Robot.improvise(self, question: Question, meant: Question) -> List<Remark> {
   best = @index.best_match(@rules, meant) else return []
   original = @lessons[best.example.lesson].question
   swapped = swaps.find(original, best.example.blanks(), question, meant)
-  @say(plan_reply(best, @habits, meant), question, meant, swapped)
+  @say(plan_reply(best, @habits, meant), best.example, question, meant, swapped)
 }
 
+// Only the example's sentences have blanks to fill, since a habit has none.
 fn Robot.say(
   self,
   plan: [Intention],
+  example: Example,
   question: Question,
   meant: Question,
   swapped: Swaps,
@@ -214,6 +214,10 @@ fn Robot.say(
     remark.source == plan[at].source and remark.reason == plan[at].reason
   }
 
+  lesson = @lessons[example.lesson]
+  its_blanks = example.templates.map(template => template.blanks)
+  filled = blanks.fill(lesson.reply, its_blanks, lesson.question, question, meant, swapped)
+
   var remarks = List<Remark>()
   for intention in plan {
     invariant every remark in remarks {
@@ -222,25 +226,28 @@ fn Robot.say(
 
     invariant words.breaks_show(sentences_of(remarks))
 
-    lesson = @lessons[intention.source.lesson]
-    template = lesson.reply[intention.source.sentence]
-    sentence = words.unbroken(
-      blanks.fill(template, intention.blanks, lesson.question, question, meant, swapped)
-    )
+    source = intention.source
+    reply = if source.lesson == example.lesson {
+      filled[..]
+    } else {
+      @lessons[source.lesson].reply[..]
+    }
+
+    sentence = words.unbroken(reply[source.sentence])
 
     // A listener has only the punctuation to tell it where a sentence ends.
     if edit remarks.last() is some(previous) {
       previous.sentence = words.ended_before(previous.sentence, sentence[0])
     }
 
-    remarks.push(Remark { sentence, source: intention.source, reason: intention.reason })
+    remarks.push(Remark { sentence, source, reason: intention.reason })
   }
 
   remarks
 }
 
 // A sentence that the robot means to say, once its blanks are filled.
-data Intention { source: Place, blanks: List<Blank>, reason: Reason }
+data Intention { source: Place, reason: Reason }
 
 fn plan_reply(best: Match, all_habits: [Habit], question: Question) -> List<Intention> {
   claim every intention in result { intention.reason is not :recited }
@@ -267,11 +274,11 @@ fn plan_reply(best: Match, all_habits: [Habit], question: Question) -> List<Inte
     }
 
     source = Place { lesson: example.lesson, sentence: at }
-    plan.push(Intention { source, blanks: template.blanks, reason })
+    plan.push(Intention { source, reason })
   }
 
   for habit in active {
-    intention = Intention { source: habit.source, blanks: [], reason: :habit(habit.trigger) }
+    intention = Intention { source: habit.source, reason: :habit(habit.trigger) }
     plan.insert(if habit.leads { 0 } else { plan.size }, intention)
   }
 

@@ -425,3 +425,38 @@ test "if the player's marks are in pairs, so are those of every visitor, reply a
     expect texts.filter(text => not is_balanced(text)).is_empty()
   }
 }
+
+test "a pair that runs past a subject is closed, dropped or shared" {
+  visit = "I have a meeting with Jo. => Jo will be down."
+  expect reply(visit, "I have a meeting with Al (Sales, floor 2).") == "Al (Sales) will be down."
+
+  head = "Is Jo (Head of Sales) in? => Ask Jo (Head of Sales)."
+  expect reply(head, "Is Al of Sales in?") == "Ask Al of Sales."
+  expect reply(head, "Is Al (Chief of Sales) in?") == "Ask Al (Chief of Sales)."
+
+  phone = "Is Jo (ext. 12) in? => Ring Jo (ext. 12)."
+  expect reply(phone, "Is Al (ext. 12) in?") == "Ring Al (ext. 12)."
+  expect reply(phone, "Is Al 12 in?") == "Ring Al. 12."
+
+  expect reply("Is Jo (Sales ) in? => Ask Jo (Sales ) now.", "Is Al in?") == "Ask (Al ) now."
+  expect reply("Is Jo in? => Jo is out.", "Is Al ( Sales ) in?") == "Al ( Sales) is out."
+}
+
+test "a stop inside a pair stays with the sentence, unless that has its own" {
+  expect reply("I want Jo \"Tiny.\" => Try Jo \"Tiny.\"", "I want Al.") == "Try Al."
+  expect reply("I want Jo. => Try Jo!", "I want Al \"Tiny.\"") == "Try Al \"Tiny\"!"
+  expect reply("I want Jo (Acme Inc.). => Try Jo (Acme Inc.).", "I want Al.") == "Try Al."
+  expect reply("I want Jo. => Try Jo.", "I want Al (Acme Inc.).") == "Try Al (Acme Inc.)."
+  expect reply("I want Jo. => Jo is out.", "I want Al (now!).") == "Al (now) is out."
+}
+
+test "an apostrophe or another lone mark isn't half of a pair" {
+  taught = "Where is the gym? => The gym is up."
+  expect reply(taught, "Where is the 'girls' room'?") == "The girls' room is up."
+  expect reply(taught, "'Where is the girls' room?'") == "The girls' room is up."
+  expect reply(taught, "Where 'is the girls' room?") == "The girls' room is up."
+  expect reply("Is Jo 'Sales' in? => Wait 'Jo 'Sales' is out'.", "Is Al in?") == "Wait 'Al is out'."
+  expect reply(taught, "Where is the room 12)?") == "The room 12 is up."
+  expect reply(taught, "Where is the \"Blue room?") == "The Blue room is up."
+  expect reply("Is Jo in? => Try the Jo' desk.", "Is Al (Sales) in?") == "Try the Al (Sales)' desk."
+}

@@ -1,6 +1,6 @@
 // The visitors whom a robot answers while its successor listens. They only use the player's words.
 import random { Rng }
-import ./blanks { Span }
+import ./blanks { Graft, Span }
 import ./lessons { Lesson }
 import ./words { Question, Word, occurs_in }
 
@@ -88,10 +88,8 @@ fn swap_subject(taught: [Lesson], lesson: Size, all_subjects: [Subject], edit rn
     all_subjects.filter(subject => subject.lesson != lesson and subject.kind == own.kind)
   )
 
-  original = taught[lesson].question
-  var question = copy original[..own.span.start]
-  question.extend(blanks.transplant(taught[donor.lesson].question, donor.span, original, own.span))
-  question.extend(original[own.span.end..])
+  graft = Graft { into: own.span, from: donor.span }
+  question = blanks.swap_one(taught[lesson].question, taught[donor.lesson].question, graft)
   Visit { question, basis: :swapped(lesson, donor.lesson) }
 }
 

@@ -12,6 +12,7 @@ pub type Word {
   claim @key == key_of(@spelling)
   claim is_all_punctuation(@opening) and is_all_punctuation(@closing)
 
+pub type Punctuation = Text where it.chars.all(is_punctuation)
 pub type Question = List<Word>
 pub type Sentence = List<Word> where it.size > 0
 
@@ -29,8 +30,6 @@ const little_words: Set<Text> = Set.of(split_list("""
 const determiners: Set<Text> = Set.of(split_list("a an the some any my your our his her their"))
 const joining_words: Set<Text> = Set.of(split_list("of from and"))
 const prepositions: Set<Text> = Set.of(split_list("to in on at for with by about"))
-const sentence_marks: List<Text> = [".", "!", "?", "…"]
-const pause_marks: List<Text> = [",", ";", ":"]
 
 fn split_list(list: Str) -> List<Text> { list.words().map(word => "{word}") }
 
@@ -186,15 +185,19 @@ pub fn Word.ends_phrase_before(self, next: Word) -> Bool {
 }
 
 // Whether its only sentence mark is an abbreviation's full stop, as in "Dr." or "(9 a.m.),"
-fn Word.is_abbreviation(self) -> Bool {
+pub fn Word.is_abbreviation(self) -> Bool {
   abbreviations.has(@key)
     and @closing.strip_prefix(".") is some(rest)
     and not has_sentence_mark(rest)
 }
 
-fn has_sentence_mark(closing: Str) -> Bool { sentence_marks.any(mark => closing.contains(mark)) }
+fn is_sentence_mark(c: Char) -> Bool { c is '.' | '!' | '?' | '…' }
+fn is_pause_mark(c: Char) -> Bool { c is ',' | ';' | ':' }
+pub fn is_stop(c: Char) -> Bool { is_sentence_mark(c) or is_pause_mark(c) }
 
-pub fn Word.has_pause(self) -> Bool { pause_marks.any(mark => @closing.contains(mark)) }
+fn has_sentence_mark(closing: Str) -> Bool { closing.chars.any(is_sentence_mark) }
+
+pub fn Word.has_pause(self) -> Bool { @closing.chars.any(is_pause_mark) }
 
 // The full stop of an initial or an abbreviation doesn't end a sentence, except as in "We close at
 // 5 p.m. Goodbye."
@@ -266,7 +269,7 @@ fn into_sentences(text: [Word]) -> List<Sentence> {
   sentences
 }
 
-spec fn is_repunctuated(text: [Word], original: [Word]) -> Bool {
+pub spec fn is_repunctuated(text: [Word], original: [Word]) -> Bool {
   text.size == original.size and every at, word in text {
     word.spelling == original[at].spelling and word.key == original[at].key
   }
@@ -287,13 +290,17 @@ pub fn unbroken(take sentence: Sentence) -> Sentence {
   sentence
 }
 
-// Keeps what follows the full stop, such as a comma, if that can't end a sentence itself.
+// Keeps the other marks, such as a comma or a bracket.
 fn Word.without_full_stop(self) -> Word {
   claim result.spelling == @spelling and result.key == @key
   claim not has_sentence_mark(result.closing)
 
-  mended = @punctuated(@opening, @closing.trim_prefix("."))
-  if has_sentence_mark(mended.closing) { Word { ..self, closing: "" } } else { mended }
+  var closing = ""
+  for c in @closing.chars {
+    if not is_sentence_mark(c) { closing.push_char(c) }
+  }
+
+  @punctuated(@opening, closing)
 }
 
 // Adds a full stop to a sentence that would otherwise run into `next`. Where a full stop would be
