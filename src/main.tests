@@ -1114,3 +1114,58 @@ test "a pair around part of an old subject goes with it" with scenarios {
       """,
   )
 }
+
+test "a sentence that's still said isn't reported as lost" with scenarios {
+  expect_game(
+    """
+      Hello => Please take a seat.
+      Can I take a seat? => Please take a seat.
+      /train 1
+      /history
+      """,
+    """
+      Robot 1 learns lesson 1.
+      Robot 1 learns lesson 2.
+      Robot 2 overhears 3 conversations, and replaces Robot 1.
+      You're talking to Robot 2.
+      Robot 2 overhears 3 conversations, and replaces Robot 1.
+      """,
+  )
+}
+
+test "a sentence that two lessons share is lost once, as the first shows it" with scenarios {
+  expect_game(
+    """
+      Hello => Please take a seat.
+      Can I take a seat? => Please take a seat.
+      Achoo! => Bless you.
+      Thanks => Not at all.
+      /demos 1
+      /train 1
+      /lessons
+      /reroll
+      /lessons
+      /history
+      """,
+    """
+      Robot 1 learns lesson 1.
+      Robot 1 learns lesson 2.
+      Robot 1 learns lesson 3.
+      Robot 1 learns lesson 4.
+      Each successor overhears 1 conversation.
+      Robot 2 overhears 1 conversation, and replaces Robot 1.
+        lost: "Bless you."
+        lost: "Not at all."
+      You're talking to Robot 2.
+      Robot 2 overheard Robot 1:
+        1. Can I take a seat? Thanks => Please take a seat.
+      Different visitors come to the desk.
+      The successors are trained again. You're talking to Robot 2.
+      Robot 2 overheard Robot 1:
+        1. Achoo! => Bless you.
+      Robot 2 overhears 1 conversation, and replaces Robot 1.
+        lost: "Please take a seat."
+        lost: "Not at all."
+      """,
+  )
+}
