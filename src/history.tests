@@ -82,3 +82,90 @@ test "what's lost is what the player left standing, or corrected, and Robot 2 di
   expect tell(line, 1).filter(item => item.starts_with("  lost")).sorted()
     == lost.map(sentence => "  lost: \"{sentence}\"").sorted()
 }
+
+// The same sentences get different blanks with different questions, and can turn into each other.
+table Asked | text: Str {
+  hello     | "Hello"
+  seat      | "Can I take a seat?"
+  number    | "Can I grab a number?"
+  any_seat  | "Any seat?"
+  any_cake  | "Any cake?"
+  number_up | "Is my number up?"
+}
+
+table Said | text: Str {
+  seat     | "Please take a seat."
+  number   | "Please take a number."
+  grab     | "Please grab a number."
+  cake     | "Please take a cake."
+  thanks   | "Thank you."
+}
+
+data Exchange { asked: Asked, said: Said, courtesy: Said? }
+type Exchanges = List<Exchange> where 1 <= it.size <= 5
+
+fn Exchange.lesson(self) -> Lesson {
+  lessons_in("{@asked.text} => {@said.text} {@courtesy?.text else ""}")[0]
+}
+
+// One of the player's sentences, and how its own lesson shows it.
+data Taught { text: Text, pattern: Text }
+
+fn sentences_in(lesson: Lesson) -> List<Taught> {
+  copied = words.keys(lesson.question).filter(key => key != "a")
+  lesson.reply.map(sentence => {
+    text = words.show(sentence)
+    var pattern = copy text
+    for key in copied { pattern = pattern.replace(" {key}", " ___") }
+    Taught { text, pattern }
+  })
+}
+
+// Each sentence of a robot's lessons, and the player's sentence that /why would trace it to.
+fn traced(line: Lineage, generation: Size) -> List<(Text, Taught)> {
+  var found = List<(Text, Taught)>()
+  for number, lesson in line.generations[generation].robot.lessons {
+    for at, sentence in lesson.reply {
+      links =
+        tracing.ancestry(line, Link { generation, place: Place { lesson: number, sentence: at } })
+      place = links[links.size - 1].place
+      origin = sentences_in(line.plan.taught[place.lesson])[place.sentence]
+      found.push((words.show(sentence), origin))
+    }
+  }
+
+  found
+}
+
+test "a sentence is reported once, when neither it nor anything like it is left" (
+  exchanges: Exchanges,
+  demonstrations: Few,
+  seed: Int,
+) {
+  taught = exchanges.map(exchange => exchange.lesson())
+  line = trained(Plan { taught, demonstrations, seed }, 4)
+  all = taught.flat_map(sentences_in)
+  shown = Map.of(all.reversed(), sentence => (sentence.text, sentence.pattern))
+  standing = taught.filter(lesson => {
+    taught.last_where(other => other.question == lesson.question) == lesson
+  })
+
+  var left =
+    Set.of(standing.flat_map(sentences_in).filter_map(sentence => shown.get(sentence.text)))
+  for generation in 1..5 {
+    known = traced(line, generation)
+    lost = left.filter(pattern => {
+      not known.any(((text, origin)) => {
+        shown.get(text) == pattern or shown.get(origin.text) == pattern or origin.pattern == pattern
+      })
+    })
+
+    news = tell(trained(line.plan, generation), generation)
+    expect news.filter(item => item.starts_with("  lost")).sorted()
+      == lost.map(pattern => "  lost: \"{pattern}\"").sorted()
+    left = left.difference(lost)
+
+    // The harm, whatever the rule: the player reads that a sentence is lost, and then hears it.
+    for (text, _) in known { expect not news.has("  lost: \"{text}\"") }
+  }
+}
