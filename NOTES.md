@@ -19,6 +19,7 @@
 12. Once every pin is taken back, the robots are those that the same lessons and settings give without pins.
 13. A robot chooses its reply as it would with each slip spelled right, but a word that fills a blank is spelled as it was typed, whoever asks. Forgiving changes no reply to a question that has no slip.
 14. What a robot forgives depends on its own lessons alone. A successor doesn't recognize a word that it never heard.
+15. Nothing is reported lost that the successor's lessons still have.
 
 ## Other rules
 - Visitors ask variations of the player's questions, whatever the robots have forgotten. So a robot has to bluff in front of its successor.
@@ -55,6 +56,8 @@
 - A correction isn't passed on while Robot 1 has no lessons, since there are no visitors. `/train` is refused, and any successors hear nothing.
 - The correction outranks its robot's other lessons. It takes the place of that robot's last demonstration, and each later robot is asked its question with a chance of three in four.
 - `/lessons` says that a successor "overheard nothing" if it has no lessons and no correction.
+- A sentence that several of the player's lessons have word for word, apart from its final full stops, is one sentence whatever its blanks. It's shown as the first of them shows it, even if that's overruled, and the correction counts as the last. Sentences that are shown alike, as "The ___ is upstairs.", are lost together.
+- A sentence isn't lost while the successor's lessons have it word for word, even by way of another lesson's blank, or have a sentence that came from it. It's reported once, unless the correction brings it back.
 - `/train` and `/history` don't report a sentence as lost if it's only in lessons that the player's later lessons overrule. One that a correction overrules is reported.
 - `/why` explains what the chosen robot says now to the last question, even if another robot was asked it.
 - `/inspect` lists the last of the player's lessons for each question, in the lessons' order. The correction is never the standard, even for Robot 1.
