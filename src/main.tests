@@ -1169,3 +1169,36 @@ test "a sentence that two lessons share is lost once, as the first shows it" wit
       """,
   )
 }
+
+test "a name that's also a little word is a blank" with scenarios {
+  expect_game(
+    """
+      Where is gate A? => Gate A is upstairs.
+      Where is gate C?
+      Where is gate 5?
+      /forget 1
+      I am here to see Will. => Will will be right down.
+      I am here to see Sam.
+      /forget 1
+      Is May in? => May is out.
+      Is Sam in?
+      /forget 1
+      May I park here? => May I see your permit?
+      Can I park here?
+      """,
+    """
+      Robot 1 learns lesson 1.
+      Robot 1: Gate C is upstairs.
+      Robot 1: Gate 5 is upstairs.
+      Robot 1 forgets: Where is gate A? => Gate A is upstairs.
+      Robot 1 learns lesson 1.
+      Robot 1: Sam will be right down.
+      Robot 1 forgets: I am here to see Will. => Will will be right down.
+      Robot 1 learns lesson 1.
+      Robot 1: Sam is out.
+      Robot 1 forgets: Is May in? => May is out.
+      Robot 1 learns lesson 1.
+      Robot 1: May I see your permit?
+      """,
+  )
+}
