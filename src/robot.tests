@@ -460,3 +460,48 @@ test "an apostrophe or another lone mark isn't half of a pair" {
   expect reply(taught, "Where is the \"Blue room?") == "The Blue room is up."
   expect reply("Is Jo in? => Try the Jo' desk.", "Is Al (Sales) in?") == "Try the Al (Sales)' desk."
 }
+
+table LittleName | text: Str {
+  letter         | "A"
+  month          | "May"
+  verb           | "Will"
+  shouted        | "WILL"
+}
+
+// Where a name stands in a subject.
+table Naming | text: Str {
+  alone      | "_"
+  last       | "gate _"
+  first      | "_ Smith"
+}
+
+// The lessons also have the same words as little words.
+fn lessons_about(subject: Str, form: Form) -> Text {
+  subjects: List<Text> = [subject, "floor 2", "open"]
+  """
+    {form.question(subjects)} => {form.reply(subjects)}
+    Will you, or may I, ring a {subject}? => {subject} will call a cab, and may be late.
+    Will you, or may I, ring a Zed? => Zed will call a cab, and may be late.
+    """
+}
+
+test "a lesson's name that's a little word does what any other name would" (
+  name: LittleName,
+  naming: Naming,
+  form: Form,
+) {
+  taught = lessons_about(naming.text.replace("_", name.text), form)
+  usual = lessons_about(naming.text.replace("_", "Tom"), form)
+  expect Robot(lessons_in(taught)).rules.map(rule => rule.pattern)
+    == Robot(lessons_in(usual)).rules.map(rule => rule.pattern.replace("Tom", name.text))
+
+  for question in [
+    form.question(["Sam", "floor 2", "open"]),
+    form.question([naming.text, "floor 3", "open"]),
+    "Will you, or may I, ring a cab?",
+    "Will you, or may I, ring for {naming.text}, thanks?",
+  ] {
+    expect reply(taught, question.replace("_", name.text))
+      == reply(usual, question.replace("_", "Tom")).replace("Tom", name.text)
+  }
+}
