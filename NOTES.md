@@ -26,7 +26,8 @@
 - Lessons conflict when they give different replies to the same words, whatever the capitals and punctuation. The later lesson wins.
 - A lesson's question needs at least one word, and its reply can't be blank. The first `=>` divides them, so a question that has one, as after `/all`, can't be corrected.
 - `/teach QUESTION => REPLY` teaches a lesson too, which is the way to teach a question that starts with `/`.
-- A robot is born with a short list of little English words, such as "the" and "is". They count for less in choosing a reply, and fill a blank only as part of a swapped subject.
+- A robot is born with a short list of little English words, such as "the" and "is". They count for less in choosing a reply, and fill a blank only as part of a swapped subject, or as a name that the blank had before.
+- In a lesson's question that isn't all capitals, "A", "May" and "Will" are names if they have a capital and don't start a sentence. Such a name makes a blank wherever the reply has it with a capital, except that an initial "A." doesn't make one of an "A" that starts a sentence. It still counts for less in choosing a reply.
 - A word is a slip for a known word if both have only the letters a to z, and they differ by one letter added, dropped or changed, or by two neighbours changing places. The asked word can't be a little word, or be anywhere in the robot's lessons. The known word has at least five letters, is in one of its lessons' questions, and is the only one that fits. Each word is judged alone.
 - Overruled lessons and the robot's correction count in judging a slip, and a little word such as "please" can be the known word. "Straße" isn't a to z, though it's the same word as "STRASSE".
 - If a question is a lesson's but for slips, or for slips and one new subject, each blank that has a slip takes the asker's words. A lesson that's repeated in this way gets no habits.

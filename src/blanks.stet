@@ -19,21 +19,25 @@ pub const room_beyond_question = 20
 
 // Returns the blanks from left to right. Words whose keys are `fixed` aren't taken for copies.
 pub fn find(question: Question, sentence: Sentence, fixed: Set<Text>) -> List<Blank> {
+  names = words.little_names_in(question)
   var positions = Map<Text, List<Size>>()
   for at, word in question {
-    if can_be_copy(question, at, fixed) { positions.get_or_insert(word.key, []).push(at) }
+    if can_be_copied(question, at, names) and not fixed.has(word.key) {
+      positions.get_or_insert(word.key, []).push(at)
+    }
   }
 
   var found = List<Blank>(), done = 0
   for at, word in sentence {
-    if at < done or not can_be_copy(sentence, at, fixed) { continue }
+    if at < done { continue }
     starts = positions.get(word.key) else continue
 
     // A word that's asked twice was copied from wherever the most words after it were.
     blank = starts
-        .map(start => copy_from(question, start, sentence, at, fixed))
+        .filter(start => is_copy(question, start, sentence, at, names))
+        .map(start => copy_from(question, start, sentence, at, names, fixed))
         .max_by(each_blank => each_blank.said.end)
-      else panic("a key has a position")
+      else continue
 
     done = blank.said.end
     found.push(blank)
@@ -42,8 +46,36 @@ pub fn find(question: Question, sentence: Sentence, fixed: Set<Text>) -> List<Bl
   found
 }
 
-fn can_be_copy(text: [Word], at: Size, fixed: Set<Text>) -> Bool {
-  not words.is_little(text, at) and not fixed.has(text[at].key)
+fn can_be_copied(question: Question, at: Size, names: Set<Size>) -> Bool {
+  names.has(at) or not words.is_little(question, at)
+}
+
+// The keys of the words that could make a blank.
+pub fn copyable_keys(question: Question) -> Set<Text> {
+  names = words.little_names_in(question)
+  var keys = Set<Text>()
+  for at, word in question {
+    if can_be_copied(question, at, names) { keys.add(word.key) }
+  }
+
+  keys
+}
+
+// A little word is only a copy of one of the question's `names`, and only if it has a capital.
+fn is_copy(
+  question: Question,
+  asked: Size,
+  sentence: Sentence,
+  said: Size,
+  names: Set<Size>,
+) -> Bool {
+  if question.get(asked)?.key != sentence[said].key { return false }
+  if not words.is_little(sentence, said) { return true }
+
+  // "A porter" has nothing to do with "Mr. A. Smith".
+  names.has(asked)
+    and sentence[said].is_capitalized()
+    and not (words.is_initial(question, asked) and starts_sentence(sentence, said))
 }
 
 // The blank that starts at these two words, and goes on for as long as the sentence is copying.
@@ -52,12 +84,13 @@ fn copy_from(
   asked: Size,
   sentence: Sentence,
   said: Size,
+  names: Set<Size>,
   fixed: Set<Text>,
 ) -> Blank {
   var blank = Blank { asked: one_word(asked), said: one_word(said) }
   while sentence.get(blank.said.end) is some(next)
-      and question.get(blank.asked.end)?.key == next.key
-      and can_be_copy(sentence, blank.said.end, fixed)
+      and is_copy(question, blank.asked.end, sentence, blank.said.end, names)
+      and not fixed.has(next.key)
       and not sentence[blank.said.end - 1].ends_phrase_before(next) {
     blank = Blank { asked: blank.asked.longer(), said: blank.said.longer() }
   }
@@ -243,7 +276,7 @@ fn guess_fillers(blanks: [Blank], original: Question, question: Question) -> Lis
     for word in original[blank.asked.start..blank.asked.end] { _ = frame.swap_remove(word.key) }
   }
 
-  offers = unfamiliar_runs(question, frame).map(run => {
+  offers = unfamiliar_runs(question, frame, names_again(blanks, original, question)).map(run => {
     (run, blanks.map(blank => fit(original, blank.asked, question, run)).max() else 0)
   })
 
@@ -255,10 +288,30 @@ fn guess_fillers(blanks: [Blank], original: Question, question: Question) -> Lis
   })
 }
 
-fn unfamiliar_runs(question: Question, familiar: Set<Text>) -> List<Span> {
+// Where the question has a little word that's a name in one of the blanks. It has to be written as
+// a name, or have the same neighbour, as in "is it gate a".
+fn names_again(blanks: [Blank], original: Question, question: Question) -> Set<Size> {
+  var found = Set<Size>()
+  names = words.little_names_in(question)
+  for name in words.little_names_in(original) {
+    blank = blanks.first_where(each_blank => each_blank.asked.has(name)) else continue
+    for at, word in question {
+      if word.key != original[name].key { continue }
+      has_neighbour = [-1, 1].any(step => {
+        blank.asked.has(name + step) and question.get(at + step)?.key == original[name + step].key
+      })
+
+      if has_neighbour or names.has(at) { found.add(at) }
+    }
+  }
+
+  found
+}
+
+fn unfamiliar_runs(question: Question, familiar: Set<Text>, names: Set<Size>) -> List<Span> {
   var runs = List<Span>()
   for at, word in question {
-    if words.is_little(question, at) { continue }
+    if not can_be_copied(question, at, names) { continue }
 
     // Even a familiar letter doesn't end a name that it's an initial in.
     is_new = not familiar.has(word.key)

@@ -135,3 +135,26 @@ test "a blank's own mark doesn't become a sign of the word that fills it" {
   expect refill("Is 5 in? => Dial 5#.", "Is Java in?") == "Dial Java."
   expect refill("Is 5 in? => Dial 5#.", "Is 6 in?") == "Dial 6#."
 }
+
+test "A, May and Will are names only with a capital, inside a sentence that isn't shouted" {
+  expect pattern_of("Is Will in? => Will will call.") == "___ will call."
+  expect pattern_of("Is will in? => Will is out.") == "Will is out."
+  expect pattern_of("Is Will in? => He will call.") == "He will call."
+  expect pattern_of("IS WILL IN? => Will is out.") == "Will is out."
+  expect pattern_of("Is It in? => It is out.") == "It is out."
+  for start in ["", "Hello. ", "- "] {
+    expect pattern_of("{start}May I? => May I help?") == "May I help?"
+  }
+}
+
+test "any capital A in a reply is a copy of gate A, but not of an initial" {
+  expect pattern_of("Where is gate A? => A porter knows.") == "___ porter knows."
+  expect pattern_of("Is Mr. A. Smith in? => A porter knows.") == "A porter knows."
+  expect pattern_of("I need gate A. Where is it? => Gate A is up.") == "___ is up."
+}
+
+test "a guess doesn't drop the little word from a name that's asked again" {
+  expect refill("Where is gate A? => Gate A is up.", "is it gate a") == "Gate a is up."
+  expect refill("Is Will Fox in? => Will Fox is out.", "Will Fox, please") == "Will Fox is out."
+  expect refill("Is Will in? => Will is out.", "Will Sam be in?") == "Sam is out."
+}

@@ -461,11 +461,12 @@ test "an apostrophe or another lone mark isn't half of a pair" {
   expect reply("Is Jo in? => Try the Jo' desk.", "Is Al (Sales) in?") == "Try the Al (Sales)' desk."
 }
 
-table LittleName | text: Str {
-  letter         | "A"
-  month          | "May"
-  verb           | "Will"
-  shouted        | "WILL"
+// A letter is compared with a letter, since either can be taken for an initial.
+table LittleName | text: Str | usual: Str {
+  letter         | "A"       | "B"
+  month          | "May"     | "Tom"
+  verb           | "Will"    | "Tom"
+  shouted        | "WILL"    | "TOM"
 }
 
 // Where a name stands in a subject.
@@ -475,13 +476,14 @@ table Naming | text: Str {
   first      | "_ Smith"
 }
 
-// The lessons also have the same words as little words.
+// The lessons also have the same words as little words. The subject's comes after Zed's, so that
+// it wins a tie, since a guess only puts such a name in a blank that had it.
 fn lessons_about(subject: Str, form: Form) -> Text {
   subjects: List<Text> = [subject, "floor 2", "open"]
   """
     {form.question(subjects)} => {form.reply(subjects)}
-    Will you, or may I, ring a {subject}? => {subject} will call a cab, and may be late.
     Will you, or may I, ring a Zed? => Zed will call a cab, and may be late.
+    Will you, or may I, ring a {subject}? => {subject} will call a cab, and may be late.
     """
 }
 
@@ -491,9 +493,9 @@ test "a lesson's name that's a little word does what any other name would" (
   form: Form,
 ) {
   taught = lessons_about(naming.text.replace("_", name.text), form)
-  usual = lessons_about(naming.text.replace("_", "Tom"), form)
+  usual = lessons_about(naming.text.replace("_", name.usual), form)
   expect Robot(lessons_in(taught)).rules.map(rule => rule.pattern)
-    == Robot(lessons_in(usual)).rules.map(rule => rule.pattern.replace("Tom", name.text))
+    == Robot(lessons_in(usual)).rules.map(rule => rule.pattern.replace(name.usual, name.text))
 
   for question in [
     form.question(["Sam", "floor 2", "open"]),
@@ -502,6 +504,6 @@ test "a lesson's name that's a little word does what any other name would" (
     "Will you, or may I, ring for {naming.text}, thanks?",
   ] {
     expect reply(taught, question.replace("_", name.text))
-      == reply(usual, question.replace("_", "Tom")).replace("Tom", name.text)
+      == reply(usual, question.replace("_", name.usual)).replace(name.usual, name.text)
   }
 }

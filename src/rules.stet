@@ -21,7 +21,7 @@ pub fn find(lessons: [Lesson]) -> List<Rule> {
   // At first, every copied word looks like a blank. Comparing examples shows which never change.
   var examples = List<Example>()
   for _, group in first_impressions(lessons).group_by(example => example.pattern()) {
-    fixed = constant_keys(group)
+    fixed = constant_keys(lessons, group)
     for example in group {
       examples.push(Example { ..example, templates: templates(lessons[example.lesson], fixed) })
     }
@@ -99,10 +99,12 @@ fn main_sentence(reply: Reply, templates: [Template], replies_with: Map<Text, In
   ranks.find_max_by(rank => rank) else panic("a reply has a sentence")
 }
 
-// The words that all of a group's questions have. One question alone is no evidence.
-fn constant_keys(group: [Example]) -> Set<Text> {
+// The words that all of a group's questions have, though not as little words: "a gate B" doesn't
+// have the "A" of "a gate A". One question alone is no evidence.
+fn constant_keys(lessons: [Lesson], group: [Example]) -> Set<Text> {
   if group.all(example => example.keys == group[0].keys) { return Set() }
-  group[0].keys.filter(key => group.all(example => example.keys.has(key)))
+  copyable = group.map(example => blanks.copyable_keys(lessons[example.lesson].question))
+  copyable[0].filter(key => copyable.all(keys => keys.has(key)))
 }
 
 // A word matters if it's in many of this rule's questions, and in few other rules'.

@@ -19,7 +19,7 @@ pub type Sentence = List<Word> where it.size > 0
 const abbreviations: Set<Text> = Set.of(split_list("dr mr mrs ms mx prof st a.m p.m e.g i.e"))
 const times_of_day: Set<Text> = Set.of(split_list("a.m p.m"))
 
-// All the English that a robot is born with: these words say little, and never fill a blank.
+// All the English that a robot is born with: these words say little, and are seldom in a blank.
 const little_words: Set<Text> = Set.of(split_list("""
   a an the this that these those some any there here there's that's
   i me my we us our you your he him his she her it its they them their
@@ -27,6 +27,7 @@ const little_words: Set<Text> = Set.of(split_list("""
   can could may might will would shall should must don't can't isn't not no yes please
   to of in on at for from with by about as and or but if so
   """))
+const little_names: Set<Text> = Set.of(split_list("a may will"))
 const determiners: Set<Text> = Set.of(split_list("a an the some any my your our his her their"))
 const joining_words: Set<Text> = Set.of(split_list("of from and"))
 const prepositions: Set<Text> = Set.of(split_list("to in on at for with by about"))
@@ -96,6 +97,25 @@ pub fn is_little(text: [Word], at: Size) -> Bool {
 }
 
 pub fn Word.is_inborn(self) -> Bool { little_words.has(@key) }
+
+// The places of the little words that are names in this question, as in "gate A" or "Is Will in?"
+pub fn little_names_in(question: Question) -> Set<Size> {
+  var found = Set<Size>(), starts_sentence = true
+  for at, word in question {
+    if at > 0 and question[at - 1].ends_sentence_before(word) { starts_sentence = true }
+    if not starts_sentence and little_names.has(word.key) and word.is_capitalized() {
+      found.add(at)
+    }
+
+    if not word.key.is_empty() { starts_sentence = false }
+  }
+
+  if found.is_empty() or question.any(word => word.spelling.chars.any(unicode.is_lower)) {
+    found
+  } else {
+    Set()
+  }
+}
 
 pub fn is_initial(text: [Word], at: Size) -> Bool {
   text.get(at + 1) is some(next) and text[at].is_initial_before(next)
