@@ -37,9 +37,25 @@ pub fn Lesson.is_about(self, question: Question) -> Bool {
 
 // The position of the last lesson for each question, by the question's keys.
 pub fn last_asked(lessons: [Lesson]) -> Map<List<Text>, Size> {
+  claim has_last_asked(result, lessons)
+
   var found = Map<List<Text>, Size>()
-  for at, lesson in lessons { found[words.keys(lesson.question)] = at }
+  for at, lesson in lessons {
+    invariant has_last_asked(found, lessons[..at])
+
+    found[words.keys(lesson.question)] = at
+  }
+
   found
+}
+
+pub spec fn has_last_asked(positions: Map<List<Text>, Size>, lessons: [Lesson]) -> Bool {
+  (every keys, at in positions {
+    at < lessons.size and words.keys(lessons[at].question) == keys
+  })
+    and every at, lesson in lessons {
+      positions.get(words.keys(lesson.question)) is some(last) and at <= last
+    }
 }
 
 // The positions of the lessons that aren't overruled: each has the last reply to its question.

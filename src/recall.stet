@@ -6,7 +6,7 @@ import ./words { Question }
 // `last_asked` has the last lesson for each question, by its keys. `uses` has each key's rules, in
 // order. `heard` says, for each example of each rule, how many of that rule's have its wording.
 pub type Index {
-  last_asked: Map<List<Text>, Size>,
+  pub readonly last_asked: Map<List<Text>, Size>,
   uses: Map<Text, List<Use>>,
   heard: List<List<Int>>,
 }
@@ -18,6 +18,8 @@ data Use { rule: Size, weight: F64, examples: List<Size> }
 pub data Match { example: Example, cues: List<Text> }
 
 pub fn Index.new(known: [Lesson], all_rules: [Rule]) -> Index {
+  claim lessons.has_last_asked(result.last_asked, known)
+
   var uses = Map<Text, List<Use>>()
   for number, rule in all_rules {
     for key, weight in rule.cues {

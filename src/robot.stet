@@ -19,6 +19,7 @@ pub type Robot {
   claim identical(@rules, rules.find(@lessons)) and @habits == habits.find(@rules)
   claim identical(@vocabulary, Vocabulary(@lessons)) and @vocabulary.is_of(@lessons)
   claim identical(@index, Index(@lessons, @rules))
+  claim lessons.has_last_asked(@index.last_asked, @lessons)
 
 // One sentence of a reply, the sentence in the robot's lessons that it came from, and why it's
 // said.
@@ -175,6 +176,13 @@ fn Robot.recite_with_slips(
   question: Question,
   meant: Question,
 ) -> List<Remark> {
+  proved require lesson < @lessons.size and @lessons[lesson].is_about(meant)
+  claim every remark in result { remark.is_drawn_from(@lessons, question, meant) }
+  claim words.breaks_show(sentences_of(result))
+  claim result.size == @lessons[lesson].reply.size and every at, remark in result {
+    remark.source == Place { lesson, sentence: at } and remark.reason is :recited | :recognized
+  }
+
   example = rules.example_for(@rules, lesson)
   swapped = swaps.find(@lessons[lesson].question, example.blanks(), question, meant)
   if swapped.is_empty() { return @recite(lesson) }

@@ -191,6 +191,7 @@ fn without_sharps(closing: Str) -> Str {
   proved require is_all_punctuation(closing)
   claim is_all_punctuation(result)
   claim if not closing.starts_with("#") { result == closing }
+  claim if not has_sentence_mark(closing) { not has_sentence_mark(result) }
 
   var rest = closing
   while rest.strip_prefix("#") is some(after) { rest = after }
@@ -317,6 +318,9 @@ fn Word.without_full_stop(self) -> Word {
 
   var closing = ""
   for c in @closing.chars {
+    invariant is_all_punctuation(closing) and is_all_punctuation(_rest)
+    invariant not has_sentence_mark(closing)
+
     if not is_sentence_mark(c) { closing.push_char(c) }
   }
 
