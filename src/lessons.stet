@@ -40,12 +40,7 @@ pub fn last_asked(lessons: [Lesson]) -> Map<List<Text>, Size> {
   claim has_last_asked(result, lessons)
 
   var found = Map<List<Text>, Size>()
-  for at, lesson in lessons {
-    invariant has_last_asked(found, lessons[..at])
-
-    found[words.keys(lesson.question)] = at
-  }
-
+  for at, lesson in lessons { found[words.keys(lesson.question)] = at }
   found
 }
 

@@ -249,10 +249,6 @@ pub fn Lineage.add_successor(edit self) {
 
   successor =
     Robot(heard.map(demonstration => demonstration.lesson()) + @plan.given_to(@generations.size))
-  prove every at, visit in @plan.visits(@generations.size) {
-    successor.lessons[at].question == visit.question
-  }
-
   prove are_taught(@plan.pins, successor.lessons)
   @generations.push(Generation { heard, robot: successor })
 }

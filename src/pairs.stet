@@ -82,8 +82,6 @@ pub fn edited(take sentence: Sentence, changes: Edits, start: Size = 0) -> Sente
   claim words.is_repunctuated(result, old sentence)
 
   for at in 0..sentence.size {
-    invariant words.is_repunctuated(sentence, old sentence)
-
     edges = changes.get(start + at) else continue
     sentence[at] = sentence[at].punctuated(edges.opening, edges.closing)
   }

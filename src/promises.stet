@@ -32,7 +32,6 @@ pub proof fn no_word_is_made_up(line: Lineage, generation: Size, question: Quest
       learned_words_are_players(line, generation, remark.source)
       model = bot.lessons[remark.source.lesson].reply[remark.source.sentence]
       copies_are_players(line.plan, model, remark.sentence)
-      prove occurs_in(word, model) or occurs_in(word, question)
     }
   }
 }

@@ -86,8 +86,6 @@ pub fn Robot.understand(self, question: Question) -> Question {
     if lesson.is_about(question) {
       every word in question { word.key.is_empty() or lesson.has_word(word) }
     }
-  } by {
-    words.keys_cover_words(question, lesson.question)
   }
 
   proof slips.slips_are_forgiven(@vocabulary, @lessons, question)

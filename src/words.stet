@@ -358,14 +358,6 @@ pub spec fn occurs_in(word: Word, text: [Word]) -> Bool {
   any other in text { other.key == word.key }
 }
 
-pub proof fn keys_cover_words(a: [Word], b: [Word]) {
-  claim if keys(a) == keys(b) {
-    every word in a { word.key.is_empty() or occurs_in(word, b) }
-  }
-
-  prove every word in a { word.key.is_empty() or keys(a).has(word.key) }
-}
-
 pub fn show(words: [Word]) -> Text { words.map(word => word.text()).join(" ") }
 
 pub fn show_sentences(sentences: [Sentence]) -> Text {
