@@ -38,10 +38,17 @@ grep -q '^Robot 1: ' twin
 
 # Every word of a long question is a slip. The words spell out numbers twice, so no other word fits.
 spelled() { seq 1000 5999 | sed "s/.*/&$1&/" | tr '0-9\n' 'a-j '; }
-printf '%s => %s\n%s\n' "$(spelled xy)" "$(spelled xy)" "$(spelled yx)" | "$PROGRAM" > out
-[ "$(tail -n 1 out) " = "Robot 1: $(spelled xy)" ]
+printf '%s => %s\nHi => Ho.\nHey => Ho.\n%s\n' "$(spelled xy)" "$(spelled xy)" "$(spelled yx)" \
+  | "$PROGRAM" > out
+[ "$(tail -n 1 out) " = "Robot 1: $(spelled yx)" ]
 
 # A word can be as long as it likes.
 word=$(seq 100000 | tr -d '\n' | tr '0-9' 'a-j')
 printf '%s => Yes.\nHi => Ho.\nHey => Ho.\n%s\n' "${word}s" "$word" | "$PROGRAM" > out
 [ "$(tail -n 1 out)" = 'Robot 1: Yes.' ]
+
+# A reply has thousands of blanks with pairs, and one of them is swapped.
+people=$(seq 3000 | sed 's/.*/Jo& (desk&) and/' | tr '\n' ' ')
+swapped=$(echo "$people" | sed 's/Jo7 (desk7)/"Big" Al/')
+printf 'Are %sI in? => Try %sme.\nAre %sI in?\n' "$people" "$people" "$swapped" | "$PROGRAM" > out
+[ "$(tail -n 1 out)" = "Robot 1: Try ${swapped}me." ]
