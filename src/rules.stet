@@ -23,7 +23,13 @@ pub fn find(lessons: [Lesson]) -> List<Rule> {
   for _, group in first_impressions(lessons).group_by(example => example.pattern()) {
     fixed = constant_keys(lessons, group)
     for example in group {
-      examples.push(Example { ..example, templates: templates(lessons[example.lesson], fixed) })
+      examples.push(
+        if fixed.is_empty() {
+          example
+        } else {
+          Example { ..example, templates: templates(lessons[example.lesson], fixed) }
+        }
+      )
     }
   }
 
