@@ -1,4 +1,5 @@
 # Reviews
+The three bugs below have been fixed, and so have questions 1, 2 and 7. The owner has said that the other questions stand as built.
 
 ## 2027-01-07, at d8035f7
 ### What was tried
