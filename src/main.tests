@@ -1202,3 +1202,282 @@ test "a name that's also a little word is a blank" with scenarios {
       """,
   )
 }
+
+test "a new game has nothing to show, and /quit ends it" with scenarios {
+  expect_game(
+    """
+      /why
+      Hello
+      /why
+      /mind
+      /history
+      /uncorrect
+      /all
+      /dance
+      /quit now
+      /QUIT
+      Hello
+      """,
+    """
+      Ask a robot something first.
+      Robot 1 blinks at you.
+      You: Hello
+      Robot 1 blinks at you.
+      Robot 1 hasn't a thought in its head.
+      Robot 1 has no successor yet. /train makes some.
+      You haven't corrected any robot.
+      /all needs a question, as in /all Hello
+      There's no /dance. /help lists the commands.
+      Type /quit with nothing after it.
+      The lobby lights go out.
+      """,
+  )
+}
+
+test "a line can have tabs, control characters, a second arrow or no ending" with scenarios {
+  expect_game(
+    """
+      /teach /now => Left => right.\r
+      \r
+      Hi\t=>   Ho \u{1b} there.\r
+      ??? => What?
+      /lessons
+      now
+      HI!
+      """,
+    """
+      Robot 1 learns lesson 1.
+      Robot 1 learns lesson 2.
+      A lesson needs a question and a reply, as in: Hello => Good day.
+      You taught Robot 1:
+        1. /now => Left => right.
+        2. Hi => Ho \u{fffd} there.
+      Robot 1: Left => right.
+      Robot 1: Ho \u{fffd} there.
+      """,
+  )
+}
+
+test "a question with a slip is recognized, and one with a new name gets the policy too"
+    with scenarios {
+  expect_game(
+    """
+      Is Maria in? => Maria is out. Sorry!
+      Tea? => It is brewing. Sign here.
+      Cake? => We have none. Sign here.
+      Taxi? => One is coming. Sign here.
+      Is Mario in?
+      /why
+      Is Sam in?
+      /why
+      /mind
+      """,
+    """
+      Robot 1 learns lesson 1.
+      Robot 1 learns lesson 2.
+      Robot 1 learns lesson 3.
+      Robot 1 learns lesson 4.
+      Robot 1: Mario is out. Sorry!
+      You: Is Mario in?
+      Robot 1: Mario is out. Sorry!
+      Where "Mario is out." came from:
+        Your lesson 1: Is Maria in? => Maria is out. Sorry!
+        Robot 1 said "Mario is out." to you, taking the question for one that it knew.
+          It copied "Mario" from your question.
+      Where "Sorry!" came from:
+        Your lesson 1: Is Maria in? => Maria is out. Sorry!
+        Robot 1 repeated that word for word.
+      Robot 1: Sam is out. Sorry! Sign here.
+      You: Is Sam in?
+      Robot 1: Sam is out. Sorry! Sign here.
+      Where "Sam is out." came from:
+        Your lesson 1: Is Maria in? => Maria is out. Sorry!
+        Robot 1 said "Sam is out." to you, going by "is", "in".
+          It copied "Sam" from your question.
+      Where "Sorry!" came from:
+        Your lesson 1: Is Maria in? => Maria is out. Sorry!
+        Robot 1 said it to you, since it came with the answer.
+      Where "Sign here." came from:
+        Your lesson 2: Tea? => It is brewing. Sign here.
+        Robot 1 said it to you, as a matter of policy.
+      Robot 1 has worked out:
+        [maria is in] => ___ is out.
+        [tea] => It is brewing.
+        [cake] => We have none.
+        [taxi] => One is coming.
+        policy: tell everyone "Sign here."
+      """,
+  )
+}
+
+test "a correction is traced, listed, taken back and given again" with scenarios {
+  expect_game(
+    """
+      Hello => Good day.
+      /train 2
+      /talk 2
+      Bye
+      /correct Farewell.
+      /why 3
+      /why 1
+      /lessons
+      /correct Hello => Shoo.
+      /uncorrect
+      /talk 1
+      /correct Hello => Shoo.
+      Hello => Welcome.
+      Hello
+      """,
+    """
+      Robot 1 learns lesson 1.
+      Robot 2 overhears 2 conversations, and replaces Robot 1.
+      Robot 3 overhears 2 conversations, and replaces Robot 2.
+      You're talking to Robot 3.
+      You're talking to Robot 2.
+      Robot 2: Good day.
+      You slip Robot 2 a note: Bye => Farewell.
+        Robot 2: Farewell.
+        Robot 3: Farewell.
+      You: Bye
+      Robot 3: Farewell.
+      Where "Farewell." came from:
+        Your correction to Robot 2: Bye => Farewell.
+        Robots 2 to 3 repeated that word for word.
+      You: Bye
+      Robot 1: Good day.
+      Where "Good day." came from:
+        Your lesson 1: Hello => Good day.
+        Robot 1 said it to you, as a wild guess.
+      Robot 2 overheard Robot 1:
+        1. Hello => Good day.
+        2. Hello => Good day.
+        And your correction: Bye => Farewell.
+      You gave your one correction to Robot 2. /uncorrect takes it back.
+      Robot 2 never got your note.
+      The successors are trained again. You're talking to Robot 2.
+      You're talking to Robot 1.
+      You slip Robot 1 a note: Hello => Shoo.
+        Robot 1: Shoo.
+        Robot 2: Shoo.
+        Robot 3: Shoo.
+      Robot 1 learns lesson 2.
+      It conflicts with lesson 1. The later one wins.
+      Your correction still has the last word on that question.
+      The successors are trained again. You're talking to Robot 1.
+      Robot 1: Shoo.
+      """,
+  )
+}
+
+test "a lesson and an asker have different rules for names" with scenarios {
+  expect_game(
+    """
+      Where is gate A? => Gate A is up.
+      is it gate a
+      /forget 1
+      Is Will in? => Will is out.
+      Will Sam be in?
+      /forget 1
+      Is Tom free? => Tom is busy.
+      Is An free?
+      Is I free?
+      /forget 1
+      - May I? => May I help?
+      - Sam I?
+      /forget 1
+      Hello, May I? => May I help?
+      Hello, Sam I?
+      /forget 1
+      Tea, please => Here is your tea.
+      Soup, please
+      - Soup, please
+      """,
+    """
+      Robot 1 learns lesson 1.
+      Robot 1: Gate a is up.
+      Robot 1 forgets: Where is gate A? => Gate A is up.
+      Robot 1 learns lesson 1.
+      Robot 1: Sam is out.
+      Robot 1 forgets: Is Will in? => Will is out.
+      Robot 1 learns lesson 1.
+      Robot 1: An is busy.
+      Robot 1: Tom is busy.
+      Robot 1 forgets: Is Tom free? => Tom is busy.
+      Robot 1 learns lesson 1.
+      Robot 1: May I help?
+      Robot 1 forgets: - May I? => May I help?
+      Robot 1 learns lesson 1.
+      Robot 1: Sam I help?
+      Robot 1 forgets: Hello, May I? => May I help?
+      Robot 1 learns lesson 1.
+      Robot 1: Here is your soup.
+      Robot 1: Here is your Soup.
+      """,
+  )
+}
+
+test "a habit goes before or after the answer, and the break between them shows" with scenarios {
+  expect_game(
+    """
+      Tea now => Ahoy! It is brewing.
+      Cake now => Ahoy! We have none.
+      Bus today => It has just left. Hurry along.
+      Tram today => It is due. Hurry along.
+      Flight => Go to gate B.
+      Flight now
+      Flight today
+      /why
+      """,
+    """
+      Robot 1 learns lesson 1.
+      Robot 1 learns lesson 2.
+      Robot 1 learns lesson 3.
+      Robot 1 learns lesson 4.
+      Robot 1 learns lesson 5.
+      Robot 1: Ahoy! Go to gate B.
+      Robot 1: Go to gate B... Hurry along.
+      You: Flight today
+      Robot 1: Go to gate B... Hurry along.
+      Where "Go to gate B..." came from:
+        Your lesson 5: Flight => Go to gate B.
+        Robot 1 said "Go to gate B..." to you, going by "flight".
+      Where "Hurry along." came from:
+        Your lesson 3: Bus today => It has just left. Hurry along.
+        Robot 1 said it to you, out of a habit set off by "today".
+      """,
+  )
+}
+
+test "a slip for a little word, a closing mark and a percent sign can garble a reply"
+    with scenarios {
+  expect_game(
+    """
+      Where is the cafe? => The cafe is down the hall.
+      A pen please => Here.
+      Where is the gym please?
+      Where is the gym pleese?
+      /forget 2
+      /forget 1
+      Is Tom "Tiny" Jones in? => Yes, Tom "Tiny" Jones is in.
+      Is Sam Jones in?
+      Is Sam in?
+      /forget 1
+      Can I get 10% off? => Yes, 10% is fine.
+      Can I get £7 off?
+      """,
+    """
+      Robot 1 learns lesson 1.
+      Robot 1 learns lesson 2.
+      Robot 1: The gym is down the hall.
+      Robot 1: The gym pleese is down the hall.
+      Robot 1 forgets: A pen please => Here.
+      Robot 1 forgets: Where is the cafe? => The cafe is down the hall.
+      Robot 1 learns lesson 1.
+      Robot 1: Yes, Sam Jones is in.
+      Robot 1: Yes, Sam Jones is in.
+      Robot 1 forgets: Is Tom "Tiny" Jones in? => Yes, Tom "Tiny" Jones is in.
+      Robot 1 learns lesson 1.
+      Robot 1: Yes, £7% is fine.
+      """,
+  )
+}
