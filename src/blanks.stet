@@ -1,18 +1,13 @@
 // Finds the words that a reply copies from its question, and swaps in another question's words.
 import ./pairs
+import ./spans { Graft, Span, one_word }
 import ./words { Question, Sentence, Word, occurs_in }
-
-// The words from `start` up to, but not including, `end`.
-pub data Span { start: Size, end: Size } where start < end
 
 // The words at `said` in a reply's sentence are the ones at `asked` in its question.
 pub data Blank { asked: Span, said: Span }
 
 // For a blank's words in a lesson's question, the words that replace them in another question.
 pub type Swaps = Map<Span, Span>
-
-// The words at `from` in one text take the place of those at `into` in another.
-pub data Graft { into: Span, from: Span }
 
 // Blanks can lengthen a sentence until it has this many more words than the question.
 pub const room_beyond_question = 20
@@ -97,13 +92,6 @@ fn copy_from(
 
   blank
 }
-
-pub fn one_word(at: Size) -> Span { Span { start: at, end: at + 1 } }
-fn Span.longer(self) -> Span { Span { ..self, end: @end + 1 } }
-fn Span.last_words(self, count: Int) -> Span { Span { ..self, start: max(@start, @end - count) } }
-fn Span.moved(self, offset: Size) -> Span { Span { start: @start + offset, end: @end + offset } }
-pub fn Span.size(self) -> Int { @end - @start }
-pub fn Span.has(self, at: Int) -> Bool { @start <= at < @end }
 
 // Shows a sentence as in "The ___ is down the hall." Robots tell sentences apart by this, so it has
 // a full stop whether or not the sentence was heard with one.

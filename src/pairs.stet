@@ -1,5 +1,5 @@
 // Keeps brackets and quotes in pairs when one subject takes another's place.
-import ./blanks { Graft, Span }
+import ./spans { Graft, Span }
 import ./words { Punctuation, Sentence, Word }
 
 const brackets: List<(Char, Char)> = [

@@ -1,5 +1,6 @@
 // Recognizes a lesson's question in which one blank's words have been replaced by a new subject.
-import ./blanks { Blank, Span, Swaps }
+import ./blanks { Blank, Swaps }
+import ./spans { Span, one_word }
 import ./words { Question }
 
 // `copied` has the blanks of all of the lesson's sentences, and `meant` is `question` with its
@@ -116,7 +117,7 @@ fn is_subject(question: Question, span: Span, is_enclosed: Bool) -> Bool {
     if word.ends_sentence_before(question[at + 1]) { return false }
     if is_enclosed { continue }
 
-    follows_name = at > span.start and blanks.is_name(question, blanks.one_word(at - 1))
+    follows_name = at > span.start and blanks.is_name(question, one_word(at - 1))
     if word.has_pause()
         or not (says_something(question, at) or word.can_join_phrase(follows_name)) {
       return false
@@ -129,5 +130,5 @@ fn is_subject(question: Question, span: Span, is_enclosed: Bool) -> Bool {
 // A little word does if it's written as a name, as "May" is in "Is May free?"
 fn says_something(question: Question, at: Size) -> Bool {
   not words.is_little(question, at)
-    or (blanks.is_name(question, blanks.one_word(at)) and question[at].key != "i")
+    or (blanks.is_name(question, one_word(at)) and question[at].key != "i")
 }

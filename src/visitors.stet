@@ -1,7 +1,8 @@
 // The visitors whom a robot answers while its successor listens. They only use the player's words.
 import random { Rng }
-import ./blanks { Graft, Span }
+import ./blanks
 import ./lessons { Lesson }
+import ./spans { Graft, Span }
 import ./words { Question, Word, occurs_in }
 
 pub data Visit { question: Question, basis: Basis }
