@@ -1,4 +1,5 @@
 // Finds the words that a reply copies from its question, and swaps in another question's words.
+import ./names { Names }
 import ./pairs
 import ./spans { Graft, Span, one_word }
 import ./words { Question, Sentence, Word, occurs_in }
@@ -14,10 +15,10 @@ pub const room_beyond_question = 20
 
 // Returns the blanks from left to right. Words whose keys are `fixed` aren't taken for copies.
 pub fn find(question: Question, sentence: Sentence, fixed: Set<Text>) -> List<Blank> {
-  names = words.little_names_in(question)
+  its_names = names.in_lesson(question)
   var positions = Map<Text, List<Size>>()
   for at, word in question {
-    if can_be_copied(question, at, names) and not fixed.has(word.key) {
+    if its_names.can_be_copied(at) and not fixed.has(word.key) {
       positions.get_or_insert(word.key, []).push(at)
     }
   }
@@ -29,8 +30,8 @@ pub fn find(question: Question, sentence: Sentence, fixed: Set<Text>) -> List<Bl
 
     // A word that's asked twice was copied from wherever the most words after it were.
     blank = starts
-        .filter(start => is_copy(question, start, sentence, at, names))
-        .map(start => copy_from(question, start, sentence, at, names, fixed))
+        .filter(start => its_names.is_copy(start, sentence, at))
+        .map(start => copy_from(its_names, start, sentence, at, fixed))
         .max_by(each_blank => each_blank.said.end)
       else continue
 
@@ -41,50 +42,28 @@ pub fn find(question: Question, sentence: Sentence, fixed: Set<Text>) -> List<Bl
   found
 }
 
-fn can_be_copied(question: Question, at: Size, names: Set<Size>) -> Bool {
-  names.has(at) or not words.is_little(question, at)
-}
-
 // The keys of the words that could make a blank.
 pub fn copyable_keys(question: Question) -> Set<Text> {
-  names = words.little_names_in(question)
+  its_names = names.in_lesson(question)
   var keys = Set<Text>()
   for at, word in question {
-    if can_be_copied(question, at, names) { keys.add(word.key) }
+    if its_names.can_be_copied(at) { keys.add(word.key) }
   }
 
   keys
 }
 
-// A little word is only a copy of one of the question's `names`, and only if it has a capital.
-fn is_copy(
-  question: Question,
-  asked: Size,
-  sentence: Sentence,
-  said: Size,
-  names: Set<Size>,
-) -> Bool {
-  if question.get(asked)?.key != sentence[said].key { return false }
-  if not words.is_little(sentence, said) { return true }
-
-  // "A porter" has nothing to do with "Mr. A. Smith".
-  names.has(asked)
-    and sentence[said].is_capitalized()
-    and not (words.is_initial(question, asked) and starts_sentence(sentence, said))
-}
-
 // The blank that starts at these two words, and goes on for as long as the sentence is copying.
 fn copy_from(
-  question: Question,
+  its_names: Names,
   asked: Size,
   sentence: Sentence,
   said: Size,
-  names: Set<Size>,
   fixed: Set<Text>,
 ) -> Blank {
   var blank = Blank { asked: one_word(asked), said: one_word(said) }
   while sentence.get(blank.said.end) is some(next)
-      and is_copy(question, blank.asked.end, sentence, blank.said.end, names)
+      and its_names.is_copy(blank.asked.end, sentence, blank.said.end)
       and not fixed.has(next.key)
       and not sentence[blank.said.end - 1].ends_phrase_before(next) {
     blank = Blank { asked: blank.asked.longer(), said: blank.said.longer() }
@@ -208,9 +187,9 @@ fn transplant(source: [Word], from: Span, target: [Word], into: Span) -> List<Wo
 
   var moved = copy source[from.start..from.end]
   replaced = target[into.start]
-  if starts_sentence(target, into.start) and replaced.is_capitalized() {
+  if words.starts_sentence(target, into.start) and replaced.is_capitalized() {
     moved[0] = moved[0].capitalized()
-  } else if starts_sentence(source, from.start)
+  } else if words.starts_sentence(source, from.start)
       and not replaced.is_capitalized()
       and not words.is_initial(source, from.start) {
     moved[0] = moved[0].uncapitalized()
@@ -220,14 +199,6 @@ fn transplant(source: [Word], from: Span, target: [Word], into: Span) -> List<Wo
   moved[0] = moved[0].punctuated(replaced.opening, moved[0].closing)
   moved[last] = moved[last].punctuated(moved[last].opening, target[into.end - 1].closing)
   moved
-}
-
-fn starts_sentence(text: [Word], at: Size) -> Bool {
-  at == 0 or text[at - 1].ends_sentence_before(text[at])
-}
-
-pub fn is_name(text: [Word], span: Span) -> Bool {
-  text[span.start].is_capitalized() and not starts_sentence(text, span.start)
 }
 
 // Says which words of `question` go in which of the sentence's blanks.
@@ -264,7 +235,8 @@ fn guess_fillers(blanks: [Blank], original: Question, question: Question) -> Lis
     for word in original[blank.asked.start..blank.asked.end] { _ = frame.swap_remove(word.key) }
   }
 
-  offers = unfamiliar_runs(question, frame, names_again(blanks, original, question)).map(run => {
+  its_names = names.in_guess(question, original, blanks.map(blank => blank.asked))
+  offers = unfamiliar_runs(question, frame, its_names).map(run => {
     (run, blanks.map(blank => fit(original, blank.asked, question, run)).max() else 0)
   })
 
@@ -276,30 +248,10 @@ fn guess_fillers(blanks: [Blank], original: Question, question: Question) -> Lis
   })
 }
 
-// Where the question has a little word that's a name in one of the blanks. It has to be written as
-// a name, or have the same neighbour, as in "is it gate a".
-fn names_again(blanks: [Blank], original: Question, question: Question) -> Set<Size> {
-  var found = Set<Size>()
-  names = words.little_names_in(question)
-  for name in words.little_names_in(original) {
-    blank = blanks.first_where(each_blank => each_blank.asked.has(name)) else continue
-    for at, word in question {
-      if word.key != original[name].key { continue }
-      has_neighbour = [-1, 1].any(step => {
-        blank.asked.has(name + step) and question.get(at + step)?.key == original[name + step].key
-      })
-
-      if has_neighbour or names.has(at) { found.add(at) }
-    }
-  }
-
-  found
-}
-
-fn unfamiliar_runs(question: Question, familiar: Set<Text>, names: Set<Size>) -> List<Span> {
+fn unfamiliar_runs(question: Question, familiar: Set<Text>, its_names: Names) -> List<Span> {
   var runs = List<Span>()
   for at, word in question {
-    if not can_be_copied(question, at, names) { continue }
+    if not its_names.can_be_copied(at) { continue }
 
     // Even a familiar letter doesn't end a name that it's an initial in.
     is_new = not familiar.has(word.key)
@@ -329,10 +281,13 @@ fn fit(original: Question, copied: Span, question: Question, run: Span) -> Int {
     original[copied.start..copied.end].any(other => other.key == word.key)
   })
 
+  are_both_names = names.is_written_as_name(original, copied.start)
+    and names.is_written_as_name(question, run.start)
+
   var score = 0
   if shares_a_word { score += 4 }
   if key_before(original, copied) == key_before(question, run) { score += 2 }
-  if is_name(original, copied) and is_name(question, run) { score += 2 }
+  if are_both_names { score += 2 }
   if key_after(original, copied) == key_after(question, run) { score += 1 }
   score
 }

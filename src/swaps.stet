@@ -1,6 +1,7 @@
 // Recognizes a lesson's question in which one blank's words have been replaced by a new subject.
 import ./blanks { Blank, Swaps }
-import ./spans { Span, one_word }
+import ./names
+import ./spans { Span }
 import ./words { Question }
 
 // `copied` has the blanks of all of the lesson's sentences, and `meant` is `question` with its
@@ -117,18 +118,12 @@ fn is_subject(question: Question, span: Span, is_enclosed: Bool) -> Bool {
     if word.ends_sentence_before(question[at + 1]) { return false }
     if is_enclosed { continue }
 
-    follows_name = at > span.start and blanks.is_name(question, one_word(at - 1))
+    follows_name = at > span.start and names.is_written_as_name(question, at - 1)
     if word.has_pause()
-        or not (says_something(question, at) or word.can_join_phrase(follows_name)) {
+        or not (names.says_something(question, at) or word.can_join_phrase(follows_name)) {
       return false
     }
   }
 
-  says_something(question, last)
-}
-
-// A little word does if it's written as a name, as "May" is in "Is May free?"
-fn says_something(question: Question, at: Size) -> Bool {
-  not words.is_little(question, at)
-    or (blanks.is_name(question, one_word(at)) and question[at].key != "i")
+  names.says_something(question, last)
 }

@@ -2,6 +2,7 @@
 import random { Rng }
 import ./blanks
 import ./lessons { Lesson }
+import ./names
 import ./spans { Graft, Span }
 import ./words { Question, Word, occurs_in }
 
@@ -110,6 +111,6 @@ fn subjects(taught: [Lesson]) -> List<Subject> {
 }
 
 fn kind_of(question: Question, span: Span) -> Kind {
-  if blanks.is_name(question, span) { return :name }
+  if names.is_written_as_name(question, span.start) { return :name }
   if span.start > 0 and question[span.start - 1].is_determiner() { :thing } else { :other }
 }

@@ -27,7 +27,6 @@ const little_words: Set<Text> = Set.of(split_list("""
   can could may might will would shall should must don't can't isn't not no yes please
   to of in on at for from with by about as and or but if so
   """))
-const little_names: Set<Text> = Set.of(split_list("a may will"))
 const determiners: Set<Text> = Set.of(split_list("a an the some any my your our his her their"))
 const joining_words: Set<Text> = Set.of(split_list("of from and"))
 const prepositions: Set<Text> = Set.of(split_list("to in on at for with by about"))
@@ -97,25 +96,6 @@ pub fn is_little(text: [Word], at: Size) -> Bool {
 }
 
 pub fn Word.is_inborn(self) -> Bool { little_words.has(@key) }
-
-// The places of the little words that are names in this question, as in "gate A" or "Is Will in?"
-pub fn little_names_in(question: Question) -> Set<Size> {
-  var found = Set<Size>(), starts_sentence = true
-  for at, word in question {
-    if at > 0 and question[at - 1].ends_sentence_before(word) { starts_sentence = true }
-    if not starts_sentence and little_names.has(word.key) and word.is_capitalized() {
-      found.add(at)
-    }
-
-    if not word.key.is_empty() { starts_sentence = false }
-  }
-
-  if found.is_empty() or question.any(word => word.spelling.chars.any(unicode.is_lower)) {
-    found
-  } else {
-    Set()
-  }
-}
 
 pub fn is_initial(text: [Word], at: Size) -> Bool {
   text.get(at + 1) is some(next) and text[at].is_initial_before(next)
@@ -226,6 +206,11 @@ pub fn Word.ends_sentence_before(self, next: Word) -> Bool {
   if @is_initial_before(next) { return false }
   if not @is_abbreviation() { return has_sentence_mark(@closing) }
   times_of_day.has(@key) and next.is_capitalized() and not @has_pause()
+}
+
+// Punctuation that stands alone can start a sentence, so "Soup" doesn't in "- Soup, please".
+pub fn starts_sentence(text: [Word], at: Size) -> Bool {
+  at == 0 or text[at - 1].ends_sentence_before(text[at])
 }
 
 pub fn parse(text: Str) -> List<Word> { unicode.words(text).map(token => Word(token)) }
