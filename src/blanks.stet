@@ -72,22 +72,6 @@ fn copy_from(
   blank
 }
 
-// Shows a sentence as in "The ___ is down the hall." Robots tell sentences apart by this, so it has
-// a full stop whether or not the sentence was heard with one.
-pub fn pattern(heard: Sentence, blanks: [Blank]) -> Text {
-  sentence = pairs.edited(heard, pairs.shed(heard, blanks.map(blank => blank.said)))
-  var pieces = List<Text>(), done = 0
-  for blank in blanks {
-    for word in sentence[done..blank.said.start] { pieces.push(word.text()) }
-    pieces.push("{sentence[blank.said.start].opening}___{sentence[blank.said.end - 1].closing}")
-    done = blank.said.end
-  }
-
-  for word in sentence[done..] { pieces.push(word.text()) }
-  last = sentence[sentence.size - 1]
-  pieces.join(" ").trim_suffix(last.closing) + last.standard_ending()
-}
-
 // Rewrites a reply to `original`, whose sentences have these `blanks`, so that it answers
 // `question`. A blank that nothing fits keeps its old words, which is how one visitor's name ends
 // up being said to everybody. If there are `swaps`, they say which blanks change. Otherwise it has

@@ -1,9 +1,10 @@
 import ./helpers { lessons_in }
+import ./patterns
 import ./swaps
 
 fn pattern_of(taught: Str, fixed: List<Text> = []) -> Text {
   lesson = lessons_in(taught)[0]
-  pattern(lesson.reply[0], find(lesson.question, lesson.reply[0], Set.of(fixed)))
+  patterns.show(lesson.reply[0], find(lesson.question, lesson.reply[0], Set.of(fixed)))
 }
 
 fn filled_for(taught: Str, question: Str) -> Sentence {

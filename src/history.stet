@@ -2,6 +2,7 @@
 import ./blanks
 import ./lessons { Lesson, Place }
 import ./lineage { Lineage }
+import ./patterns
 import ./reports { name }
 import ./tracing { Link }
 import ./words { Sentence }
@@ -50,12 +51,12 @@ fn origins(line: Lineage, generation: Size, earlier: Origins, edit showings: Sho
     }
 
     given = known[lesson].reply[sentence]
-    pattern = blanks.pattern(given, blanks.find(known[lesson].question, given, Set()))
+    pattern = patterns.show(given, blanks.find(known[lesson].question, given, Set()))
     Origin { pattern, shown: showings.get_or_insert(wording(given), pattern) }
   }))
 }
 
-fn wording(sentence: Sentence) -> Text { blanks.pattern(sentence, []) }
+fn wording(sentence: Sentence) -> Text { patterns.show(sentence, []) }
 
 fn all_shown(found: Origins) -> Set<Text> {
   Set.of(found.flat_map(reply => reply.map(origin => origin.shown)))

@@ -1,6 +1,7 @@
 // Sorts lessons into rules, which are kinds of reply, and works out which words call for each.
 import ./blanks { Blank }
 import ./lessons { Lesson, Reply, standing }
+import ./patterns
 import ./words { Question, Sentence }
 
 // One sentence of a lesson's reply, as the robot understands it.
@@ -64,7 +65,7 @@ pub fn example_for(rules: [Rule], lesson: Size) -> Example {
 fn templates(lesson: Lesson, fixed: Set<Text>) -> List<Template> {
   lesson.reply.map(sentence => {
     found = blanks.find(lesson.question, sentence, fixed)
-    Template { blanks: found, pattern: blanks.pattern(sentence, found) }
+    Template { blanks: found, pattern: patterns.show(sentence, found) }
   })
 }
 
