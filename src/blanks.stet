@@ -1,17 +1,14 @@
 // Finds the words that a reply copies from its question, and swaps in another question's words.
+import ./grafting { Draft, is_filled_from }
 import ./names { Names }
-import ./pairs
 import ./spans { Graft, Span, one_word }
-import ./words { Question, Sentence, Word, occurs_in }
+import ./words { Question, Sentence, Word }
 
 // The words at `said` in a reply's sentence are the ones at `asked` in its question.
 pub data Blank { asked: Span, said: Span }
 
 // For a blank's words in a lesson's question, the words that replace them in another question.
 pub type Swaps = Map<Span, Span>
-
-// Blanks can lengthen a sentence until it has this many more words than the question.
-pub const room_beyond_question = 20
 
 // Returns the blanks from left to right. Words whose keys are `fixed` aren't taken for copies.
 pub fn find(question: Question, sentence: Sentence, fixed: Set<Text>) -> List<Blank> {
@@ -87,102 +84,17 @@ pub fn fill(
   claim result.size == reply.size
     and every at, sentence in result { is_filled_from(sentence, reply[at], question) }
 
-  var grafts = List<List<Graft>>(), starts = List<Size>(), all_grafts = List<Graft>(), start = 0
-  for at, sentence in reply {
-    offered = if swaps.is_empty() {
+  drafts = List.filled_by(reply.size, at => {
+    grafts = if swaps.is_empty() {
       guess_fillers(blanks[at], original, meant)
     } else {
-      swapped_fillers(sentence, blanks[at], question, swaps)
+      swapped_fillers(reply[at], blanks[at], question, swaps)
     }
 
-    fitted = within_room(sentence, question, offered)
-    for graft in fitted {
-      all_grafts.push(Graft { ..graft, into: graft.into.moved(start) })
-    }
-
-    grafts.push(fitted)
-    starts.push(start)
-    start += sentence.size
-  }
-
-  // A pair may close in a later sentence, as in "Ask Jo (ext. 12)."
-  edits = pairs.exchange(reply.flat_map(sentence => sentence), question, all_grafts)
-  List.filled_by(reply.size, at => {
-    grafted(pairs.edited(reply[at], edits, starts[at]), question, grafts[at])
+    Draft { sentence: reply[at], grafts }
   })
-}
 
-// The sentence has only the model's words and the question's, and not too many.
-pub spec fn is_filled_from(sentence: Sentence, model: Sentence, question: Question) -> Bool {
-  sentence.size <= max(model.size, question.size + room_beyond_question)
-    and every word in sentence { occurs_in(word, model) or occurs_in(word, question) }
-}
-
-spec fn growth(grafts: [Graft]) -> Int {
-  grafts.sum(graft => (graft.from.end - graft.from.start) - (graft.into.end - graft.into.start))
-}
-
-// Without a limit, a phrase that's part of its own filler would grow at every handover.
-fn within_room(sentence: Sentence, question: Question, offered: [Graft]) -> List<Graft> {
-  claim sentence.size + growth(result) <= max(sentence.size, question.size + room_beyond_question)
-
-  var fitted = List<Graft>(), spare = max(0, question.size + room_beyond_question - sentence.size)
-  for graft in offered {
-    var from = graft.from.last_words(graft.into.size() + spare)
-
-    // Punctuation that stands alone can't take the blank's opening bracket.
-    while question[from.start].key.is_empty() { from = from.last_words(from.size() - 1) }
-
-    spare -= from.size() - graft.into.size()
-    fitted.push(Graft { ..graft, from })
-  }
-
-  fitted
-}
-
-// Returns `target` with one subject from `source` in place of one of its own.
-pub fn swap_one(target: Sentence, source: [Word], graft: Graft) -> Sentence {
-  claim every word in result { occurs_in(word, target) or occurs_in(word, source) }
-  claim result.size <= target.size + source.size
-
-  grafted(pairs.edited(target, pairs.exchange(target, source, [graft])), source, [graft])
-}
-
-fn grafted(target: Sentence, source: [Word], grafts: [Graft]) -> Sentence {
-  claim every word in result { occurs_in(word, target) or occurs_in(word, source) }
-  claim result.size == target.size + growth(grafts)
-
-  var filled = List<Word>(), done = 0
-  for graft in grafts {
-    filled.extend(target[done..graft.into.start])
-    filled.extend(transplant(source, graft.from, target, graft.into))
-    done = graft.into.end
-  }
-
-  filled.extend(target[done..])
-  filled
-}
-
-// Returns the words at `from` in `source`, with the punctuation and capitals to replace the words
-// at `into` in `target`.
-fn transplant(source: [Word], from: Span, target: [Word], into: Span) -> List<Word> {
-  claim every word in result { occurs_in(word, source) }
-  claim result.size == from.size()
-
-  var moved = copy source[from.start..from.end]
-  replaced = target[into.start]
-  if words.starts_sentence(target, into.start) and replaced.is_capitalized() {
-    moved[0] = moved[0].capitalized()
-  } else if words.starts_sentence(source, from.start)
-      and not replaced.is_capitalized()
-      and not words.is_initial(source, from.start) {
-    moved[0] = moved[0].uncapitalized()
-  }
-
-  last = moved.size - 1
-  moved[0] = moved[0].punctuated(replaced.opening, moved[0].closing)
-  moved[last] = moved[last].punctuated(moved[last].opening, target[into.end - 1].closing)
-  moved
+  grafting.fill(drafts, question)
 }
 
 // Says which words of `question` go in which of the sentence's blanks.

@@ -1,5 +1,6 @@
 // One robot. It's made from a list of lessons and nothing else, and never changes afterward.
 import ./blanks { Swaps }
+import ./grafting
 import ./habits { Habit, Trigger }
 import ./lessons { Lesson, Place }
 import ./recall { Index, Match }
@@ -40,7 +41,7 @@ pub spec fn Remark.is_drawn_from(
     return @sentence == model and known[@source.lesson].is_about(meant)
   }
 
-  blanks.is_filled_from(@sentence, model, question)
+  grafting.is_filled_from(@sentence, model, question)
 }
 
 pub spec fn says(remarks: [Remark], reply: [Sentence]) -> Bool {

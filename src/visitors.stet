@@ -1,6 +1,7 @@
 // The visitors whom a robot answers while its successor listens. They only use the player's words.
 import random { Rng }
 import ./blanks
+import ./grafting
 import ./lessons { Lesson }
 import ./names
 import ./spans { Graft, Span }
@@ -91,7 +92,7 @@ fn swap_subject(taught: [Lesson], lesson: Size, all_subjects: [Subject], edit rn
   )
 
   graft = Graft { into: own.span, from: donor.span }
-  question = blanks.swap_one(taught[lesson].question, taught[donor.lesson].question, graft)
+  question = grafting.swap_one(taught[lesson].question, taught[donor.lesson].question, graft)
   Visit { question, basis: :swapped(lesson, donor.lesson) }
 }
 
