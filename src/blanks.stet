@@ -1,6 +1,7 @@
 // Finds the words that a reply copies from its question, and swaps in another question's words.
 import ./grafting { Draft, is_filled_from }
 import ./names { Names }
+import ./slips { Reading }
 import ./spans { Graft, Span, one_word }
 import ./words { Question, Sentence, Word }
 
@@ -69,32 +70,29 @@ fn copy_from(
   blank
 }
 
-// Rewrites a reply to `original`, whose sentences have these `blanks`, so that it answers
-// `question`. A blank that nothing fits keeps its old words, which is how one visitor's name ends
-// up being said to everybody. If there are `swaps`, they say which blanks change. Otherwise it has
-// to guess, and goes by what was `meant`, which is the question with its slips spelled right.
+// Rewrites a reply to `original`, whose sentences have these `blanks`, so that it answers another
+// question. If there are `swaps`, they say which blanks change. Otherwise it has to guess.
 pub fn fill(
   reply: [Sentence],
   blanks: [List<Blank>],
   original: Question,
-  question: Question,
-  meant: Question,
+  reading: Reading,
   swaps: Swaps,
 ) -> List<Sentence> {
   claim result.size == reply.size
-    and every at, sentence in result { is_filled_from(sentence, reply[at], question) }
+    and every at, sentence in result { is_filled_from(sentence, reply[at], reading.typed) }
 
   drafts = List.filled_by(reply.size, at => {
     grafts = if swaps.is_empty() {
-      guess_fillers(blanks[at], original, meant)
+      guess_fillers(blanks[at], original, reading.meant)
     } else {
-      swapped_fillers(reply[at], blanks[at], question, swaps)
+      swapped_fillers(reply[at], blanks[at], reading.typed, swaps)
     }
 
     Draft { sentence: reply[at], grafts }
   })
 
-  grafting.fill(drafts, question)
+  grafting.fill(drafts, reading.typed)
 }
 
 // Says which words of `question` go in which of the sentence's blanks.

@@ -11,8 +11,9 @@ fn filled_for(taught: Str, question: Str) -> Sentence {
   lesson = lessons_in(taught)[0]
   found = find(lesson.question, lesson.reply[0], Set())
   asked = words.parse(question)
-  swapped = swaps.find(lesson.question, found, asked, asked)
-  fill(lesson.reply[..1], [found], lesson.question, asked, asked, swapped)[0]
+  reading = slips.Reading { typed: asked, meant: asked }
+  swapped = swaps.find(lesson.question, found, reading)
+  fill(lesson.reply[..1], [found], lesson.question, reading, swapped)[0]
 }
 
 fn refill(taught: Str, question: Str) -> Text { words.show(filled_for(taught, question)) }

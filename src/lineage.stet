@@ -205,11 +205,7 @@ pub spec fn Generation.overheard(self, teacher: Robot) -> Bool {
   every demonstration in @heard {
     demonstration.remarks == teacher.answer(demonstration.visit.question)
       and every remark in demonstration.remarks {
-        remark.is_drawn_from(
-          teacher.lessons,
-          demonstration.visit.question,
-          teacher.understand(demonstration.visit.question),
-        )
+        remark.is_drawn_from(teacher.lessons, teacher.understand(demonstration.visit.question))
       }
   }
 }

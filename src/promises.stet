@@ -51,7 +51,7 @@ proof fn learned_words_are_players(line: Lineage, generation: Size, place: Place
     teacher = line.generations[generation - 1].robot
     prove remark.sentence == lesson.reply[place.sentence]
     asked = demonstration.visit.question
-    prove remark.is_drawn_from(teacher.lessons, asked, teacher.understand(asked))
+    prove remark.is_drawn_from(teacher.lessons, teacher.understand(asked))
     learned_words_are_players(line, generation - 1, remark.source)
     visitors_words_are_players(line.plan, demonstration.visit)
     copies_are_players(line.plan, asked, remark.sentence)
@@ -117,7 +117,7 @@ proof fn learned_sentences_are_short(line: Lineage, generation: Size, place: Pla
     remark = demonstration.remarks[place.sentence]
     teacher = line.generations[generation - 1].robot
     asked = demonstration.visit.question
-    prove remark.is_drawn_from(teacher.lessons, asked, teacher.understand(asked))
+    prove remark.is_drawn_from(teacher.lessons, teacher.understand(asked))
     learned_sentences_are_short(line, generation - 1, remark.source, longest)
 
     // A visitor asks at most two of the player's questions.

@@ -5,7 +5,7 @@ import ./habits { Habit, Trigger }
 import ./lessons { Lesson, Place }
 import ./recall { Index, Match }
 import ./rules { Example, Rule }
-import ./slips { Vocabulary }
+import ./slips { Reading, Vocabulary }
 import ./swaps
 import ./words { Question, Sentence, Word, occurs_in }
 
@@ -28,20 +28,15 @@ pub data Remark { sentence: Sentence, source: Place, reason: Reason }
 
 // The remark's source is one of the lessons' sentences, and its words are that one's or the
 // asker's as they were typed, and not too many. It's only called a recital if it's that very
-// sentence, and that lesson's question is the one that was `meant`.
-pub spec fn Remark.is_drawn_from(
-  self,
-  known: [Lesson],
-  question: Question,
-  meant: Question,
-) -> Bool {
+// sentence, and that lesson's question is the one that was meant.
+pub spec fn Remark.is_drawn_from(self, known: [Lesson], reading: Reading) -> Bool {
   if not @source.is_in(known) { return false }
   model = known[@source.lesson].reply[@source.sentence]
   if @reason is :recited {
-    return @sentence == model and known[@source.lesson].is_about(meant)
+    return @sentence == model and known[@source.lesson].is_about(reading.meant)
   }
 
-  grafting.is_filled_from(@sentence, model, question)
+  grafting.is_filled_from(@sentence, model, reading.typed)
 }
 
 pub spec fn says(remarks: [Remark], reply: [Sentence]) -> Bool {
@@ -70,18 +65,20 @@ pub fn Robot.new(take lessons: List<Lesson>) -> Robot {
 }
 
 // What the robot takes a question to be, once it has forgiven any slips.
-pub fn Robot.understand(self, question: Question) -> Question {
+pub fn Robot.understand(self, question: Question) -> Reading {
+  claim result.typed == question
+
   // It forgives each slip and nothing else, going by its own lessons alone.
-  claim result.size == question.size
-    and every at, asked in question { slips.is_read_as(asked, result[at], @lessons) }
+  claim result.meant.size == question.size
+    and every at, asked in question { slips.is_read_as(asked, result.meant[at], @lessons) }
 
   // It only supplies words from its own lessons' questions.
-  claim every word in result {
+  claim every word in result.meant {
     occurs_in(word, question) or any lesson in @lessons { occurs_in(word, lesson.question) }
   }
 
   // A question from its lessons has no slips.
-  claim if @lessons.any(lesson => lesson.is_about(question)) { result == question }
+  claim if @lessons.any(lesson => lesson.is_about(question)) { result.meant == question }
 
   prove every lesson in @lessons {
     if lesson.is_about(question) {
@@ -90,7 +87,7 @@ pub fn Robot.understand(self, question: Question) -> Question {
   }
 
   proof slips.slips_are_forgiven(@vocabulary, @lessons, question)
-  @vocabulary.forgive(question)
+  Reading { typed: question, meant: @vocabulary.forgive(question) }
 }
 
 // Only a robot with no lessons says nothing.
@@ -104,13 +101,10 @@ pub fn Robot.answer(self, question: Question) -> List<Remark> {
     }
   }
 
-  claim every remark in result {
-    remark.is_drawn_from(@lessons, question, @understand(question))
-  }
-
+  claim every remark in result { remark.is_drawn_from(@lessons, @understand(question)) }
   claim words.breaks_show(sentences_of(result))
 
-  @answer_as_meant(question, @understand(question))
+  @answer_as_read(@understand(question))
 }
 
 // A question with no slip is answered just as it's spelled.
@@ -120,7 +114,7 @@ pub proof fn only_slips_change_a_reply(bot: Robot, question: Question) {
   }
 
   claim if bot.answer(question) returns said
-      and bot.answer_as_meant(question, question) returns literal {
+      and bot.answer_as_read(Reading { typed: question, meant: question }) returns literal {
     said == literal
   }
 }
@@ -128,9 +122,9 @@ pub proof fn only_slips_change_a_reply(bot: Robot, question: Question) {
 // A question gets the same sentences of the same lessons, for the same reasons, as it does with its
 // slips spelled right. But a sentence that a slip has changed is no recital.
 pub proof fn slips_get_the_right_reply(bot: Robot, question: Question) {
-  claim if bot.understand(question) returns meant
+  claim if bot.understand(question) returns reading
       and bot.answer(question) returns said
-      and bot.answer(meant) returns right {
+      and bot.answer(reading.meant) returns right {
     said.size == right.size and every at, remark in said {
       remark.source == right[at].source
         and (remark.reason == right[at].reason
@@ -138,21 +132,20 @@ pub proof fn slips_get_the_right_reply(bot: Robot, question: Question) {
     }
   }
 
-  if bot.understand(question) returns meant and bot.understand(meant) returns again {
-    prove every at, word in meant { again[at] == word } by {
+  if bot.understand(question) returns reading and bot.understand(reading.meant) returns again {
+    prove every at, word in reading.meant { again.meant[at] == word } by {
       prove slips.is_read_as(question[at], word, bot.lessons)
       prove every known: Word { not slips.is_slip_for(word, known, bot.lessons) }
     }
 
-    prove again == meant
+    prove again.meant == reading.meant
   }
 }
 
-// What was `meant` chooses the reply, and the question's own words fill its blanks.
-fn Robot.answer_as_meant(self, question: Question, meant: Question) -> List<Remark> {
+fn Robot.answer_as_read(self, reading: Reading) -> List<Remark> {
   // The last lesson wins a conflict, so that a later lesson can correct an earlier one.
-  at = @index.last_lesson_about(meant) else return @improvise(question, meant)
-  if question == meant { @recite(at) } else { @recite_with_slips(at, question, meant) }
+  at = @index.last_lesson_about(reading.meant) else return @improvise(reading)
+  if reading.has_slips() { @recite_with_slips(at, reading) } else { @recite(at) }
 }
 
 fn Robot.recite(self, lesson: Size) -> List<Remark> {
@@ -169,21 +162,16 @@ fn Robot.recite(self, lesson: Size) -> List<Remark> {
   remarks
 }
 
-fn Robot.recite_with_slips(
-  self,
-  lesson: Size,
-  question: Question,
-  meant: Question,
-) -> List<Remark> {
-  proved require lesson < @lessons.size and @lessons[lesson].is_about(meant)
-  claim every remark in result { remark.is_drawn_from(@lessons, question, meant) }
+fn Robot.recite_with_slips(self, lesson: Size, reading: Reading) -> List<Remark> {
+  proved require lesson < @lessons.size and @lessons[lesson].is_about(reading.meant)
+  claim every remark in result { remark.is_drawn_from(@lessons, reading) }
   claim words.breaks_show(sentences_of(result))
   claim result.size == @lessons[lesson].reply.size and every at, remark in result {
     remark.source == Place { lesson, sentence: at } and remark.reason is :recited | :recognized
   }
 
   example = rules.example_for(@rules, lesson)
-  swapped = swaps.find(@lessons[lesson].question, example.blanks(), question, meant)
+  swapped = swaps.find(@lessons[lesson].question, example.blanks(), reading)
   if swapped.is_empty() { return @recite(lesson) }
 
   reply = @lessons[lesson].reply
@@ -191,18 +179,18 @@ fn Robot.recite_with_slips(
     Intention { source: Place { lesson, sentence: at }, reason: :recognized }
   })
 
-  @say(plan, example, question, meant, swapped).map(remark => {
+  @say(plan, example, reading, swapped).map(remark => {
     is_unchanged = remark.sentence == reply[remark.source.sentence]
     if is_unchanged { Remark { ..remark, reason: :recited } } else { remark }
   })
 }
 
 // Imitates the closest lesson, and adds the habits that the question sets off.
-fn Robot.improvise(self, question: Question, meant: Question) -> List<Remark> {
-  best = @index.best_match(@rules, meant) else return []
+fn Robot.improvise(self, reading: Reading) -> List<Remark> {
+  best = @index.best_match(@rules, reading.meant) else return []
   original = @lessons[best.example.lesson].question
-  swapped = swaps.find(original, best.example.blanks(), question, meant)
-  @say(plan_reply(best, @habits, meant), best.example, question, meant, swapped)
+  swapped = swaps.find(original, best.example.blanks(), reading)
+  @say(plan_reply(best, @habits, reading.meant), best.example, reading, swapped)
 }
 
 // Only the example's sentences have blanks to fill, since a habit has none.
@@ -210,12 +198,11 @@ fn Robot.say(
   self,
   plan: [Intention],
   example: Example,
-  question: Question,
-  meant: Question,
+  reading: Reading,
   swapped: Swaps,
 ) -> List<Remark> {
   proved require every intention in plan { intention.reason is not :recited }
-  claim every remark in result { remark.is_drawn_from(@lessons, question, meant) }
+  claim every remark in result { remark.is_drawn_from(@lessons, reading) }
   claim words.breaks_show(sentences_of(result))
   claim result.size == plan.size and every at, remark in result {
     remark.source == plan[at].source and remark.reason == plan[at].reason
@@ -223,12 +210,12 @@ fn Robot.say(
 
   lesson = @lessons[example.lesson]
   its_blanks = example.templates.map(template => template.blanks)
-  filled = blanks.fill(lesson.reply, its_blanks, lesson.question, question, meant, swapped)
+  filled = blanks.fill(lesson.reply, its_blanks, lesson.question, reading, swapped)
 
   var remarks = List<Remark>()
   for intention in plan {
     invariant every remark in remarks {
-      remark.reason is not :recited and remark.is_drawn_from(@lessons, question, meant)
+      remark.reason is not :recited and remark.is_drawn_from(@lessons, reading)
     }
 
     invariant words.breaks_show(sentences_of(remarks))

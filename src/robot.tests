@@ -229,7 +229,7 @@ fn expect_plain_choices(plan: Plan, asked: Question) {
     bot = generation.robot
     for question in [asked] + plan.visits(3).map(visit => visit.question) {
       main = bot.answer(question).first_where(remark => remark.reason is not :habit(_))
-      expect main?.source.lesson == plain_choice(bot, bot.understand(question))
+      expect main?.source.lesson == plain_choice(bot, bot.understand(question).meant)
     }
   }
 }

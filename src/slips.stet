@@ -6,6 +6,12 @@ import ./words { Question, Word }
 // by their keys.
 pub type Vocabulary { heard: Set<Text>, known: Map<Text, Word> }
 
+// A question as it was typed, and as it's understood, with each slip spelled right. What was
+// `meant` chooses a reply, and what was `typed` fills its blanks.
+pub data Reading { typed: read Question, meant: Question }
+
+pub fn Reading.has_slips(self) -> Bool { @typed != @meant }
+
 const min_known_letters = 5
 
 // It has all of the lessons' words, and no others.

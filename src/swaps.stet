@@ -1,24 +1,24 @@
 // Recognizes a lesson's question in which one blank's words have been replaced by a new subject.
 import ./blanks { Blank, Swaps }
 import ./names
+import ./slips { Reading }
 import ./spans { Span }
 import ./words { Question }
 
-// `copied` has the blanks of all of the lesson's sentences, and `meant` is `question` with its
-// slips spelled right. The result is empty unless the question is `original` with a new subject in
-// place of one of those blanks, or with a slip in some of them, or both.
-pub fn find(original: Question, copied: [Blank], question: Question, meant: Question) -> Swaps {
+// `copied` has the blanks of all of the lesson's sentences. The result is empty unless the question
+// is `original` with a new subject in place of one of them, or with a slip in some, or both.
+pub fn find(original: Question, copied: [Blank], reading: Reading) -> Swaps {
   // What was typed comes first, since a new subject may only look like a slip.
-  var found = new_subject(original, copied, question)
-  if not found.is_empty() or meant == question { return found }
+  var found = new_subject(original, copied, reading.typed)
+  if not found.is_empty() or not reading.has_slips() { return found }
 
-  if words.keys(meant) != words.keys(original) {
-    found = new_subject(original, copied, meant)
+  if words.keys(reading.meant) != words.keys(original) {
+    found = new_subject(original, copied, reading.meant)
     if found.is_empty() { return found }
   }
 
-  for asked, span in unchanged(original, copied, meant) {
-    if question[span.start..span.end] != meant[span.start..span.end] {
+  for asked, span in unchanged(original, copied, reading.meant) {
+    if reading.typed[span.start..span.end] != reading.meant[span.start..span.end] {
       _ = found.get_or_insert(asked, span)
     }
   }

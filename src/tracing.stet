@@ -37,7 +37,7 @@ pub spec fn Saying.is_true(self, line: Lineage) -> Bool {
   if @generation >= line.generations.size { return false }
   bot = line.generations[@generation].robot
   bot.answer(@question).has(@remark)
-    and @remark.is_drawn_from(bot.lessons, @question, bot.understand(@question))
+    and @remark.is_drawn_from(bot.lessons, bot.understand(@question))
 }
 
 // The sentence at `link` is this saying, which the next robot overheard and learned word for word.
