@@ -1,5 +1,7 @@
+import ./guesses
 import ./helpers { lessons_in }
 import ./patterns
+import ./slips
 import ./swaps
 
 fn pattern_of(taught: Str, fixed: List<Text> = []) -> Text {
@@ -9,11 +11,10 @@ fn pattern_of(taught: Str, fixed: List<Text> = []) -> Text {
 
 fn filled_for(taught: Str, question: Str) -> Sentence {
   lesson = lessons_in(taught)[0]
-  found = find(lesson.question, lesson.reply[0], Set())
+  found = lesson.reply.map(sentence => find(lesson.question, sentence, Set()))
   asked = words.parse(question)
   reading = slips.Reading { typed: asked, meant: asked }
-  swapped = swaps.find(lesson.question, found, reading)
-  fill(lesson.reply[..1], [found], lesson.question, reading, swapped)[0]
+  (swaps.reply(lesson, found, reading) else guesses.reply(lesson, found, reading))[0]
 }
 
 fn refill(taught: Str, question: Str) -> Text { words.show(filled_for(taught, question)) }

@@ -49,6 +49,11 @@ pub spec fn is_filled_from(sentence: Sentence, model: Sentence, question: Questi
     and every word in sentence { occurs_in(word, model) or occurs_in(word, question) }
 }
 
+pub spec fn are_filled_from(filled: [Sentence], models: [Sentence], question: Question) -> Bool {
+  filled.size == models.size
+    and every at, sentence in filled { is_filled_from(sentence, models[at], question) }
+}
+
 spec fn growth(grafts: [Graft]) -> Int {
   grafts.sum(graft => (graft.from.end - graft.from.start) - (graft.into.end - graft.into.start))
 }

@@ -1,6 +1,6 @@
 // One robot. It's made from a list of lessons and nothing else, and never changes afterward.
-import ./blanks { Swaps }
 import ./grafting
+import ./guesses
 import ./habits { Habit, Trigger }
 import ./lessons { Lesson, Place }
 import ./recall { Index, Match }
@@ -171,15 +171,14 @@ fn Robot.recite_with_slips(self, lesson: Size, reading: Reading) -> List<Remark>
   }
 
   example = rules.example_for(@rules, lesson)
-  swapped = swaps.find(@lessons[lesson].question, example.blanks(), reading)
-  if swapped.is_empty() { return @recite(lesson) }
+  filled = swaps.reply(@lessons[lesson], example.blanks(), reading) else return @recite(lesson)
 
   reply = @lessons[lesson].reply
   plan = List.filled_by(reply.size, at => {
     Intention { source: Place { lesson, sentence: at }, reason: :recognized }
   })
 
-  @say(plan, example, reading, swapped).map(remark => {
+  @say(plan, example, reading, filled).map(remark => {
     is_unchanged = remark.sentence == reply[remark.source.sentence]
     if is_unchanged { Remark { ..remark, reason: :recited } } else { remark }
   })
@@ -188,9 +187,10 @@ fn Robot.recite_with_slips(self, lesson: Size, reading: Reading) -> List<Remark>
 // Imitates the closest lesson, and adds the habits that the question sets off.
 fn Robot.improvise(self, reading: Reading) -> List<Remark> {
   best = @index.best_match(@rules, reading.meant) else return []
-  original = @lessons[best.example.lesson].question
-  swapped = swaps.find(original, best.example.blanks(), reading)
-  @say(plan_reply(best, @habits, reading.meant), best.example, reading, swapped)
+  lesson = @lessons[best.example.lesson]
+  blanks = best.example.blanks()
+  filled = swaps.reply(lesson, blanks, reading) else guesses.reply(lesson, blanks, reading)
+  @say(plan_reply(best, @habits, reading.meant), best.example, reading, filled)
 }
 
 // Only the example's sentences have blanks to fill, since a habit has none.
@@ -199,18 +199,15 @@ fn Robot.say(
   plan: [Intention],
   example: Example,
   reading: Reading,
-  swapped: Swaps,
+  filled: [Sentence],
 ) -> List<Remark> {
+  proved require grafting.are_filled_from(filled, @lessons[example.lesson].reply, reading.typed)
   proved require every intention in plan { intention.reason is not :recited }
   claim every remark in result { remark.is_drawn_from(@lessons, reading) }
   claim words.breaks_show(sentences_of(result))
   claim result.size == plan.size and every at, remark in result {
     remark.source == plan[at].source and remark.reason == plan[at].reason
   }
-
-  lesson = @lessons[example.lesson]
-  its_blanks = example.templates.map(template => template.blanks)
-  filled = blanks.fill(lesson.reply, its_blanks, lesson.question, reading, swapped)
 
   var remarks = List<Remark>()
   for intention in plan {

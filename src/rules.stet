@@ -49,7 +49,7 @@ pub fn find(lessons: [Lesson]) -> List<Rule> {
 
 pub fn Example.pattern(self) -> Text { @templates[@main].pattern }
 pub fn Example.patterns(self) -> List<Text> { @templates.map(template => template.pattern) }
-pub fn Example.blanks(self) -> List<Blank> { @templates.flat_map(template => template.blanks) }
+pub fn Example.blanks(self) -> List<List<Blank>> { @templates.map(template => template.blanks) }
 
 // The lesson mustn't be one that's overruled.
 pub fn example_for(rules: [Rule], lesson: Size) -> Example {

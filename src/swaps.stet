@@ -1,20 +1,56 @@
-// Recognizes a lesson's question in which one blank's words have been replaced by a new subject.
-import ./blanks { Blank, Swaps }
+// Answers a lesson's question in which one blank's words have been replaced by a new subject.
+import ./blanks { Blank }
+import ./grafting { Draft, are_filled_from }
+import ./lessons { Lesson }
 import ./names
 import ./slips { Reading }
-import ./spans { Span }
-import ./words { Question }
+import ./spans { Graft, Span }
+import ./words { Question, Sentence }
 
-// `copied` has the blanks of all of the lesson's sentences. The result is empty unless the question
-// is `original` with a new subject in place of one of them, or with a slip in some, or both.
-pub fn find(original: Question, copied: [Blank], reading: Reading) -> Swaps {
+// For a blank's words in a lesson's question, the words that replace them in another question.
+type Swaps = Map<Span, Span>
+
+// Rewrites the lesson's reply, whose sentences have these `blanks`. Returns none unless the
+// question is the lesson's with a new subject in place of one blank, or with a slip in some blanks,
+// or both.
+pub fn reply(lesson: Lesson, blanks: [List<Blank>], reading: Reading) -> List<Sentence>? {
+  claim if result is some(filled) { are_filled_from(filled, lesson.reply, reading.typed) }
+
+  swaps = try find(lesson.question, blanks.flat_map(in_sentence => in_sentence), reading)
+  drafts = List.filled_by(lesson.reply.size, at => {
+    grafts = fillers(lesson.reply[at], blanks[at], reading.typed, swaps)
+    Draft { sentence: lesson.reply[at], grafts }
+  })
+
+  grafting.fill(drafts, reading.typed)
+}
+
+// Says which words of `question` go in which of the sentence's blanks.
+fn fillers(sentence: Sentence, blanks: [Blank], question: Question, swaps: Swaps) -> List<Graft> {
+  blanks.filter_map(blank => {
+    new = try swaps.get(blank.asked)
+
+    // "A coffee, please" mustn't get "Here is your a coffee."
+    has_two_determiners = new.start == 0
+      and new.size() > 1
+      and question[0].is_determiner()
+      and not words.is_initial(question, 0)
+      and sentence.get(blank.said.start - 1) is some(previous)
+      and previous.is_determiner()
+    from = if has_two_determiners { new.last_words(new.size() - 1) } else { new }
+    Graft { into: blank.said, from }
+  })
+}
+
+// `copied` has the blanks of all of the lesson's sentences.
+fn find(original: Question, copied: [Blank], reading: Reading) -> Swaps? {
   // What was typed comes first, since a new subject may only look like a slip.
-  var found = new_subject(original, copied, reading.typed)
-  if not found.is_empty() or not reading.has_slips() { return found }
+  as_typed = new_subject(original, copied, reading.typed)
+  if as_typed is not none or not reading.has_slips() { return as_typed }
 
+  var found = Swaps()
   if words.keys(reading.meant) != words.keys(original) {
-    found = new_subject(original, copied, reading.meant)
-    if found.is_empty() { return found }
+    found = try new_subject(original, copied, reading.meant)
   }
 
   for asked, span in unchanged(original, copied, reading.meant) {
@@ -23,7 +59,7 @@ pub fn find(original: Question, copied: [Blank], reading: Reading) -> Swaps {
     }
   }
 
-  found
+  if found.is_empty() { none } else { found }
 }
 
 // Where `question` has the words of each blank that's in the start or the end that it shares with
@@ -42,7 +78,7 @@ fn unchanged(original: Question, copied: [Blank], question: Question) -> Swaps {
   }))
 }
 
-fn new_subject(original: Question, copied: [Blank], question: Question) -> Swaps {
+fn new_subject(original: Question, copied: [Blank], question: Question) -> Swaps? {
   found = compare(original, question)
   candidates = copied.filter_map(blank => {
     (before, after) = found.keys_around(blank)
@@ -58,7 +94,7 @@ fn new_subject(original: Question, copied: [Blank], question: Question) -> Swaps
 
   // A word that's added between two blanks could go with either, and goes with the first. Blanks
   // that overlap, such as "Dr Lee" and "Lee", are one subject.
-  first_end = candidates.map(((asked, _)) => asked.end).min() else return Map()
+  first_end = candidates.map(((asked, _)) => asked.end).min() else return none
   Map.of_pairs(candidates.filter(((asked, _)) => asked.start < first_end))
 }
 
