@@ -1,5 +1,6 @@
 // One robot. It's made from a list of lessons and nothing else, and never changes afterward.
-import ./grafting
+import ./blanks { Blank }
+import ./grafting { is_filled_from }
 import ./guesses
 import ./habits { Habit, Trigger }
 import ./lessons { Lesson, Place }
@@ -36,7 +37,7 @@ pub spec fn Remark.is_drawn_from(self, known: [Lesson], reading: Reading) -> Boo
     return @sentence == model and known[@source.lesson].is_about(reading.meant)
   }
 
-  grafting.is_filled_from(@sentence, model, reading.typed)
+  is_filled_from(@sentence, model, reading.typed)
 }
 
 pub spec fn says(remarks: [Remark], reply: [Sentence]) -> Bool {
@@ -162,6 +163,7 @@ fn Robot.recite(self, lesson: Size) -> List<Remark> {
   remarks
 }
 
+// Each blank that has a slip takes the asker's spelling.
 fn Robot.recite_with_slips(self, lesson: Size, reading: Reading) -> List<Remark> {
   proved require lesson < @lessons.size and @lessons[lesson].is_about(reading.meant)
   claim every remark in result { remark.is_drawn_from(@lessons, reading) }
@@ -173,65 +175,59 @@ fn Robot.recite_with_slips(self, lesson: Size, reading: Reading) -> List<Remark>
   example = rules.example_for(@rules, lesson)
   filled = swaps.reply(@lessons[lesson], example.blanks(), reading) else return @recite(lesson)
 
-  reply = @lessons[lesson].reply
-  plan = List.filled_by(reply.size, at => {
-    Intention { source: Place { lesson, sentence: at }, reason: :recognized }
-  })
+  var remarks = List<Remark>()
+  for at, sentence in words.with_breaks_shown(filled) {
+    reason: Reason = if sentence == @lessons[lesson].reply[at] { :recited } else { :recognized }
+    remarks.push(Remark { sentence, source: Place { lesson, sentence: at }, reason })
+  }
 
-  @say(plan, example, reading, filled).map(remark => {
-    is_unchanged = remark.sentence == reply[remark.source.sentence]
-    if is_unchanged { Remark { ..remark, reason: :recited } } else { remark }
-  })
+  remarks
 }
 
 // Imitates the closest lesson, and adds the habits that the question sets off.
 fn Robot.improvise(self, reading: Reading) -> List<Remark> {
   best = @index.best_match(@rules, reading.meant) else return []
-  lesson = @lessons[best.example.lesson]
-  blanks = best.example.blanks()
-  filled = swaps.reply(lesson, blanks, reading) else guesses.reply(lesson, blanks, reading)
-  @say(plan_reply(best, @habits, reading.meant), best.example, reading, filled)
+  plan = plan_reply(best, @habits, reading.meant)
+  say(plan, @sentences_for(plan, best.example, reading))
 }
 
 // Only the example's sentences have blanks to fill, since a habit has none.
-fn Robot.say(
+fn Robot.sentences_for(
   self,
   plan: [Intention],
   example: Example,
   reading: Reading,
-  filled: [Sentence],
-) -> List<Remark> {
-  proved require grafting.are_filled_from(filled, @lessons[example.lesson].reply, reading.typed)
-  proved require every intention in plan { intention.reason is not :recited }
-  claim every remark in result { remark.is_drawn_from(@lessons, reading) }
+) -> List<Sentence> {
+  claim result.size == plan.size and every at, sentence in result {
+    source = plan[at].source
+    source.is_in(@lessons)
+      and is_filled_from(sentence, @lessons[source.lesson].reply[source.sentence], reading.typed)
+  }
+
+  filled = fill_blanks(@lessons[example.lesson], example.blanks(), reading)
+  plan.map(intention => {
+    source = intention.source
+    if source.lesson == example.lesson { return filled[source.sentence] }
+    @lessons[source.lesson].reply[source.sentence]
+  })
+}
+
+fn fill_blanks(lesson: Lesson, blanks: [List<Blank>], reading: Reading) -> List<Sentence> {
+  swaps.reply(lesson, blanks, reading) else guesses.reply(lesson, blanks, reading)
+}
+
+// There's a sentence for each intention.
+fn say(plan: [Intention], take sentences: List<Sentence>) -> List<Remark> {
   claim words.breaks_show(sentences_of(result))
-  claim result.size == plan.size and every at, remark in result {
-    remark.source == plan[at].source and remark.reason == plan[at].reason
+  claim result.size == (old sentences).size and every at, remark in result {
+    remark.source == plan[at].source
+      and remark.reason == plan[at].reason
+      and words.is_repunctuated(remark.sentence, (old sentences)[at])
   }
 
   var remarks = List<Remark>()
-  for intention in plan {
-    invariant every remark in remarks {
-      remark.reason is not :recited and remark.is_drawn_from(@lessons, reading)
-    }
-
-    invariant words.breaks_show(sentences_of(remarks))
-
-    source = intention.source
-    reply = if source.lesson == example.lesson {
-      filled[..]
-    } else {
-      @lessons[source.lesson].reply[..]
-    }
-
-    sentence = words.unbroken(reply[source.sentence])
-
-    // A listener has only the punctuation to tell it where a sentence ends.
-    if edit remarks.last() is some(previous) {
-      previous.sentence = words.ended_before(previous.sentence, sentence[0])
-    }
-
-    remarks.push(Remark { sentence, source, reason: intention.reason })
+  for at, sentence in words.with_breaks_shown(sentences) {
+    remarks.push(Remark { sentence, source: plan[at].source, reason: plan[at].reason })
   }
 
   remarks

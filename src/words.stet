@@ -281,8 +281,26 @@ pub spec fn is_repunctuated(text: [Word], original: [Word]) -> Bool {
   }
 }
 
+// A listener has only the punctuation to tell it where each sentence ends.
+pub fn with_breaks_shown(take sentences: List<Sentence>) -> List<Sentence> {
+  claim breaks_show(result) and result.size == (old sentences).size
+  claim every at, sentence in result { is_repunctuated(sentence, (old sentences)[at]) }
+
+  var mended = List<Sentence>()
+  for at, sentence in take sentences {
+    invariant breaks_show(mended) and mended.size == at
+    invariant every done, earlier in mended { is_repunctuated(earlier, (old sentences)[done]) }
+
+    next = unbroken(sentence)
+    if edit mended.last() is some(previous) { previous = ended_before(previous, next[0]) }
+    mended.push(next)
+  }
+
+  mended
+}
+
 // Drops any full stop that would split the sentence, as when "Nurse" has replaced "Dr."
-pub fn unbroken(take sentence: Sentence) -> Sentence {
+fn unbroken(take sentence: Sentence) -> Sentence {
   claim is_unbroken(result) and is_repunctuated(result, old sentence)
 
   for at in 1..sentence.size {
@@ -314,7 +332,7 @@ fn Word.without_full_stop(self) -> Word {
 
 // Adds a full stop to a sentence that would otherwise run into `next`. Where a full stop would be
 // taken for an abbreviation's or an initial's, the sentence trails off instead.
-pub fn ended_before(take sentence: Sentence, next: Word) -> Sentence {
+fn ended_before(take sentence: Sentence, next: Word) -> Sentence {
   claim result[result.size - 1].ends_sentence_before(next)
   claim is_repunctuated(result, old sentence)
   claim if is_unbroken(old sentence) { is_unbroken(result) }
