@@ -3,23 +3,32 @@ import ./lessons { Lesson }
 import ./rules { Example, Rule }
 import ./words { Question }
 
-// `last_asked` has the last lesson for each question, by its keys. `uses` has each key's rules, in
-// order. `heard` says, for each example of each rule, how many of that rule's have its wording.
 pub type Index {
+  // The last lesson for each question, by its keys.
   pub readonly last_asked: Map<List<Text>, Size>,
+
+  // Where each lesson's example is. One that's overruled has none.
+  positions: List<Position?>,
+
+  // Each key's rules, in order.
   uses: Map<Text, List<Use>>,
+
+  // For each example of each rule, how many of that rule's have the same patterns.
   heard: List<List<Int>>,
 }
+
+data Position { rule: Size, example: Size }
 
 // How much a word matters to one rule, and which of that rule's examples have it.
 data Use { rule: Size, weight: F64, examples: List<Size> }
 
 // The example to imitate, and the question's words that called for its rule, strongest first.
-pub data Match { example: Example, cues: List<Text> }
+pub data Match { example: read Example, cues: List<Text> }
 
 pub fn Index.new(known: [Lesson], all_rules: [Rule]) -> Index {
   claim lessons.has_last_asked(result.last_asked, known)
 
+  var positions: List<Position?> = List.filled(known.size, none)
   var uses = Map<Text, List<Use>>()
   for number, rule in all_rules {
     for key, weight in rule.cues {
@@ -27,6 +36,7 @@ pub fn Index.new(known: [Lesson], all_rules: [Rule]) -> Index {
     }
 
     for at, example in rule.examples {
+      positions[example.lesson] = Position { rule: number, example: at }
       for key in example.keys {
         edit found = uses.get(key) else panic("every key is a cue")
         found[found.size - 1].examples.push(at)
@@ -34,18 +44,29 @@ pub fn Index.new(known: [Lesson], all_rules: [Rule]) -> Index {
     }
   }
 
-  Index { last_asked: lessons.last_asked(known), uses, heard: all_rules.map(count_wordings) }
+  Index {
+    last_asked: lessons.last_asked(known),
+    positions,
+    uses,
+    heard: all_rules.map(times_heard),
+  }
 }
 
-fn count_wordings(rule: Rule) -> List<Int> {
-  wordings = rule.examples.map(example => example.patterns())
+fn times_heard(rule: Rule) -> List<Int> {
+  replies = rule.examples.map(example => example.patterns())
   var counts = Map<List<Text>, Int>()
-  for wording in wordings { counts.increment(wording) }
-  wordings.map(wording => counts.get(wording) else panic("every wording is counted"))
+  for patterns in replies { counts.increment(patterns) }
+  replies.map(patterns => counts.get(patterns) else panic("every reply is counted"))
 }
 
 pub fn Index.last_lesson_about(self, question: Question) -> Size? {
   @last_asked.get(words.keys(question))
+}
+
+// The lesson mustn't be one that's overruled.
+pub fn Index.example_for(self, all_rules: [Rule], lesson: Size) -> read Example {
+  position = @positions[lesson] else panic("a lesson that stands is an example")
+  all_rules[position.rule].examples[position.example]
 }
 
 // If no word rings a bell, this falls back on the rule with the most examples.
@@ -69,7 +90,7 @@ pub fn Index.best_match(self, all_rules: [Rule], question: Question) -> Match? {
   }
 }
 
-// A tie goes to the commonest wording, which is one way that a rare courtesy gets lost.
+// A tie goes to the commonest reply, which is one way that a rare courtesy gets lost.
 fn Index.closest_example(self, number: Size, rule: Rule, keys: Set<Text>) -> Size {
   var shared = List.filled(rule.examples.size, 0)
   for key in keys {

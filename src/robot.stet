@@ -172,7 +172,7 @@ fn Robot.recite_with_slips(self, lesson: Size, reading: Reading) -> List<Remark>
     remark.source == Place { lesson, sentence: at } and remark.reason is :recited | :recognized
   }
 
-  example = rules.example_for(@rules, lesson)
+  example = @index.example_for(@rules, lesson)
   filled = swaps.reply(@lessons[lesson], example.blanks(), reading) else return @recite(lesson)
 
   var remarks = List<Remark>()

@@ -51,17 +51,6 @@ pub fn Example.pattern(self) -> Text { @templates[@main].pattern }
 pub fn Example.patterns(self) -> List<Text> { @templates.map(template => template.pattern) }
 pub fn Example.blanks(self) -> List<List<Blank>> { @templates.map(template => template.blanks) }
 
-// The lesson mustn't be one that's overruled.
-pub fn example_for(rules: [Rule], lesson: Size) -> Example {
-  for rule in rules {
-    if rule.examples.first_where(each_example => each_example.lesson == lesson) is some(example) {
-      return example
-    }
-  }
-
-  panic("a lesson that stands is an example")
-}
-
 fn templates(lesson: Lesson, fixed: Set<Text>) -> List<Template> {
   lesson.reply.map(sentence => {
     found = blanks.find(lesson.question, sentence, fixed)
