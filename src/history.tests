@@ -1,7 +1,8 @@
 import ./helpers { lessons_in }
-import ./lessons { Lesson }
+import ./lessons { Lesson, Place }
 import ./lineage { Correction, Plan }
 import ./samples
+import ./tracing { Link }
 import ./words
 
 fn trained(plan: Plan, successors: Int) -> Lineage {

@@ -64,13 +64,13 @@ fn examine(bot: Robot, taught: [Lesson], lesson: Size) -> Finding {
 fn mark_of(said: [Sentence], standard: [Sentence]) -> Mark {
   claim deserves(result, said, standard)
 
-  if wording(said) == wording(standard) { return :kept }
+  if all_keys(said) == all_keys(standard) { return :kept }
   sentences = Set.of(standard.map(sentence => words.keys(sentence)))
   if said.any(sentence => sentences.has(words.keys(sentence))) { :drifted } else { :lost }
 }
 
 // A reply's words without their capitals and punctuation, and so without its sentence breaks.
-fn wording(reply: [Sentence]) -> List<Text> { reply.flat_map(sentence => words.keys(sentence)) }
+fn all_keys(reply: [Sentence]) -> List<Text> { reply.flat_map(sentence => words.keys(sentence)) }
 
 // The latest robot before `generation` that keeps the lesson.
 fn last_keeper(line: Lineage, generation: Size, lesson: Size) -> Size? {
