@@ -170,3 +170,16 @@ test "a sentence is reported once, when neither it nor anything like it is left"
     for (text, _) in known { expect not news.has("  lost: \"{text}\"") }
   }
 }
+
+// Robot 3 happens to have the correction's sentence, which is shown like the one that it loses.
+test "a correction changes nothing that was lost before its robot" {
+  taught = lessons_in("""
+    Any number? => Thank you.
+    Can I take a cake? => Please take a cake.
+    Any seat? => Please take a seat.
+    """)
+  plan = Plan { taught, demonstrations: 1, seed: 2 }
+  lesson = lessons_in("Is my number up? => Please take a number.")[0]
+  corrected = Plan { ..plan, correction: Correction { generation: 3, lesson } }
+  expect tell(trained(corrected, 3), 1)[..4] == tell(trained(plan, 2), 1)
+}
