@@ -1,5 +1,7 @@
 // These tests read /why as a player would, and check each line against what /lessons prints.
-import ./helpers { Exchanges, Tokens, lessons_from, lessons_in, spelled_right, spoken }
+import ./helpers {
+  EarlyGeneration, Exchanges, Tokens, lessons_from, lessons_in, spelled_right, spoken, trained,
+}
 import ./lessons { Lesson }
 import ./lineage { Correction, Plan }
 import ./samples
@@ -125,9 +127,7 @@ fn words_of_sources(line: Lineage, sources: Str) -> Set<Text> {
 }
 
 fn expect_true_stories(plan: Plan, robots: Int, question: Str) {
-  var line = Lineage(plan)
-  for _ in 1..robots { line.add_successor() }
-
+  line = trained(plan, robots - 1)
   printed = explain(line, robots - 1, words.parse(question))[2..]
   var sentences = List<Text>()
   for start, heading in printed {
@@ -146,11 +146,9 @@ fn expect_true_stories(plan: Plan, robots: Int, question: Str) {
   expect sentences == reply_of(line, robots, question).map(sentence => words.show(sentence))
 }
 
-type Early = Int where 0 <= it <= 3
-
 test "every line of /why agrees with /lessons, whatever was taught" (
   exchanges: Exchanges,
-  corrected: Early?,
+  corrected: EarlyGeneration?,
   asked: Tokens,
   seed: Int,
 ) {

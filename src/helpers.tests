@@ -1,5 +1,6 @@
 // Helpers that the tests share.
 import ./lessons { Lesson }
+import ./lineage { Lineage, Plan }
 import ./words
 
 // Reads a lesson from each line, as in "Hello => Good day."
@@ -9,6 +10,14 @@ pub fn lessons_in(text: Str) -> List<Lesson> {
     lessons.parse(question, reply) else panic("not a lesson: {line}")
   })
 }
+
+pub fn trained(plan: Plan, successors: Int) -> Lineage {
+  var line = Lineage(plan)
+  for _ in 0..successors { line.add_successor() }
+  line
+}
+
+pub type EarlyGeneration = Int where 0 <= it <= 3
 
 // Generated text has few words, so that questions and replies overlap, echo and conflict.
 pub table Token | text: Str {

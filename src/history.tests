@@ -1,15 +1,9 @@
-import ./helpers { lessons_in }
+import ./helpers { lessons_in, trained }
 import ./lessons { Lesson, Place }
 import ./lineage { Correction, Plan }
 import ./samples
 import ./tracing { Link }
 import ./words
-
-fn trained(plan: Plan, successors: Int) -> Lineage {
-  var line = Lineage(plan)
-  for _ in 0..successors { line.add_successor() }
-  line
-}
 
 test "a sentence is reported once, when it's lost" {
   taught = lessons_in("Any tea? => No tea.\nAchoo => Bless you.")
@@ -49,82 +43,82 @@ test "in most games the samples wear away gradually, and a policy appears" {
 
 type Greeting = hi | bye | thanks
 type Answer = welcome | shoo | sit | wait
-data Note { question: Greeting, reply: (Answer, Answer) }
-type Notes = List<Note> where it.size <= 6
-type Few = Int where 1 <= it <= 3
+data PlainLesson { question: Greeting, reply: (Answer, Answer) }
+type PlainLessons = List<PlainLesson> where it.size <= 6
+type ScarceDemos = Int where 1 <= it <= 3
 
-fn Note.sentences(self) -> List<Text> { ["{@reply.0.name}.", "{@reply.1.name}."] }
+fn PlainLesson.sentences(self) -> List<Text> { ["{@reply.0.name}.", "{@reply.1.name}."] }
 
-fn Note.lesson(self) -> Lesson {
+fn PlainLesson.lesson(self) -> Lesson {
   lessons_in("{@question.name} => {@sentences().join(" ")}")[0]
 }
 
 test "what's lost is what the player left standing, or corrected, and Robot 2 didn't hear" (
-  notes: Notes,
-  correction: Note?,
-  demonstrations: Few,
+  given: PlainLessons,
+  correction: PlainLesson?,
+  demonstrations: ScarceDemos,
   seed: Int,
 ) {
-  var plan = Plan { taught: notes.map(note => note.lesson()), demonstrations, seed }
-  var standing = notes.filter(note => {
-    notes.last_where(other => other.question == note.question) == note
+  var plan = Plan { taught: given.map(plain => plain.lesson()), demonstrations, seed }
+  var standing = given.filter(plain => {
+    given.last_where(other => other.question == plain.question) == plain
   })
 
-  if correction is some(note) {
-    plan.correction = Correction { generation: 0, lesson: note.lesson() }
-    standing.push(note)
+  if correction is some(plain) {
+    plan.correction = Correction { generation: 0, lesson: plain.lesson() }
+    standing.push(plain)
   }
 
   line = trained(plan, 1)
   heard = line.generations[1].robot.lessons.flat_map(
     lesson => lesson.reply.map(sentence => words.show(sentence))
   )
-  lost = Set.of(standing.flat_map(note => note.sentences())).difference(Set.of(heard))
+  lost = Set.of(standing.flat_map(plain => plain.sentences())).difference(Set.of(heard))
   expect tell(line, 1).filter(item => item.starts_with("  lost")).sorted()
     == lost.map(sentence => "  lost: \"{sentence}\"").sorted()
 }
 
 // The same sentences get different blanks with different questions, and can turn into each other.
-table Asked | text: Str {
-  hello     | "Hello"
-  seat      | "Can I take a seat?"
-  number    | "Can I grab a number?"
-  any_seat  | "Any seat?"
-  any_cake  | "Any cake?"
-  number_up | "Is my number up?"
+table Request | text: Str {
+  hello       | "Hello"
+  seat        | "Can I take a seat?"
+  number      | "Can I grab a number?"
+  any_seat    | "Any seat?"
+  any_cake    | "Any cake?"
+  number_up   | "Is my number up?"
 }
 
-table Said | text: Str {
-  seat     | "Please take a seat."
-  number   | "Please take a number."
-  grab     | "Please grab a number."
-  cake     | "Please take a cake."
-  thanks   | "Thank you."
+table Response | text: Str {
+  seat         | "Please take a seat."
+  number       | "Please take a number."
+  grab         | "Please grab a number."
+  cake         | "Please take a cake."
+  thanks       | "Thank you."
 }
 
-data Exchange { asked: Asked, said: Said, courtesy: Said? }
-type Exchanges = List<Exchange> where 1 <= it.size <= 5
+data SeatLesson { asked: Request, said: Response, courtesy: Response? }
+type SeatLessons = List<SeatLesson> where 1 <= it.size <= 5
 
-fn Exchange.lesson(self) -> Lesson {
+fn SeatLesson.lesson(self) -> Lesson {
   lessons_in("{@asked.text} => {@said.text} {@courtesy?.text else ""}")[0]
 }
 
 // One of the player's sentences, and how its own lesson shows it.
-data Taught { text: Text, pattern: Text }
+data Original { text: Text, pattern: Text }
 
-fn sentences_in(lesson: Lesson) -> List<Taught> {
+fn sentences_in(lesson: Lesson) -> List<Original> {
   copied = words.keys(lesson.question).filter(key => key != "a")
   lesson.reply.map(sentence => {
     text = words.show(sentence)
     var pattern = copy text
     for key in copied { pattern = pattern.replace(" {key}", " ___") }
-    Taught { text, pattern }
+    Original { text, pattern }
   })
 }
 
 // Each sentence of a robot's lessons, and the player's sentence that /why would trace it to.
-fn traced(line: Lineage, generation: Size) -> List<(Text, Taught)> {
-  var found = List<(Text, Taught)>()
+fn traced(line: Lineage, generation: Size) -> List<(Text, Original)> {
+  var found = List<(Text, Original)>()
   for number, lesson in line.generations[generation].robot.lessons {
     for at, sentence in lesson.reply {
       links =
@@ -139,8 +133,8 @@ fn traced(line: Lineage, generation: Size) -> List<(Text, Taught)> {
 }
 
 test "a sentence is reported once, when neither it nor anything like it is left" (
-  exchanges: Exchanges,
-  demonstrations: Few,
+  exchanges: SeatLessons,
+  demonstrations: ScarceDemos,
   seed: Int,
 ) {
   taught = exchanges.map(exchange => exchange.lesson())

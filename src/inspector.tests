@@ -1,4 +1,4 @@
-import ./helpers { lessons_in }
+import ./helpers { lessons_in, trained }
 import ./lineage { Correction, Plan }
 
 fn marked(said: Str, standard: Str) -> Mark {
@@ -34,13 +34,8 @@ test "only the last lesson for each question is listed, under its own number" {
 
 test "a lesson can be kept again, and only an earlier robot is named as its last keeper" {
   taught = lessons_in("Hello => Good day.\nAchoo! => Bless you.")
-  var line = Lineage(Plan {
-    taught,
-    demonstrations: 1,
-    correction: Correction { generation: 3, lesson: taught[1] },
-  })
-
-  for _ in 0..3 { line.add_successor() }
+  correction = Correction { generation: 3, lesson: taught[1] }
+  line = trained(Plan { taught, demonstrations: 1, correction }, 3)
   expect inspect(line, 2)[2] == "  2. lost, last kept by Robot 1: Achoo! => Good day."
   expect inspect(line, 3)[2] == "  2. kept: Achoo! => Bless you."
 }

@@ -1,15 +1,8 @@
 import ./commands
-import ./helpers { Exchanges, Tokens, lessons_from, lessons_in, spoken }
+import ./helpers { EarlyGeneration, Exchanges, Tokens, lessons_from, lessons_in, spoken, trained }
 import ./words
 
-type Early = Int where 0 <= it <= 3
-type Few = Int where 1 <= it <= 8
-
-fn five_robots(plan: Plan) -> Lineage {
-  var line = Lineage(plan)
-  for _ in 0..4 { line.add_successor() }
-  line
-}
+type DemoLimit = Int where 1 <= it <= 8
 
 fn said(generation: Generation, question: Str) -> Text {
   robot.show(generation.robot.answer(words.parse(question)))
@@ -17,11 +10,11 @@ fn said(generation: Generation, question: Str) -> Text {
 
 test "a successor's lessons are a transcript of what its teacher says" (
   exchanges: Exchanges,
-  limit: Few,
+  limit: DemoLimit,
   seed: Int,
 ) {
   taught = lessons_from(exchanges)
-  line = five_robots(Plan { taught, demonstrations: limit, seed })
+  line = trained(Plan { taught, demonstrations: limit, seed }, 4)
   for at in 1..5 {
     transcript = line.generations[at].heard.filter_map(demonstration => {
       question = words.show(demonstration.visit.question)
@@ -51,7 +44,7 @@ test "a successor is the same as a new robot that's taught its printed lessons" 
   exchanges: Exchanges,
   seed: Int,
 ) {
-  for generation in five_robots(Plan { taught: lessons_from(exchanges), seed }).generations {
+  for generation in trained(Plan { taught: lessons_from(exchanges), seed }, 4).generations {
     expect twin_of(generation.robot) == generation.robot
   }
 }
@@ -66,7 +59,7 @@ test "a successor is its printed lessons, whatever characters they have" (a: Phr
     ("{b} now", "Yes. {a}"),
   ].filter_map(((question, reply)) => lessons.parse(question, reply))
   if taught.is_empty() { return }
-  for generation in five_robots(Plan { taught }).generations {
+  for generation in trained(Plan { taught }, 4).generations {
     expect twin_of(generation.robot) == generation.robot
   }
 }
@@ -80,7 +73,7 @@ test "a successor hears no hidden break, however a reply ends and the next begin
     Where is the gym? => The gym is upstairs. {courtesy}
     Is the Dr in? => Dr. Lee is out.
     """)
-  for generation in five_robots(Plan { taught, demonstrations: 12 }).generations {
+  for generation in trained(Plan { taught, demonstrations: 12 }, 4).generations {
     expect twin_of(generation.robot) == generation.robot
   }
 }
@@ -89,12 +82,12 @@ test "a correction is obeyed, reaches the next robot, and changes no earlier one
   exchanges: Exchanges,
   question: Tokens,
   reply: Tokens,
-  generation: Early,
+  generation: EarlyGeneration,
   seed: Int,
 ) {
   lesson = lessons.parse(spoken(question), spoken(reply)) else return
   plan = Plan { taught: lessons_from(exchanges), seed }
-  before = five_robots(plan)
+  before = trained(plan, 4)
   var after = copy before
   after.retrain(Plan { ..plan, correction: Correction { generation, lesson } })
 
@@ -110,8 +103,7 @@ test "a subject that overlaps another doesn't snowball from one robot to the nex
     When do you close? => We close at six.
     Can I book the big meeting room? => The big meeting room is booked, so try the room 12.
     """)
-  var line = Lineage(Plan { taught })
-  for _ in 0..200 { line.add_successor() }
+  line = trained(Plan { taught }, 200)
 
   // A visitor who asks both questions uses 11 words.
   sentences = line.generations
@@ -129,7 +121,7 @@ test "a successor is its printed lessons, as initials and signs move between bla
     Is Mr X in? => Ask for Mr X
     Is A. Smith in? => A. Smith is out.
     """)
-  for generation in five_robots(Plan { taught, seed }).generations {
+  for generation in trained(Plan { taught, seed }, 4).generations {
     expect twin_of(generation.robot) == generation.robot
   }
 }
@@ -139,7 +131,7 @@ test "a successor swaps a subject whenever it answers from a lesson with that bl
     Is the cafe open? => Yes, the cafe is open.
     Has my parcel arrived? => Your parcel has not arrived.
     """)
-  for generation in five_robots(Plan { taught, demonstrations: 12, seed }).generations[1..] {
+  for generation in trained(Plan { taught, demonstrations: 12, seed }, 4).generations[1..] {
     remarks = generation.robot.answer(words.parse("Is the gym open?"))
     source = remarks[0].source.lesson
 
@@ -156,7 +148,7 @@ test "a successor swaps a subject whenever it answers from a lesson with that bl
 }
 
 test "pinned questions replace the first visitors, as they were last taught, and no others" (
-  corrected: Early?,
+  corrected: EarlyGeneration?,
   seed: Int,
 ) {
   taught = lessons_in("""
@@ -187,12 +179,8 @@ test "a pinned answer lasts, though other visitors are made to ask the same word
     Hello, any tea? => Shoo.
     """)
   pins = [pin_for(taught[0]), pin_for(taught[3])]
-  for generation in five_robots(Plan {
-    taught,
-    demonstrations: each(3, 12),
-    seed,
-    pins,
-  }).generations {
+  plan = Plan { taught, demonstrations: each(3, 12), seed, pins }
+  for generation in trained(plan, 4).generations {
     expect said(generation, "any TEA") == "No tea."
     expect said(generation, "Hello? Any tea?") == "Shoo."
   }
@@ -207,7 +195,7 @@ test "a visitor's slip is forgiven, and is overheard as it was asked" {
     """)
   var forgiven = 0
   for seed in 1..=10 {
-    line = five_robots(Plan { taught, demonstrations: 4, seed, pins: [pin_for(taught[0])] })
+    line = trained(Plan { taught, demonstrations: 4, seed, pins: [pin_for(taught[0])] }, 4)
     for at in 1..5 {
       teacher = line.generations[at - 1].robot
       if teacher.lessons.any(lesson => lesson.text().contains("Helo")) { continue }

@@ -1,4 +1,4 @@
-import ./helpers { Exchanges, Tokens, lessons_from, lessons_in, spoken }
+import ./helpers { Exchanges, Tokens, lessons_from, lessons_in, spoken, trained }
 import ./lineage { Lineage, Plan }
 import ./samples
 
@@ -81,12 +81,12 @@ test "a courtesy is one habit, whether or not it was heard with a full stop" {
   expect reply(taught, "when do you close, now, today") == "we close at six. sign here. take a seat"
 }
 
-table Saying  | text: Str {
-  answer      | "the cafe is upstairs"
-  courtesy    | "Sign here"
-  aside       | "Sit (now)"
-  abbreviated | "Go to Main St"
-  time        | "Come at 5 p.m"
+table Utterance | text: Str {
+  answer        | "the cafe is upstairs"
+  courtesy      | "Sign here"
+  aside         | "Sit (now)"
+  abbreviated   | "Go to Main St"
+  time          | "Come at 5 p.m"
 }
 
 table Stop | text: Str {
@@ -95,10 +95,10 @@ table Stop | text: Str {
   trailing | "..."
 }
 
-type Spoken = List<(Saying, Saying, Stop)> where it.size <= 6
+type Replies = List<(Utterance, Utterance, Stop)> where it.size <= 6
 
 // Each reply is two sentences, and `ending` gives the second one's last marks.
-fn thoughts(replies: Spoken, ending: fn(Stop) -> Text) -> (List<Text>, List<Habit>) {
+fn thoughts(replies: Replies, ending: fn(Stop) -> Text) -> (List<Text>, List<Habit>) {
   bot = Robot(List.filled_by(replies.size, at => {
     (first, second, stop) = replies[at]
     lessons_in("Is cafe {at} open? => {first.text}... {second.text}{ending(stop)}")[0]
@@ -107,7 +107,7 @@ fn thoughts(replies: Spoken, ending: fn(Stop) -> Text) -> (List<Text>, List<Habi
   (bot.rules.map(rule => rule.pattern), bot.habits)
 }
 
-test "rules and habits don't depend on the stops that a teacher adds" (replies: Spoken) {
+test "rules and habits don't depend on the stops that a teacher adds" (replies: Replies) {
   expect thoughts(replies, stop => stop.text) == thoughts(replies, _ => "...")
 }
 
@@ -120,10 +120,10 @@ table Gap | text: Str {
   comma   | ", "
 }
 
-table Link | text: Str {
-  little   | " is "
-  comma    | ", "
-  stop     | ". So "
+table Connective | text: Str {
+  little         | " is "
+  comma          | ", "
+  stop           | ". So "
 }
 
 table NewWords | text: Str {
@@ -136,7 +136,7 @@ table NewWords | text: Str {
 }
 
 type NewSubject = List<NewWords> where 1 <= it.size <= 3
-type Mentions = List<(Link, Slot)> where it.size <= 4
+type Mentions = List<(Connective, Slot)> where it.size <= 4
 
 // A lesson with three subjects in its question. Its reply has `lead`, and then any of them again.
 data Form { gaps: (Gap, Gap), ends_in_subject: Bool, lead: Slot, mentions: Mentions }
@@ -222,9 +222,7 @@ fn plain_choice(bot: Robot, question: Question) -> Size? {
 }
 
 fn expect_plain_choices(plan: Plan, asked: Question) {
-  var line = Lineage(plan)
-  for _ in 0..2 { line.add_successor() }
-
+  line = trained(plan, 2)
   for generation in line.generations {
     bot = generation.robot
     for question in [asked] + plan.visits(3).map(visit => visit.question) {
@@ -385,7 +383,7 @@ table Plain | text: Str {
 // Up to two words, which may be in a pair, or in two.
 data Piece { first: Plain, second: Plain?, inner: Pair?, outer: Pair? }
 type Pieces = List<Piece> where 1 <= it.size <= 3
-type Taught = List<(Pieces, Pieces)> where 1 <= it.size <= 3
+type PiecedLessons = List<(Pieces, Pieces)> where 1 <= it.size <= 3
 
 fn Piece.text(self) -> Text {
   var text: Text = @first.text
@@ -405,7 +403,7 @@ fn is_balanced(text: Str) -> Bool {
 }
 
 test "if the player's marks are in pairs, so are those of every visitor, reply and rule" (
-  pairs: Taught,
+  pairs: PiecedLessons,
   asked: Pieces,
   seed: Int,
 ) {
@@ -414,8 +412,7 @@ test "if the player's marks are in pairs, so are those of every visitor, reply a
       + lessons_in("Get {written(more)} => {written(question)} has {written(more)}!")
   })
 
-  var line = Lineage(Plan { taught, seed })
-  for _ in 0..2 { line.add_successor() }
+  line = trained(Plan { taught, seed }, 2)
   for generation in line.generations {
     bot = generation.robot
     texts = bot.lessons.map(lesson => words.show(lesson.question))

@@ -178,9 +178,9 @@ test "a pin goes with the last lesson that has its question, even if the correct
 
 // This gives away an answer to the challenge in README.md.
 test "with the samples, Robot 11 fails, and pins alone can make it pass" {
-  trained = "/samples\n/train 10"
-  expect last_output("{trained}\n/inspect").ends_with("Robot 11 fails: 0 kept, 3 drifted, 7 lost.")
-  expect last_output("{trained}\n/pin 7\n/pin 8\n/pin 10\n/inspect")
+  game = "/samples\n/train 10"
+  expect last_output("{game}\n/inspect").ends_with("Robot 11 fails: 0 kept, 3 drifted, 7 lost.")
+  expect last_output("{game}\n/pin 7\n/pin 8\n/pin 10\n/inspect")
     .ends_with("Robot 11 passes: 5 kept, 0 drifted, 5 lost.")
 }
 
@@ -224,11 +224,11 @@ test "after any moves, each sentence of a reply is traced to the player" (moves:
   }
 }
 
-data Note { question: Text, reply: Text }
+data TypedLesson { question: Text, reply: Text }
 
-fn note_of(question: Tokens, reply: Tokens) -> Note? {
+fn typed_lesson(question: Tokens, reply: Tokens) -> TypedLesson? {
   if plain_words(spoken(question)).is_empty() or reply.is_empty() { return none }
-  Note { question: spoken(question), reply: spoken(reply) }
+  TypedLesson { question: spoken(question), reply: spoken(reply) }
 }
 
 fn printed_reply(game: Session, robot: Int, question: Str) -> Text {
@@ -241,7 +241,7 @@ fn printed_reply(game: Session, robot: Int, question: Str) -> Text {
 // printed ones.
 test "a typed game keeps the rules that a plain list of its lessons calls for" (moves: Moves) {
   var game = Session(), robots = 1, current = 1, typed = Set.of(plain_words("Where goose?"))
-  var taught = List<Note>(), correction: (Int, Note)? = none
+  var taught = List<TypedLesson>(), correction: (Int, TypedLesson)? = none
   for move in [Move.teach([:place], [:cafe, :time]), :counted(:train, 1)] + moves {
     if move is :bare(:samples) | :correct_last(_) { continue }  // The model has neither.
     before = game.line
@@ -249,15 +249,15 @@ test "a typed game keeps the rules that a plain list of its lessons calls for" (
 
     var unchanged = robots
     match move {
-      :teach(question, reply) => if note_of(question, reply) is some(note) {
-        taught.push(note)
-        typed.extend(plain_words("{note.question} {note.reply}"))
+      :teach(question, reply) => if typed_lesson(question, reply) is some(lesson) {
+        taught.push(lesson)
+        typed.extend(plain_words("{lesson.question} {lesson.reply}"))
         unchanged = 0
       }
       :correct(question, reply) => if correction is none
-          and note_of(question, reply) is some(note) {
-        correction = (current, note)
-        typed.extend(plain_words("{note.question} {note.reply}"))
+          and typed_lesson(question, reply) is some(lesson) {
+        correction = (current, lesson)
+        typed.extend(plain_words("{lesson.question} {lesson.reply}"))
         unchanged = current - 1
       }
       :bare(:uncorrect) => if correction.take() is some((robot, _)) { unchanged = robot - 1 }
@@ -276,17 +276,17 @@ test "a typed game keeps the rules that a plain list of its lessons calls for" (
     expect game.line.generations[..unchanged] == before.generations[..unchanged]
 
     var first_robots = copy taught
-    if correction is some((robot, note)) {
-      expect printed_reply(game, robot, note.question) == "Robot {robot}: {note.reply}"
-      if robot == 1 { first_robots.push(note) }
+    if correction is some((robot, lesson)) {
+      expect printed_reply(game, robot, lesson.question) == "Robot {robot}: {lesson.reply}"
+      if robot == 1 { first_robots.push(lesson) }
     }
 
-    for note in first_robots {
+    for lesson in first_robots {
       winner = first_robots.last_where(other => {
-        plain_words(other.question) == plain_words(note.question)
+        plain_words(other.question) == plain_words(lesson.question)
       }) else panic("a lesson matches itself")
 
-      expect printed_reply(game, 1, note.question.upper_ascii()) == "Robot 1: {winner.reply}"
+      expect printed_reply(game, 1, lesson.question.upper_ascii()) == "Robot 1: {winner.reply}"
     }
 
     if printed_reply(game, robots, "Where goose?").cut(':').1 is some(said) {
@@ -354,16 +354,16 @@ test "the limit is on the conversations that are allowed, and can be reached" {
 }
 
 // Two spellings of one question, and others that visitors can swap or join into each other.
-table Asked   | text: Str {
-  tea         | "Any tea?"
-  tea_shouted | "ANY TEA"
-  soup        | "Any soup?"
-  hello       | "Hello"
-  hello_tea   | "Hello, any tea?"
-  hat         | "I lost a hat."
+table PinQuestion | text: Str {
+  tea             | "Any tea?"
+  tea_shouted     | "ANY TEA"
+  soup            | "Any soup?"
+  hello           | "Hello"
+  hello_tea       | "Hello, any tea?"
+  hat             | "I lost a hat."
 }
 
-table Answered | text: Str {
+table PinReply | text: Str {
   no_tea       | "No tea. Sign here."
   run_on       | "no tea, sign here"
   soup         | "Try the soup."
@@ -373,8 +373,8 @@ table Answered | text: Str {
 type Number = Int where 1 <= it <= 5
 
 type PinMove =
-  | teach(Asked, Answered)
-  | correct(Asked, Answered)
+  | teach(PinQuestion, PinReply)
+  | correct(PinQuestion, PinReply)
   | uncorrect
   | forget(Number)
   | pin(Number)
@@ -401,14 +401,14 @@ fn PinMove.typed(self) -> Text {
 
 // What a player could keep track of on paper, in a game of four robots.
 data Tally {
-  taught: List<Note> = [],
+  taught: List<TypedLesson> = [],
   pins: Set<List<Text>> = Set(),
   demos: Int? = none,
   current: Int = 4,
   correction: (Int, List<Text>)? = none,
 }
 
-fn Note.topic(self) -> List<Text> { plain_words(@question) }
+fn TypedLesson.topic(self) -> List<Text> { plain_words(@question) }
 
 // Returns the first line that the move prints, if that depends on the pins.
 fn Tally.follow(edit self, move: PinMove) -> Text? {
@@ -417,18 +417,18 @@ fn Tally.follow(edit self, move: PinMove) -> Text? {
     :forget(number) | :pin(number) | :unpin(number) if number > @taught.size =>
       return "You haven't taught a lesson {number}."
     :pin(number) => {
-      note = @taught[number - 1]
-      if @pins.has(note.topic()) { return "That question is pinned already." }
+      lesson = @taught[number - 1]
+      if @pins.has(lesson.topic()) { return "That question is pinned already." }
       if @pins.size == 3 { return "You can pin three questions at most." }
       if @demos == @pins.size + 1 { return no_room }
-      @pins.add(note.topic())
-      return "Pinned: {note.question}"
+      @pins.add(lesson.topic())
+      return "Pinned: {lesson.question}"
     }
     :unpin(number) => {
-      note = @taught[number - 1]
-      if not @pins.has(note.topic()) { return "That question isn't pinned." }
-      _ = @pins.swap_remove(note.topic())
-      return "Unpinned: {note.question}"
+      lesson = @taught[number - 1]
+      if not @pins.has(lesson.topic()) { return "That question isn't pinned." }
+      _ = @pins.swap_remove(lesson.topic())
+      return "Unpinned: {lesson.question}"
     }
     :demos(count) => {
       if count <= @pins.size { return no_room }
@@ -437,9 +437,10 @@ fn Tally.follow(edit self, move: PinMove) -> Text? {
     }
     :forget(number) => {
       _ = @taught.remove(number - 1)
-      @pins = @pins.intersection(Set.of(@taught.map(note => note.topic())))
+      @pins = @pins.intersection(Set.of(@taught.map(lesson => lesson.topic())))
     }
-    :teach(question, reply) => @taught.push(Note { question: question.text, reply: reply.text })
+    :teach(question, reply) =>
+      @taught.push(TypedLesson { question: question.text, reply: reply.text })
     :correct(question, _) => if @correction is none {
       @correction = (@current, plain_words(question.text))
     }
@@ -459,29 +460,29 @@ fn plain_sentences(reply: Str) -> List<List<Text>> {
   reply.replace("!", ".").replace("?", ".").split_text(". ").map(sentence => plain_words(sentence))
 }
 
-fn plain_mark(said: Str, note: Note) -> Str {
-  if plain_words(said) == plain_words(note.reply) { return "kept" }
-  standard = plain_sentences(note.reply)
+fn plain_mark(said: Str, lesson: TypedLesson) -> Str {
+  if plain_words(said) == plain_words(lesson.reply) { return "kept" }
+  standard = plain_sentences(lesson.reply)
   if plain_sentences(said).any(sentence => standard.has(sentence)) { "drifted" } else { "lost" }
 }
 
 // What /inspect should print, worked out by putting each question to the robots.
 fn Tally.inspection(self, game: Session, robot: Int) -> List<Text> {
   var lines: List<Text> = ["The inspector visits Robot {robot}."], marks = List<Text>()
-  for at, note in @taught {
-    if @taught[at + 1..].any(later => later.topic() == note.topic()) { continue }
-    said = reply_to_player(game, robot, note.question)
-    mark = plain_mark(said, note)
+  for at, lesson in @taught {
+    if @taught[at + 1..].any(later => later.topic() == lesson.topic()) { continue }
+    said = reply_to_player(game, robot, lesson.question)
+    mark = plain_mark(said, lesson)
     var keeper = ""
     for earlier in 1..robot {
       if mark != "kept"
-          and plain_mark(reply_to_player(game, earlier, note.question), note) == "kept" {
+          and plain_mark(reply_to_player(game, earlier, lesson.question), lesson) == "kept" {
         keeper = ", last kept by Robot {earlier}"
       }
     }
 
-    pinned = if @pins.has(note.topic()) { ", pinned" } else { "" }
-    lines.push("  {at + 1}. {mark}{pinned}{keeper}: {note.question} => {said}")
+    pinned = if @pins.has(lesson.topic()) { ", pinned" } else { "" }
+    lines.push("  {at + 1}. {mark}{pinned}{keeper}: {lesson.question} => {said}")
     marks.push(mark)
   }
 
@@ -531,11 +532,11 @@ test "after any moves, each successor answers a pinned question as its predecess
   moves: PinMoves,
 ) {
   (game, tally, _) = play_with_pins(pin_moves(pins) + moves)
-  for note in tally.taught.filter(note => tally.pins.has(note.topic())) {
+  for lesson in tally.taught.filter(lesson => tally.pins.has(lesson.topic())) {
     for robot in 2..=4 {
-      if tally.correction == (robot, note.topic()) { continue }
-      expect reply_to_player(game, robot, note.question)
-        == reply_to_player(game, robot - 1, note.question)
+      if tally.correction == (robot, lesson.topic()) { continue }
+      expect reply_to_player(game, robot, lesson.question)
+        == reply_to_player(game, robot - 1, lesson.question)
     }
   }
 }
@@ -564,7 +565,7 @@ test "after any moves, taking every pin back gives the robots of a game without 
   (played, tally, without_pins) = play_with_pins(pin_moves(pins) + moves)
   var game = copy played
   for pin in tally.pins {
-    at = tally.taught.find_where(note => note.topic() == pin) else panic("a pin has a lesson")
+    at = tally.taught.find_where(lesson => lesson.topic() == pin) else panic("a pin has a lesson")
     _ = game.run(commands.parse("/unpin {at + 1}"))
   }
 
@@ -591,9 +592,9 @@ test "a word that only one robot has heard is forgiven by that robot alone" {
 // Robot 2 only hears the pinned questions and one other, which isn't "Helo".
 test "the inspector's question is forgiven too, and is listed as it was taught" {
   taught = "Helo => Come again?\nHello => Good day.\n{fallback}"
-  trained = "{taught}\n/demos 4\n/pin 2\n/pin 3\n/pin 4\n/train 1"
-  expect not last_output("{trained}\n/lessons").contains("Helo")
-  expect last_output("{trained}\n/inspect").lines()[1]
+  game = "{taught}\n/demos 4\n/pin 2\n/pin 3\n/pin 4\n/train 1"
+  expect not last_output("{game}\n/lessons").contains("Helo")
+  expect last_output("{game}\n/inspect").lines()[1]
     == "  1. lost, last kept by Robot 1: Helo => Good day."
 }
 

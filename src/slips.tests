@@ -102,11 +102,11 @@ table Near     | text: Str {
 }
 
 type Line = List<Near> where it.size <= 3
-type Taught = List<(Line, Line)> where it.size <= 4
+type NearLessons = List<(Line, Line)> where it.size <= 4
 
 fn typed(line: Line) -> Text { line.map(word => word.text).join(" ") }
 
-test "slips are forgiven as a slow model forgives them" (pairs: Taught) {
+test "slips are forgiven as a slow model forgives them" (pairs: NearLessons) {
   taught = pairs.filter_map(((question, reply)) => lessons.parse(typed(question), typed(reply)))
   question = Near.all.map(word => word.text).join(" ")
   expect words.show(Vocabulary(taught).forgive(words.parse(question)))

@@ -1,4 +1,4 @@
-import ./helpers { Exchanges, Tokens, lessons_from, plain_words, spoken }
+import ./helpers { Exchanges, Tokens, lessons_from, plain_words, spoken, trained }
 import ./lineage { Plan }
 import ./words { Word }
 
@@ -11,8 +11,7 @@ test "every sentence leads back to a lesson, and gains only its askers' words on
   seed: Int,
 ) {
   taught = lessons_from(exchanges)
-  var line = Lineage(Plan { taught, seed })
-  for _ in 0..4 { line.add_successor() }
+  line = trained(Plan { taught, seed }, 4)
 
   question = words.parse(spoken(asked))
   remarks = line.generations[4].robot.answer(question)
