@@ -1,4 +1,5 @@
-import ./helpers { Tokens, plain_words, spoken }
+import ./helpers { Exchanges, Tokens, plain_words, spoken }
+import ./moves { Move, Typable }
 
 // Plays the lines in a new game, and returns what the last one prints.
 fn last_output(script: Str) -> Text {
@@ -188,35 +189,28 @@ test "/help lists the inspector's commands and the pins'" {
   expect last_output("/help").contains(each("/inspect [N] ", "/scores ", "/pin N ", "/unpin N "))
 }
 
-type Small = Int where 0 <= it <= 4
-type Counted = forget | train | talk | why | demos | inspect | pin | unpin
-type Bare = samples | uncorrect | lessons | mind | history | reroll | why | scores
+data Chatter { tokens: Tokens }
 
-type Move =
-  | say(Tokens)
-  | ask_all(Tokens)
-  | teach(Tokens, Tokens)
-  | correct(Tokens, Tokens)
-  | correct_last(Tokens)
-  | counted(Counted, Small)
-  | bare(Bare)
-
-type Moves = List<Move> where it.size <= 12
-
-fn Move.typed(self) -> Text {
-  match self {
-    :say(text) => spoken(text)
-    :ask_all(text) => "/all {spoken(text)}"
-    :teach(question, reply) => "{spoken(question)} => {spoken(reply)}"
-    :correct(question, reply) => "/correct {spoken(question)} => {spoken(reply)}"
-    :correct_last(reply) => "/correct {spoken(reply)}"
-    :counted(command, count) => "/{command.name} {count}"
-    :bare(command) => "/{command.name}"
-  }
+Chatter is Typable {
+  fn typed(self) -> Text { spoken(@tokens) }
 }
 
-test "after any moves, each sentence of a reply is traced to the player" (moves: Moves) {
-  script = moves.map(move => move.typed()) + ["Where is the goose?", "/why"]
+type Small = Int where 0 <= it <= 4
+type AnyMove = Move<Chatter, Chatter, Small>
+type AnyMoves = List<AnyMove> where it.size <= 12
+
+// Few generated moves are lessons, so each game starts with some.
+fn teaching(exchanges: Exchanges) -> List<AnyMove> {
+  exchanges.map(
+    ((question, reply)) => :teach(Chatter { tokens: question }, Chatter { tokens: reply })
+  )
+}
+
+test "after any moves, each sentence of a reply is traced to the player" (
+  first: Exchanges,
+  moves: AnyMoves,
+) {
+  script = (teaching(first) + moves).map(move => move.typed()) + ["Where is the goose?", "/why"]
   lines = last_output(script.join("\n")).lines()
   expect (lines.size == 2) == lines[1].ends_with("blinks at you.")
   for at, line in lines {
@@ -239,35 +233,39 @@ fn printed_reply(game: Session, robot: Int, question: Str) -> Text {
 
 // The claims start from a parsed command and end at a list of words. This goes from typed lines to
 // printed ones.
-test "a typed game keeps the rules that a plain list of its lessons calls for" (moves: Moves) {
+test "a typed game keeps the rules that a plain list of its lessons calls for" (
+  first: Exchanges,
+  moves: AnyMoves,
+) {
   var game = Session(), robots = 1, current = 1, typed = Set.of(plain_words("Where goose?"))
   var taught = List<TypedLesson>(), correction: (Int, TypedLesson)? = none
-  for move in [Move.teach([:place], [:cafe, :time]), :counted(:train, 1)] + moves {
-    if move is :bare(:samples) | :correct_last(_) { continue }  // The model has neither.
+  opening = teaching([([:place], [:cafe, :time])]) + [:train(1)] + teaching(first)
+  for move in opening + moves {
+    if move is :samples | :correct_last(_) { continue }  // The model has neither.
     before = game.line
     _ = game.run(commands.parse(move.typed())) catch _ { [] }
 
     var unchanged = robots
     match move {
-      :teach(question, reply) => if typed_lesson(question, reply) is some(lesson) {
+      :teach(question, reply) => if typed_lesson(question.tokens, reply.tokens) is some(lesson) {
         taught.push(lesson)
         typed.extend(plain_words("{lesson.question} {lesson.reply}"))
         unchanged = 0
       }
       :correct(question, reply) => if correction is none
-          and typed_lesson(question, reply) is some(lesson) {
+          and typed_lesson(question.tokens, reply.tokens) is some(lesson) {
         correction = (current, lesson)
         typed.extend(plain_words("{lesson.question} {lesson.reply}"))
         unchanged = current - 1
       }
-      :bare(:uncorrect) => if correction.take() is some((robot, _)) { unchanged = robot - 1 }
-      :counted(:forget, number) => if 1 <= number <= taught.size {
+      :uncorrect => if correction.take() is some((robot, _)) { unchanged = robot - 1 }
+      :forget(number) => if 1 <= number <= taught.size {
         _ = taught.remove(number - 1)
         unchanged = 0
       }
-      :counted(:train, count) => if not taught.is_empty() { robots += count }
-      :counted(:talk, number) => if 1 <= number <= robots { current = number }
-      :counted(:demos | :pin | :unpin, _) | :bare(:reroll) => unchanged = 1
+      :train(count) => if not taught.is_empty() { robots += count }
+      :talk(number) => if 1 <= number <= robots { current = number }
+      :demos(_) | :pin(_) | :unpin(_) | :reroll => unchanged = 1
       else => {}
     }
 
@@ -372,32 +370,26 @@ table PinReply | text: Str {
 
 type Number = Int where 1 <= it <= 5
 
-type PinMove =
-  | teach(PinQuestion, PinReply)
-  | correct(PinQuestion, PinReply)
-  | uncorrect
-  | forget(Number)
-  | pin(Number)
-  | unpin(Number)
-  | demos(Number)
-  | talk(Number)
-  | reroll
+PinQuestion is Typable {
+  fn typed(self) -> Text { @text }
+}
+
+PinReply is Typable {
+  fn typed(self) -> Text { @text }
+}
+
+type PinMove = Move<PinQuestion, PinReply, Number>
+  where it is :teach(_, _)
+    | :correct(_, _)
+    | :uncorrect
+    | :forget(_)
+    | :pin(_)
+    | :unpin(_)
+    | :demos(_)
+    | :talk(_)
+    | :reroll
 
 type PinMoves = List<PinMove> where it.size <= 12
-
-fn PinMove.typed(self) -> Text {
-  match self {
-    :teach(question, reply) => "{question.text} => {reply.text}"
-    :correct(question, reply) => "/correct {question.text} => {reply.text}"
-    :uncorrect => "/uncorrect"
-    :forget(number) => "/forget {number}"
-    :pin(number) => "/pin {number}"
-    :unpin(number) => "/unpin {number}"
-    :demos(count) => "/demos {count}"
-    :talk(number) => "/talk {number}"
-    :reroll => "/reroll"
-  }
-}
 
 // What a player could keep track of on paper, in a game of four robots.
 data Tally {
@@ -446,7 +438,7 @@ fn Tally.follow(edit self, move: PinMove) -> Text? {
     }
     :uncorrect => @correction = none
     :talk(number) => if number <= 4 { @current = number }
-    :reroll => {}
+    else => {}
   }
 
   none
