@@ -1,5 +1,6 @@
 // These tests run the real main on a simulated machine.
 import server/scenarios { CommandResult, becomes_true, run_command, start_command }
+import ./samples
 
 fn expect_game(input: Str, output: Str) {
   scenarios.run(main, autostart: false, () => {
@@ -267,31 +268,8 @@ test "the inspector watches the samples decay" with scenarios {
       /why
       """,
     """
-      You taught Robot 1:
-        1. Where is the cafe? => The cafe is down the hall.
-        2. Where is the library? => The library is down the hall. Mind the goose.
-        3. I'm here to see Dr Okafor. => Dr Okafor will be right down. Please take a seat.
-        4. I have a meeting with Priya. => Priya will be right down.
-        5. I have a parcel for Mr Finch. => I will take the parcel to Mr Finch. Sign here.
-        6. I have lost my umbrella. => I am so sorry about your umbrella. Have a biscuit.
-        7. Can I borrow a pen? => You may have one pen. Do not tell the others.
-        8. When do you close? => We close at six.
-        9. Achoo! => Bless you.
-        10. Help, the building is on fire! => Leave by the nearest exit. Mind the goose.
-      Robot 2 overhears 15 conversations, and replaces Robot 1.
-        lost: "We ___ at six."
-        new habit: on hearing "lost", say "Have a biscuit."
-        new habit: on hearing "mr", say "Sign here."
-      Robot 3 overhears 15 conversations, and replaces Robot 2.
-        lost: "Leave by the nearest exit."
-        lost: "You may have one ___."
-        lost: "Do not tell the others."
-      Robot 4 overhears 15 conversations, and replaces Robot 3.
-      Robot 5 overhears 15 conversations, and replaces Robot 4.
-        new policy: tell everyone "Sign here."
-      Robot 6 overhears 15 conversations, and replaces Robot 5.
-        new habit: on hearing "help", say "Have a biscuit."
-        new habit: on hearing "meeting", say "Mind the goose."
+      {samples.listing}
+      {samples.five_handovers}
       You're talking to Robot 6.
       Robot 6: Close will be right down. Please take a seat.
       The inspector visits Robot 3.
@@ -443,31 +421,8 @@ test "pins raise the score, until they're taken back" with scenarios {
       /scores
       """,
     """
-      You taught Robot 1:
-        1. Where is the cafe? => The cafe is down the hall.
-        2. Where is the library? => The library is down the hall. Mind the goose.
-        3. I'm here to see Dr Okafor. => Dr Okafor will be right down. Please take a seat.
-        4. I have a meeting with Priya. => Priya will be right down.
-        5. I have a parcel for Mr Finch. => I will take the parcel to Mr Finch. Sign here.
-        6. I have lost my umbrella. => I am so sorry about your umbrella. Have a biscuit.
-        7. Can I borrow a pen? => You may have one pen. Do not tell the others.
-        8. When do you close? => We close at six.
-        9. Achoo! => Bless you.
-        10. Help, the building is on fire! => Leave by the nearest exit. Mind the goose.
-      Robot 2 overhears 15 conversations, and replaces Robot 1.
-        lost: "We ___ at six."
-        new habit: on hearing "lost", say "Have a biscuit."
-        new habit: on hearing "mr", say "Sign here."
-      Robot 3 overhears 15 conversations, and replaces Robot 2.
-        lost: "Leave by the nearest exit."
-        lost: "You may have one ___."
-        lost: "Do not tell the others."
-      Robot 4 overhears 15 conversations, and replaces Robot 3.
-      Robot 5 overhears 15 conversations, and replaces Robot 4.
-        new policy: tell everyone "Sign here."
-      Robot 6 overhears 15 conversations, and replaces Robot 5.
-        new habit: on hearing "help", say "Have a biscuit."
-        new habit: on hearing "meeting", say "Mind the goose."
+      {samples.listing}
+      {samples.five_handovers}
       You're talking to Robot 6.
       Pinned: Help, the building is on fire!
       The successors are trained again. You're talking to Robot 6.
@@ -912,31 +867,8 @@ test "a successor that has lost a word no longer forgives a slip for it" with sc
       /all Acho!
       """,
     """
-      You taught Robot 1:
-        1. Where is the cafe? => The cafe is down the hall.
-        2. Where is the library? => The library is down the hall. Mind the goose.
-        3. I'm here to see Dr Okafor. => Dr Okafor will be right down. Please take a seat.
-        4. I have a meeting with Priya. => Priya will be right down.
-        5. I have a parcel for Mr Finch. => I will take the parcel to Mr Finch. Sign here.
-        6. I have lost my umbrella. => I am so sorry about your umbrella. Have a biscuit.
-        7. Can I borrow a pen? => You may have one pen. Do not tell the others.
-        8. When do you close? => We close at six.
-        9. Achoo! => Bless you.
-        10. Help, the building is on fire! => Leave by the nearest exit. Mind the goose.
-      Robot 2 overhears 15 conversations, and replaces Robot 1.
-        lost: "We ___ at six."
-        new habit: on hearing "lost", say "Have a biscuit."
-        new habit: on hearing "mr", say "Sign here."
-      Robot 3 overhears 15 conversations, and replaces Robot 2.
-        lost: "Leave by the nearest exit."
-        lost: "You may have one ___."
-        lost: "Do not tell the others."
-      Robot 4 overhears 15 conversations, and replaces Robot 3.
-      Robot 5 overhears 15 conversations, and replaces Robot 4.
-        new policy: tell everyone "Sign here."
-      Robot 6 overhears 15 conversations, and replaces Robot 5.
-        new habit: on hearing "help", say "Have a biscuit."
-        new habit: on hearing "meeting", say "Mind the goose."
+      {samples.listing}
+      {samples.five_handovers}
       Robot 7 overhears 15 conversations, and replaces Robot 6.
       Robot 8 overhears 15 conversations, and replaces Robot 7.
         lost: "Bless you."
@@ -1035,17 +967,7 @@ test "a slip chooses the reply, and fills a blank as it was typed" with scenario
       Acho!
       """,
     """
-      You taught Robot 1:
-        1. Where is the cafe? => The cafe is down the hall.
-        2. Where is the library? => The library is down the hall. Mind the goose.
-        3. I'm here to see Dr Okafor. => Dr Okafor will be right down. Please take a seat.
-        4. I have a meeting with Priya. => Priya will be right down.
-        5. I have a parcel for Mr Finch. => I will take the parcel to Mr Finch. Sign here.
-        6. I have lost my umbrella. => I am so sorry about your umbrella. Have a biscuit.
-        7. Can I borrow a pen? => You may have one pen. Do not tell the others.
-        8. When do you close? => We close at six.
-        9. Achoo! => Bless you.
-        10. Help, the building is on fire! => Leave by the nearest exit. Mind the goose.
+      {samples.listing}
       Robot 1: Marcel will be right down. Please take a seat.
       Robot 1: I will take the parcel to Mr Fitch. Sign here.
       Robot 1: The libary is down the hall. Mind the goose.
@@ -1066,17 +988,7 @@ test "a pair around part of a new subject comes with it" with scenarios {
       Where is the girls' room?
       """,
     """
-      You taught Robot 1:
-        1. Where is the cafe? => The cafe is down the hall.
-        2. Where is the library? => The library is down the hall. Mind the goose.
-        3. I'm here to see Dr Okafor. => Dr Okafor will be right down. Please take a seat.
-        4. I have a meeting with Priya. => Priya will be right down.
-        5. I have a parcel for Mr Finch. => I will take the parcel to Mr Finch. Sign here.
-        6. I have lost my umbrella. => I am so sorry about your umbrella. Have a biscuit.
-        7. Can I borrow a pen? => You may have one pen. Do not tell the others.
-        8. When do you close? => We close at six.
-        9. Achoo! => Bless you.
-        10. Help, the building is on fire! => Leave by the nearest exit. Mind the goose.
+      {samples.listing}
       Robot 1: Jo (Accounts) will be right down.
       Robot 1: The "Blue" room is down the hall. Mind the goose.
       Robot 1: Tom "Tiny" Jones will be right down.
