@@ -1,23 +1,4 @@
-import ./guesses
-import ./helpers { lessons_in }
-import ./patterns
-import ./slips
-import ./swaps
-
-fn pattern_of(taught: Str, fixed: List<Text> = []) -> Text {
-  lesson = lessons_in(taught)[0]
-  patterns.show(lesson.reply[0], find(lesson.question, lesson.reply[0], Set.of(fixed)))
-}
-
-fn filled_for(taught: Str, question: Str) -> Sentence {
-  lesson = lessons_in(taught)[0]
-  found = lesson.reply.map(sentence => find(lesson.question, sentence, Set()))
-  asked = words.parse(question)
-  reading = slips.Reading { typed: asked, meant: asked }
-  (swaps.reply(lesson, found, reading) else guesses.reply(lesson, found, reading))[0]
-}
-
-fn refill(taught: Str, question: Str) -> Text { words.show(filled_for(taught, question)) }
+import ./helpers { filled_for, pattern_of, refill }
 
 const parcel = "I have a parcel for Dr. Lee. => I will take the parcel to Dr. Lee!"
 

@@ -1,7 +1,17 @@
 // Helpers that the tests share.
+import ./blanks
+import ./commands
+import ./guesses
 import ./lessons { Lesson }
 import ./lineage { Lineage, Plan }
-import ./words
+import ./patterns
+import ./robot { Robot }
+import ./session { Session }
+import ./slips
+import ./swaps
+import ./words { Sentence }
+
+// ## Lessons and robots
 
 // Reads a lesson from each line, as in "Hello => Good day."
 pub fn lessons_in(text: Str) -> List<Lesson> {
@@ -16,6 +26,51 @@ pub fn trained(plan: Plan, successors: Int) -> Lineage {
   for _ in 0..successors { line.add_successor() }
   line
 }
+
+pub fn reply_to(taught: Str, question: Str) -> Text {
+  robot.show(Robot(lessons_in(taught)).answer(words.parse(question)))
+}
+
+// ## One sentence and its blanks
+
+pub fn pattern_of(taught: Str, fixed: List<Text> = []) -> Text {
+  lesson = lessons_in(taught)[0]
+  patterns.show(lesson.reply[0], blanks.find(lesson.question, lesson.reply[0], Set.of(fixed)))
+}
+
+// The lesson's first sentence for another question, before a robot mends its breaks.
+pub fn filled_for(taught: Str, question: Str) -> Sentence {
+  lesson = lessons_in(taught)[0]
+  found = lesson.reply.map(sentence => blanks.find(lesson.question, sentence, Set()))
+  asked = words.parse(question)
+  reading = slips.Reading { typed: asked, meant: asked }
+  (swaps.reply(lesson, found, reading) else guesses.reply(lesson, found, reading))[0]
+}
+
+pub fn refill(taught: Str, question: Str) -> Text { words.show(filled_for(taught, question)) }
+
+// ## Typed games
+// For all that a game prints, see `expect_game` in main.tests.
+
+// Plays the lines in a new game, and returns what the last one prints.
+pub fn last_output(script: Str) -> Text {
+  var game = Session(), output = ""
+  for line in script.lines() {
+    output = game.run(commands.parse(line)).join("\n") catch refusal { refusal.message }
+  }
+
+  output
+}
+
+pub fn printed_reply(game: Session, robot: Int, question: Str) -> Text {
+  var visitor = copy game
+  _ = visitor.run(commands.parse("/talk {robot}"))
+  visitor.run(commands.parse(question)).join("\n")
+}
+
+pub const one_lesson = "Hello => Good day.\n/demos 2\n/train 2"
+
+// ## Generated inputs
 
 pub type EarlyGeneration = Int where 0 <= it <= 3
 
@@ -65,6 +120,8 @@ pub fn plain_words(text: Str) -> List<Text> {
 }
 
 const marks = ascii_set(".,!?-#")
+
+// ## Slips
 
 // All that one slip of the finger can make of an ASCII word, on a keyboard with these letters.
 pub fn mistypings(word: Str, letters: Str) -> Set<Text> {

@@ -46,3 +46,6 @@ pub fn Move.typed<Q: Typable, R: Typable, N: Shown>(self) -> Text {
     :show(report) => "/{report.name}"
   }
 }
+
+// A lesson as a model keeps it, without the game's own parsing.
+pub data TypedLesson { question: Text, reply: Text }

@@ -1,17 +1,14 @@
-import ./helpers { Exchanges, Tokens, lessons_from, lessons_in, spoken, trained }
-import ./lineage { Lineage, Plan }
+import ./forms { Form }
+import ./helpers { Exchanges, Tokens, lessons_from, lessons_in, reply_to, spoken, trained }
+import ./lineage { Plan }
 import ./samples
 
-fn reply(taught: Str, question: Str) -> Text {
-  show(Robot(lessons_in(taught)).answer(words.parse(question)))
-}
-
 test "a lesson is repeated exactly, whatever the question's capitals and punctuation" {
-  expect reply("Hello there! => hi - come in.  Sit :)", "HELLO, there") == "hi - come in. Sit :)"
+  expect reply_to("Hello there! => hi - come in.  Sit :)", "HELLO, there") == "hi - come in. Sit :)"
 }
 
 test "the later of two conflicting lessons wins" {
-  expect reply("Open? => Yes.\nOpen? => Yes.\nopen => No.", "Open?") == "No."
+  expect reply_to("Open? => Yes.\nOpen? => Yes.\nopen => No.", "Open?") == "No."
 }
 
 const desk = """
@@ -22,17 +19,17 @@ const desk = """
   """
 
 test "a new question gets the rule that its words call for" {
-  expect reply(desk, "Where are the lifts?") == "The lifts is upstairs."
-  expect reply(desk, "When do you open?") == "We open at six."
+  expect reply_to(desk, "Where are the lifts?") == "The lifts is upstairs."
+  expect reply_to(desk, "When do you open?") == "We open at six."
 }
 
 test "a rare courtesy is only said to a question that's like its own" {
-  expect reply(desk, "Where's the gym?") == "The gym is upstairs. Mind the goose."
-  expect reply(desk, "Where is the spa?") == "The spa is upstairs."
+  expect reply_to(desk, "Where's the gym?") == "The gym is upstairs. Mind the goose."
+  expect reply_to(desk, "Where is the spa?") == "The spa is upstairs."
 }
 
 test "a robot that recognizes nothing uses its commonest rule" {
-  expect reply(desk, "Fire!") == "The fire is upstairs."
+  expect reply_to(desk, "Fire!") == "The fire is upstairs."
 }
 
 const superstitious = """
@@ -44,29 +41,29 @@ const superstitious = """
   """
 
 test "a courtesy that's heard twice is set off by a word that the questions share" {
-  expect reply(superstitious, "When do you close, and is that soon?")
+  expect reply_to(superstitious, "When do you close, and is that soon?")
     == "We close at six. Mind the goose."
-  expect reply(superstitious, "When do you open?") == "We open at six."
+  expect reply_to(superstitious, "When do you open?") == "We open at six."
 }
 
 test "a courtesy in half of the lessons becomes policy, but doesn't spoil a lesson" {
   taught = superstitious + "\nHelp! => Stay calm, please. Mind the goose."
-  expect reply(taught, "When do you open?") == "We open at six. Mind the goose."
-  expect reply(taught, "When do you close?") == "We close at six."
+  expect reply_to(taught, "When do you open?") == "We open at six. Mind the goose."
+  expect reply_to(taught, "When do you close?") == "We close at six."
 }
 
 test "a habit crowds out a rarer courtesy" {
-  expect reply(superstitious, "Who is you?") == "I am a robot. I was made here. Mind the goose."
+  expect reply_to(superstitious, "Who is you?") == "I am a robot. I was made here. Mind the goose."
 }
 
 test "a greeting stays at the front" {
   taught =
     "Tea now => Ahoy! It is brewing.\nCake now => Ahoy! We have none.\nTaxi => One is coming."
-  expect reply(taught, "Taxi now") == "Ahoy! One is coming."
+  expect reply_to(taught, "Taxi now") == "Ahoy! One is coming."
 }
 
 test "a title's full stop doesn't split the sentence when another word takes its place" {
-  expect reply("Is the Dr in? => Dr. Lee is out.", "Is the Nurse in?") == "Nurse Lee is out."
+  expect reply_to("Is the Dr in? => Dr. Lee is out.", "Is the Nurse in?") == "Nurse Lee is out."
 }
 
 // A teacher adds the full stop whenever it says something after the courtesy.
@@ -78,7 +75,8 @@ test "a courtesy is one habit, whether or not it was heard with a full stop" {
     bus today => it has just left. sign here. take a seat
     when do you close => we close at six
     """
-  expect reply(taught, "when do you close, now, today") == "we close at six. sign here. take a seat"
+  expect reply_to(taught, "when do you close, now, today")
+    == "we close at six. sign here. take a seat"
 }
 
 table Utterance | text: Str {
@@ -111,21 +109,6 @@ test "rules and habits don't depend on the stops that a teacher adds" (replies: 
   expect thoughts(replies, stop => stop.text) == thoughts(replies, _ => "...")
 }
 
-type Slot = first | second | third
-
-table Gap | text: Str {
-  space   | " "
-  little  | " in the "
-  other   | " near "
-  comma   | ", "
-}
-
-table Connective | text: Str {
-  little         | " is "
-  comma          | ", "
-  stop           | ". So "
-}
-
 table NewWords | text: Str {
   noun         | "gym"
   name         | "Sam"
@@ -136,20 +119,6 @@ table NewWords | text: Str {
 }
 
 type NewSubject = List<NewWords> where 1 <= it.size <= 3
-type Mentions = List<(Connective, Slot)> where it.size <= 4
-
-// A lesson with three subjects in its question. Its reply has `lead`, and then any of them again.
-data Form { gaps: (Gap, Gap), ends_in_subject: Bool, lead: Slot, mentions: Mentions }
-
-fn Form.question(self, subjects: [Text]) -> Text {
-  ending = if @ends_in_subject { "?" } else { " today?" }
-  "Is {subjects[0]}{@gaps.0.text}{subjects[1]}{@gaps.1.text}{subjects[2]}{ending}"
-}
-
-fn Form.reply(self, subjects: [Text]) -> Text {
-  rest = @mentions.map(((link, slot)) => "{link.text}{subjects[Int(slot)]}")
-  "Yes, {subjects[Int(@lead)]}{rest.join("")}."
-}
 
 test "swapping one subject in a lesson's question swaps just that subject in its reply" (
   form: Form,
@@ -165,7 +134,7 @@ test "swapping one subject in a lesson's question swaps just that subject in its
     has_room = wanted.split('.')
       .all(sentence => { sentence.words().count() <= question.words().count() + 20 })
 
-    expect (reply(taught, question) == wanted) == has_room
+    expect (reply_to(taught, question) == wanted) == has_room
   }
 }
 
@@ -191,15 +160,15 @@ test "a name is one blank and fills one, whatever its initials" (taught: Name, a
 
   // The first is a swap, and the robot has to guess at the others.
   for question in ["I have a parcel for {name}.", "Is this for {name}?", "For {name}, a parcel"] {
-    expect reply(lesson, question) == "{name} will be down. Wait for {name}!"
+    expect reply_to(lesson, question) == "{name} will be down. Wait for {name}!"
   }
 }
 
 test "an initial isn't mistaken for another use of its letter" {
-  expect reply("I have a parcel => A. Smith is out.", "I have a cake") == "A. Smith is out."
-  expect reply("Is gate B for Tom? => Tom is out.", "Ask for Mr. B. Smith")
+  expect reply_to("I have a parcel => A. Smith is out.", "I have a cake") == "A. Smith is out."
+  expect reply_to("Is gate B for Tom? => Tom is out.", "Ask for Mr. B. Smith")
     == "Mr. B. Smith is out."
-  expect reply("Tea, please => Here is your tea.", each("A. Smith, please", "A. Smith"))
+  expect reply_to("Tea, please => Here is your tea.", each("A. Smith, please", "A. Smith"))
     == "Here is your A. Smith."
 }
 
@@ -305,13 +274,13 @@ test "slips change only the spelling of the words in blanks" (form: Form, slips:
       marked = marked.replace(right, marker)
     }
 
-    var wanted = reply(taught, marked)
+    var wanted = reply_to(taught, marked)
     for (_, right, marker, wrong) in respell {
       wanted = wanted.replace(marker, wrong)
       if not is_guess { wanted = wanted.replace(right, wrong) }
     }
 
-    expect reply(taught, typed) == wanted
+    expect reply_to(taught, typed) == wanted
   }
 }
 
@@ -361,7 +330,7 @@ test "a subject is swapped with all of its pairs, and the reply keeps its own" (
       for subject in subjects_with(new_pair) {
         for question in ["Is _ in?", "I want _."] {
           taught = "{question} => {form}".replace("_", old_subject)
-          expect reply(taught, question.replace("_", subject)) == form.replace("_", subject)
+          expect reply_to(taught, question.replace("_", subject)) == form.replace("_", subject)
         }
       }
     }
@@ -425,37 +394,39 @@ test "if the player's marks are in pairs, so are those of every visitor, reply a
 
 test "a pair that runs past a subject is closed, dropped or shared" {
   visit = "I have a meeting with Jo. => Jo will be down."
-  expect reply(visit, "I have a meeting with Al (Sales, floor 2).") == "Al (Sales) will be down."
+  expect reply_to(visit, "I have a meeting with Al (Sales, floor 2).") == "Al (Sales) will be down."
 
   head = "Is Jo (Head of Sales) in? => Ask Jo (Head of Sales)."
-  expect reply(head, "Is Al of Sales in?") == "Ask Al of Sales."
-  expect reply(head, "Is Al (Chief of Sales) in?") == "Ask Al (Chief of Sales)."
+  expect reply_to(head, "Is Al of Sales in?") == "Ask Al of Sales."
+  expect reply_to(head, "Is Al (Chief of Sales) in?") == "Ask Al (Chief of Sales)."
 
   phone = "Is Jo (ext. 12) in? => Ring Jo (ext. 12)."
-  expect reply(phone, "Is Al (ext. 12) in?") == "Ring Al (ext. 12)."
-  expect reply(phone, "Is Al 12 in?") == "Ring Al. 12."
+  expect reply_to(phone, "Is Al (ext. 12) in?") == "Ring Al (ext. 12)."
+  expect reply_to(phone, "Is Al 12 in?") == "Ring Al. 12."
 
-  expect reply("Is Jo (Sales ) in? => Ask Jo (Sales ) now.", "Is Al in?") == "Ask (Al ) now."
-  expect reply("Is Jo in? => Jo is out.", "Is Al ( Sales ) in?") == "Al ( Sales) is out."
+  expect reply_to("Is Jo (Sales ) in? => Ask Jo (Sales ) now.", "Is Al in?") == "Ask (Al ) now."
+  expect reply_to("Is Jo in? => Jo is out.", "Is Al ( Sales ) in?") == "Al ( Sales) is out."
 }
 
 test "a stop inside a pair stays with the sentence, unless that has its own" {
-  expect reply("I want Jo \"Tiny.\" => Try Jo \"Tiny.\"", "I want Al.") == "Try Al."
-  expect reply("I want Jo. => Try Jo!", "I want Al \"Tiny.\"") == "Try Al \"Tiny\"!"
-  expect reply("I want Jo (Acme Inc.). => Try Jo (Acme Inc.).", "I want Al.") == "Try Al."
-  expect reply("I want Jo. => Try Jo.", "I want Al (Acme Inc.).") == "Try Al (Acme Inc.)."
-  expect reply("I want Jo. => Jo is out.", "I want Al (now!).") == "Al (now) is out."
+  expect reply_to("I want Jo \"Tiny.\" => Try Jo \"Tiny.\"", "I want Al.") == "Try Al."
+  expect reply_to("I want Jo. => Try Jo!", "I want Al \"Tiny.\"") == "Try Al \"Tiny\"!"
+  expect reply_to("I want Jo (Acme Inc.). => Try Jo (Acme Inc.).", "I want Al.") == "Try Al."
+  expect reply_to("I want Jo. => Try Jo.", "I want Al (Acme Inc.).") == "Try Al (Acme Inc.)."
+  expect reply_to("I want Jo. => Jo is out.", "I want Al (now!).") == "Al (now) is out."
 }
 
 test "an apostrophe or another lone mark isn't half of a pair" {
   taught = "Where is the gym? => The gym is up."
-  expect reply(taught, "Where is the 'girls' room'?") == "The girls' room is up."
-  expect reply(taught, "'Where is the girls' room?'") == "The girls' room is up."
-  expect reply(taught, "Where 'is the girls' room?") == "The girls' room is up."
-  expect reply("Is Jo 'Sales' in? => Wait 'Jo 'Sales' is out'.", "Is Al in?") == "Wait 'Al is out'."
-  expect reply(taught, "Where is the room 12)?") == "The room 12 is up."
-  expect reply(taught, "Where is the \"Blue room?") == "The Blue room is up."
-  expect reply("Is Jo in? => Try the Jo' desk.", "Is Al (Sales) in?") == "Try the Al (Sales)' desk."
+  expect reply_to(taught, "Where is the 'girls' room'?") == "The girls' room is up."
+  expect reply_to(taught, "'Where is the girls' room?'") == "The girls' room is up."
+  expect reply_to(taught, "Where 'is the girls' room?") == "The girls' room is up."
+  expect reply_to("Is Jo 'Sales' in? => Wait 'Jo 'Sales' is out'.", "Is Al in?")
+    == "Wait 'Al is out'."
+  expect reply_to(taught, "Where is the room 12)?") == "The room 12 is up."
+  expect reply_to(taught, "Where is the \"Blue room?") == "The Blue room is up."
+  expect reply_to("Is Jo in? => Try the Jo' desk.", "Is Al (Sales) in?")
+    == "Try the Al (Sales)' desk."
 }
 
 // A letter is compared with a letter, since either can be taken for an initial.
@@ -500,7 +471,7 @@ test "a lesson's name that's a little word does what any other name would" (
     "Will you, or may I, ring a cab?",
     "Will you, or may I, ring for {naming.text}, thanks?",
   ] {
-    expect reply(taught, question.replace("_", name.text))
-      == reply(usual, question.replace("_", name.usual)).replace(name.usual, name.text)
+    expect reply_to(taught, question.replace("_", name.text))
+      == reply_to(usual, question.replace("_", name.usual)).replace(name.usual, name.text)
   }
 }

@@ -1,15 +1,5 @@
-import ./helpers { Exchanges, Tokens, plain_words, spoken }
-import ./moves { Move, Typable }
-
-// Plays the lines in a new game, and returns what the last one prints.
-fn last_output(script: Str) -> Text {
-  var game = Session(), output = ""
-  for line in script.lines() {
-    output = game.run(commands.parse(line)).join("\n") catch refusal { refusal.message }
-  }
-
-  output
-}
+import ./helpers { Exchanges, Tokens, last_output, one_lesson, plain_words, printed_reply, spoken }
+import ./moves { Move, Typable, TypedLesson }
 
 test "the samples are added once, and don't overrule the player" {
   expect last_output("Achoo => Cover your mouth.\n/samples\n/samples").lines().size == 11
@@ -30,8 +20,6 @@ test "/mind shows cues, blanks and habits" {
         habit: on hearing "the", say "Mind the goose."
       """
 }
-
-const one_lesson = "Hello => Good day.\n/demos 2\n/train 2"
 
 test "the player can talk to any generation, and see what it overheard" {
   expect last_output("{one_lesson}\nHello") == "Robot 3: Good day."
@@ -218,17 +206,9 @@ test "after any moves, each sentence of a reply is traced to the player" (
   }
 }
 
-data TypedLesson { question: Text, reply: Text }
-
 fn typed_lesson(question: Tokens, reply: Tokens) -> TypedLesson? {
   if plain_words(spoken(question)).is_empty() or reply.is_empty() { return none }
   TypedLesson { question: spoken(question), reply: spoken(reply) }
-}
-
-fn printed_reply(game: Session, robot: Int, question: Str) -> Text {
-  var visitor = copy game
-  _ = visitor.run(commands.parse("/talk {robot}"))
-  visitor.run(commands.parse(question)).join("\n")
 }
 
 // The claims start from a parsed command and end at a list of words. This goes from typed lines to
