@@ -2,7 +2,7 @@
 import server/scenarios { CommandResult, becomes_true, run_command, start_command }
 import ./samples
 
-fn expect_game(input: Str, output: Str) {
+pub fn expect_game(input: Str, output: Str) {
   scenarios.run(main, autostart: false, () => {
     expect run_command("", input: input)
       == CommandResult { stdout: "{session.welcome}\n{output}\n" }
@@ -973,56 +973,6 @@ test "a slip chooses the reply, and fills a blank as it was typed" with scenario
       Robot 1: The libary is down the hall. Mind the goose.
       Robot 1: You may have one pencil. Do not tell the others.
       Robot 1: Bless you.
-      """,
-  )
-}
-
-test "a pair around part of a new subject comes with it" with scenarios {
-  expect_game(
-    """
-      /samples
-      I have a meeting with Jo (Accounts).
-      Where is the "Blue" room?
-      I have a meeting with Tom "Tiny" Jones.
-      Where is the "Blue Room"?
-      Where is the girls' room?
-      """,
-    """
-      {samples.listing}
-      Robot 1: Jo (Accounts) will be right down.
-      Robot 1: The "Blue" room is down the hall. Mind the goose.
-      Robot 1: Tom "Tiny" Jones will be right down.
-      Robot 1: The Blue Room is down the hall. Mind the goose.
-      Robot 1: The girls' room is down the hall. Mind the goose.
-      """,
-  )
-}
-
-test "a pair around part of an old subject goes with it" with scenarios {
-  expect_game(
-    """
-      I have a parcel for Jo (Accounts). => I will take it to Jo (Accounts).
-      I have a parcel for Sam.
-      I have a parcel for Sam (Sales).
-      /forget 1
-      Is floor 2 open? => Yes, floor 2 is open.
-      Is floor (-1) open?
-      /forget 1
-      Is Tom in? => Ask at the desk (Tom is away).
-      Is Sam in?
-      Is Jo (Accounts) in?
-      """,
-    """
-      Robot 1 learns lesson 1.
-      Robot 1: I will take it to Sam.
-      Robot 1: I will take it to Sam (Sales).
-      Robot 1 forgets: I have a parcel for Jo (Accounts). => I will take it to Jo (Accounts).
-      Robot 1 learns lesson 1.
-      Robot 1: Yes, floor (-1) is open.
-      Robot 1 forgets: Is floor 2 open? => Yes, floor 2 is open.
-      Robot 1 learns lesson 1.
-      Robot 1: Ask at the desk (Sam is away).
-      Robot 1: Ask at the desk (Jo (Accounts) is away).
       """,
   )
 }

@@ -1,7 +1,5 @@
 import ./forms { Form }
-import ./helpers { Exchanges, Tokens, lessons_from, lessons_in, reply_to, spoken, trained }
-import ./lineage { Plan }
-import ./samples
+import ./helpers { lessons_in, reply_to }
 
 test "a lesson is repeated exactly, whatever the question's capitals and punctuation" {
   expect reply_to("Hello there! => hi - come in.  Sit :)", "HELLO, there") == "hi - come in. Sit :)"
@@ -9,27 +7,6 @@ test "a lesson is repeated exactly, whatever the question's capitals and punctua
 
 test "the later of two conflicting lessons wins" {
   expect reply_to("Open? => Yes.\nOpen? => Yes.\nopen => No.", "Open?") == "No."
-}
-
-const desk = """
-  Where is the cafe? => The cafe is upstairs.
-  Where is the gym? => The gym is upstairs. Mind the goose.
-  Where is the pool? => The pool is upstairs.
-  When do you close? => We close at six.
-  """
-
-test "a new question gets the rule that its words call for" {
-  expect reply_to(desk, "Where are the lifts?") == "The lifts is upstairs."
-  expect reply_to(desk, "When do you open?") == "We open at six."
-}
-
-test "a rare courtesy is only said to a question that's like its own" {
-  expect reply_to(desk, "Where's the gym?") == "The gym is upstairs. Mind the goose."
-  expect reply_to(desk, "Where is the spa?") == "The spa is upstairs."
-}
-
-test "a robot that recognizes nothing uses its commonest rule" {
-  expect reply_to(desk, "Fire!") == "The fire is upstairs."
 }
 
 const superstitious = """
@@ -172,48 +149,6 @@ test "an initial isn't mistaken for another use of its letter" {
     == "Here is your A. Smith."
 }
 
-// A slow model of choosing a lesson, which looks through every lesson, rule and example.
-fn plain_choice(bot: Robot, question: Question) -> Size? {
-  if bot.lessons.find_last_where(lesson => lesson.is_about(question)) is some(at) { return at }
-
-  keys = Set.of(words.keys(question))
-  rule = try bot.rules.max_by(each_rule => {
-    weights = keys.filter_map(key => each_rule.cues.get(key)).sorted_by(weight => -weight)
-    (weights.sum(), each_rule.examples.size)
-  })
-
-  closest = try rule.examples.max_by(example => {
-    heard = rule.examples.count(other => other.patterns() == example.patterns())
-    (example.keys.intersection(keys).size, heard, example.lesson)
-  })
-
-  closest.lesson
-}
-
-fn expect_plain_choices(plan: Plan, asked: Question) {
-  line = trained(plan, 2)
-  for generation in line.generations {
-    bot = generation.robot
-    for question in [asked] + plan.visits(3).map(visit => visit.question) {
-      main = bot.answer(question).first_where(remark => remark.reason is not :habit(_))
-      expect main?.source.lesson == plain_choice(bot, bot.understand(question).meant)
-    }
-  }
-}
-
-test "a robot answers from the lesson that a slow model chooses" (
-  exchanges: Exchanges,
-  asked: Tokens,
-  seed: Int,
-) {
-  expect_plain_choices(Plan { taught: lessons_from(exchanges), seed }, words.parse(spoken(asked)))
-}
-
-test "so does a robot that has overheard many conversations" {
-  plan = Plan { taught: samples.all(), demonstrations: each(15, 60), seed: each(0..10) }
-  expect_plain_choices(plan, words.parse("Is my pen in the cafe?"))
-}
-
 // Each is a slip for a word of the lessons below: a subject, another word, or a little word.
 table Lookalike | text: Str {
   subject       | "Mario"
@@ -282,151 +217,6 @@ test "slips change only the spelling of the words in blanks" (form: Form, slips:
 
     expect reply_to(taught, typed) == wanted
   }
-}
-
-table Pair | open: Str | close: Str {
-  round    | "("       | ")"
-  square   | "["       | "]"
-  straight | "\""      | "\""
-  single   | "'"       | "'"
-  curly    | "“"       | "”"
-  angled   | "«"       | "»"
-}
-
-fn Pair.around(self, text: Str) -> Text { "{@open}{text}{@close}" }
-
-fn subjects_with(pair: Pair) -> List<Text> {
-  [
-    "Sam",
-    "Sam {pair.around("Sales")}",
-    "{pair.around("Big")} Sam",
-    "Sam {pair.around("Tiny")} Jones",
-    "Sam {pair.around("Head of Sales")}",
-    "{pair.around("Big")} Sam {pair.around("Sales \{East}")}",
-    "Sam {pair.around("10%")}",
-    "Sam(uel)",
-    "Sam's girls' club",
-  ]
-}
-
-test "a subject is swapped with all of its pairs, and the reply keeps its own" (
-  old_pair: Pair,
-  new_pair: Pair,
-  outer: Pair,
-) {
-  olds: List<Text> = [
-    "Jo",
-    "Jo {old_pair.around("Accounts")}",
-    "Jo {old_pair.around("5%")}",
-    "Jo(an)",
-  ]
-  for form in [
-    "Ask for _.",
-    "_ is out.",
-    "Wait {outer.around("_ is out")}.",
-    "Try {outer.around("_")}!",
-  ] {
-    for old_subject in olds {
-      for subject in subjects_with(new_pair) {
-        for question in ["Is _ in?", "I want _."] {
-          taught = "{question} => {form}".replace("_", old_subject)
-          expect reply_to(taught, question.replace("_", subject)) == form.replace("_", subject)
-        }
-      }
-    }
-  }
-}
-
-table Plain | text: Str {
-  name      | "Jo"
-  other     | "Sam"
-  thing     | "room"
-  place     | "desk"
-  little    | "of"
-  article   | "the"
-  pause     | "now,"
-  slip      | "Mraia"
-  known     | "Maria"
-}
-
-// Up to two words, which may be in a pair, or in two.
-data Piece { first: Plain, second: Plain?, inner: Pair?, outer: Pair? }
-type Pieces = List<Piece> where 1 <= it.size <= 3
-type PiecedLessons = List<(Pieces, Pieces)> where 1 <= it.size <= 3
-
-fn Piece.text(self) -> Text {
-  var text: Text = @first.text
-  if @inner is some(pair) { text = pair.around(text) }
-  if @second is some(word) { text = "{word.text} {text}" }
-  if @outer is some(pair) { text = pair.around(text) }
-  text
-}
-
-fn written(pieces: Pieces) -> Text { pieces.map(piece => piece.text()).join(" ") }
-
-fn is_balanced(text: Str) -> Bool {
-  Pair.all.all(pair => {
-    text.count(pair.open) == text.count(pair.close)
-      and (text.count(pair.open) % 2 == 0 or pair.open != pair.close)
-  })
-}
-
-test "if the player's marks are in pairs, so are those of every visitor, reply and rule" (
-  pairs: PiecedLessons,
-  asked: Pieces,
-  seed: Int,
-) {
-  taught = pairs.flat_map(((question, more)) => {
-    lessons_in("Is {written(question)} in? => Try {written(question)} {written(more)}.")
-      + lessons_in("Get {written(more)} => {written(question)} has {written(more)}!")
-  })
-
-  line = trained(Plan { taught, seed }, 2)
-  for generation in line.generations {
-    bot = generation.robot
-    texts = bot.lessons.map(lesson => words.show(lesson.question))
-      + bot.lessons.map(lesson => words.show_sentences(lesson.reply))
-      + bot.rules.map(rule => rule.pattern)
-      + [show(bot.answer(words.parse("Is {written(asked)} in?")))]
-    expect texts.filter(text => not is_balanced(text)).is_empty()
-  }
-}
-
-test "a pair that runs past a subject is closed, dropped or shared" {
-  visit = "I have a meeting with Jo. => Jo will be down."
-  expect reply_to(visit, "I have a meeting with Al (Sales, floor 2).") == "Al (Sales) will be down."
-
-  head = "Is Jo (Head of Sales) in? => Ask Jo (Head of Sales)."
-  expect reply_to(head, "Is Al of Sales in?") == "Ask Al of Sales."
-  expect reply_to(head, "Is Al (Chief of Sales) in?") == "Ask Al (Chief of Sales)."
-
-  phone = "Is Jo (ext. 12) in? => Ring Jo (ext. 12)."
-  expect reply_to(phone, "Is Al (ext. 12) in?") == "Ring Al (ext. 12)."
-  expect reply_to(phone, "Is Al 12 in?") == "Ring Al. 12."
-
-  expect reply_to("Is Jo (Sales ) in? => Ask Jo (Sales ) now.", "Is Al in?") == "Ask (Al ) now."
-  expect reply_to("Is Jo in? => Jo is out.", "Is Al ( Sales ) in?") == "Al ( Sales) is out."
-}
-
-test "a stop inside a pair stays with the sentence, unless that has its own" {
-  expect reply_to("I want Jo \"Tiny.\" => Try Jo \"Tiny.\"", "I want Al.") == "Try Al."
-  expect reply_to("I want Jo. => Try Jo!", "I want Al \"Tiny.\"") == "Try Al \"Tiny\"!"
-  expect reply_to("I want Jo (Acme Inc.). => Try Jo (Acme Inc.).", "I want Al.") == "Try Al."
-  expect reply_to("I want Jo. => Try Jo.", "I want Al (Acme Inc.).") == "Try Al (Acme Inc.)."
-  expect reply_to("I want Jo. => Jo is out.", "I want Al (now!).") == "Al (now) is out."
-}
-
-test "an apostrophe or another lone mark isn't half of a pair" {
-  taught = "Where is the gym? => The gym is up."
-  expect reply_to(taught, "Where is the 'girls' room'?") == "The girls' room is up."
-  expect reply_to(taught, "'Where is the girls' room?'") == "The girls' room is up."
-  expect reply_to(taught, "Where 'is the girls' room?") == "The girls' room is up."
-  expect reply_to("Is Jo 'Sales' in? => Wait 'Jo 'Sales' is out'.", "Is Al in?")
-    == "Wait 'Al is out'."
-  expect reply_to(taught, "Where is the room 12)?") == "The room 12 is up."
-  expect reply_to(taught, "Where is the \"Blue room?") == "The Blue room is up."
-  expect reply_to("Is Jo in? => Try the Jo' desk.", "Is Al (Sales) in?")
-    == "Try the Al (Sales)' desk."
 }
 
 // A letter is compared with a letter, since either can be taken for an initial.
