@@ -1,6 +1,5 @@
 import ./commands
 import ./helpers { EarlyGeneration, Exchanges, Tokens, lessons_from, lessons_in, spoken, trained }
-import ./words
 
 type DemoLimit = Int where 1 <= it <= 8
 

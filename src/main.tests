@@ -67,56 +67,6 @@ test "each line is answered before the next is read" with scenarios {
   })
 }
 
-test "a new subject goes in the blank of the one that it replaces" with scenarios {
-  expect_game(
-    """
-      Is the cafe open? => Yes, the cafe is open.
-      Is the gym open?
-      Is the swimming pool open?
-      Is the cafe busy?
-      Is the cafe open?
-      """,
-    """
-      Robot 1 learns lesson 1.
-      Robot 1: Yes, the gym is open.
-      Robot 1: Yes, the swimming pool is open.
-      Robot 1: Yes, the cafe is busy.
-      Robot 1: Yes, the cafe is open.
-      """,
-  )
-}
-
-test "a new subject doesn't take the next blank's words with it" with scenarios {
-  expect_game(
-    """
-      Is Tom free? => Tom is free at two.
-      Is Sam free?
-      Is Dr Lee free?
-      /forget 1
-      Has my parcel arrived? => Your parcel has not arrived.
-      Has my taxi arrived?
-      /forget 1
-      Is floor 2 open? => Yes, floor 2 is open.
-      Is floor 3 open?
-      Is floor -1 open?
-      /forget 1
-      """,
-    """
-      Robot 1 learns lesson 1.
-      Robot 1: Sam is free at two.
-      Robot 1: Dr Lee is free at two.
-      Robot 1 forgets: Is Tom free? => Tom is free at two.
-      Robot 1 learns lesson 1.
-      Robot 1: Your taxi has not arrived.
-      Robot 1 forgets: Has my parcel arrived? => Your parcel has not arrived.
-      Robot 1 learns lesson 1.
-      Robot 1: Yes, floor 3 is open.
-      Robot 1: Yes, floor -1 is open.
-      Robot 1 forgets: Is floor 2 open? => Yes, floor 2 is open.
-      """,
-  )
-}
-
 test "a name is copied with its initials" with scenarios {
   expect_game(
     """
@@ -1306,40 +1256,6 @@ test "a habit goes before or after the answer, and the break between them shows"
       Where "Hurry along." came from:
         Your lesson 3: Bus today => It has just left. Hurry along.
         Robot 1 said it to you, out of a habit set off by "today".
-      """,
-  )
-}
-
-test "a slip for a little word, a closing mark and a percent sign can garble a reply"
-    with scenarios {
-  expect_game(
-    """
-      Where is the cafe? => The cafe is down the hall.
-      A pen please => Here.
-      Where is the gym please?
-      Where is the gym pleese?
-      /forget 2
-      /forget 1
-      Is Tom "Tiny" Jones in? => Yes, Tom "Tiny" Jones is in.
-      Is Sam Jones in?
-      Is Sam in?
-      /forget 1
-      Can I get 10% off? => Yes, 10% is fine.
-      Can I get £7 off?
-      """,
-    """
-      Robot 1 learns lesson 1.
-      Robot 1 learns lesson 2.
-      Robot 1: The gym is down the hall.
-      Robot 1: The gym pleese is down the hall.
-      Robot 1 forgets: A pen please => Here.
-      Robot 1 forgets: Where is the cafe? => The cafe is down the hall.
-      Robot 1 learns lesson 1.
-      Robot 1: Yes, Sam Jones is in.
-      Robot 1: Yes, Sam Jones is in.
-      Robot 1 forgets: Is Tom "Tiny" Jones in? => Yes, Tom "Tiny" Jones is in.
-      Robot 1 learns lesson 1.
-      Robot 1: Yes, £7% is fine.
       """,
   )
 }

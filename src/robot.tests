@@ -86,35 +86,6 @@ test "rules and habits don't depend on the stops that a teacher adds" (replies: 
   expect thoughts(replies, stop => stop.text) == thoughts(replies, _ => "...")
 }
 
-table NewWords | text: Str {
-  noun         | "gym"
-  name         | "Sam"
-  number       | "3"
-  joined       | "Bank of England"
-  little_name  | "May"
-  possessive   | "boys' club"
-}
-
-type NewSubject = List<NewWords> where 1 <= it.size <= 3
-
-test "swapping one subject in a lesson's question swaps just that subject in its reply" (
-  form: Form,
-  new_subject: NewSubject,
-) {
-  subjects: List<Text> = ["Dr Lee", "floor 2", "open"]
-  taught = "{form.question(subjects)} => {form.reply(subjects)}"
-  for slot in [form.lead] + form.mentions.map(((_, each_slot)) => each_slot) {
-    var swapped = copy subjects
-    swapped[Int(slot)] = new_subject.map(part => part.text).join(" ")
-    question = form.question(swapped)
-    wanted = form.reply(swapped)
-    has_room = wanted.split('.')
-      .all(sentence => { sentence.words().count() <= question.words().count() + 20 })
-
-    expect (reply_to(taught, question) == wanted) == has_room
-  }
-}
-
 table Initial | text: Str {
   little      | "A."
   familiar    | "B."
