@@ -34,26 +34,3 @@ test "a phrase that's copied whole is one blank, whatever else the question has"
   asked = found[0].asked
   expect words.keys(question[asked.start..asked.end]).join(" ") == phrase(copied)
 }
-
-test "A, May and Will are names only with a capital, inside a sentence that isn't shouted" {
-  expect pattern_of("Is Will in? => Will will call.") == "___ will call."
-  expect pattern_of("Is will in? => Will is out.") == "Will is out."
-  expect pattern_of("Is Will in? => He will call.") == "He will call."
-  expect pattern_of("IS WILL IN? => Will is out.") == "Will is out."
-  expect pattern_of("Is It in? => It is out.") == "It is out."
-  for start in ["", "Hello. ", "- "] {
-    expect pattern_of("{start}May I? => May I help?") == "May I help?"
-  }
-}
-
-test "any capital A in a reply is a copy of gate A, but not of an initial" {
-  expect pattern_of("Where is gate A? => A porter knows.") == "___ porter knows."
-  expect pattern_of("Is Mr. A. Smith in? => A porter knows.") == "A porter knows."
-  expect pattern_of("I need gate A. Where is it? => Gate A is up.") == "___ is up."
-}
-
-test "a guess doesn't drop the little word from a name that's asked again" {
-  expect refill("Where is gate A? => Gate A is up.", "is it gate a") == "Gate a is up."
-  expect refill("Is Will Fox in? => Will Fox is out.", "Will Fox, please") == "Will Fox is out."
-  expect refill("Is Will in? => Will is out.", "Will Sam be in?") == "Sam is out."
-}

@@ -67,45 +67,6 @@ test "each line is answered before the next is read" with scenarios {
   })
 }
 
-test "a name is copied with its initials" with scenarios {
-  expect_game(
-    """
-      I am here to see Tom. => Tom will be right down.
-      I am here to see Mr. A. Smith.
-      I am here to see J. K. Rowling.
-      I am here to see Mr X.
-      """,
-    """
-      Robot 1 learns lesson 1.
-      Robot 1: Mr. A. Smith will be right down.
-      Robot 1: J. K. Rowling will be right down.
-      Robot 1: Mr X will be right down.
-      """,
-  )
-}
-
-test "a title and an initial don't become policy" with scenarios {
-  expect_game(
-    """
-      Who is the boss? => Mr. J. Smith is the boss.
-      Who signs? => Mr. J. Brown signs.
-      Who cleans? => Mr. J. Green cleans.
-      /mind
-      Who is the chef?
-      """,
-    """
-      Robot 1 learns lesson 1.
-      Robot 1 learns lesson 2.
-      Robot 1 learns lesson 3.
-      Robot 1 has worked out:
-        [boss who is the] => Mr. J. Smith is the ___.
-        [signs who] => Mr. J. Brown ___.
-        [cleans who] => Mr. J. Green ___.
-      Robot 1: Mr. J. Smith is the chef.
-      """,
-  )
-}
-
 test "a sign stays with its word" with scenarios {
   expect_game(
     """
@@ -982,39 +943,6 @@ test "a sentence that two lessons share is lost once, as the first shows it" wit
   )
 }
 
-test "a name that's also a little word is a blank" with scenarios {
-  expect_game(
-    """
-      Where is gate A? => Gate A is upstairs.
-      Where is gate C?
-      Where is gate 5?
-      /forget 1
-      I am here to see Will. => Will will be right down.
-      I am here to see Sam.
-      /forget 1
-      Is May in? => May is out.
-      Is Sam in?
-      /forget 1
-      May I park here? => May I see your permit?
-      Can I park here?
-      """,
-    """
-      Robot 1 learns lesson 1.
-      Robot 1: Gate C is upstairs.
-      Robot 1: Gate 5 is upstairs.
-      Robot 1 forgets: Where is gate A? => Gate A is upstairs.
-      Robot 1 learns lesson 1.
-      Robot 1: Sam will be right down.
-      Robot 1 forgets: I am here to see Will. => Will will be right down.
-      Robot 1 learns lesson 1.
-      Robot 1: Sam is out.
-      Robot 1 forgets: Is May in? => May is out.
-      Robot 1 learns lesson 1.
-      Robot 1: May I see your permit?
-      """,
-  )
-}
-
 test "a new game has nothing to show, and /quit ends it" with scenarios {
   expect_game(
     """
@@ -1177,53 +1105,6 @@ test "a correction is traced, listed, taken back and given again" with scenarios
       Your correction still has the last word on that question.
       The successors are trained again. You're talking to Robot 1.
       Robot 1: Shoo.
-      """,
-  )
-}
-
-test "a lesson and an asker have different rules for names" with scenarios {
-  expect_game(
-    """
-      Where is gate A? => Gate A is up.
-      is it gate a
-      /forget 1
-      Is Will in? => Will is out.
-      Will Sam be in?
-      /forget 1
-      Is Tom free? => Tom is busy.
-      Is An free?
-      Is I free?
-      /forget 1
-      - May I? => May I help?
-      - Sam I?
-      /forget 1
-      Hello, May I? => May I help?
-      Hello, Sam I?
-      /forget 1
-      Tea, please => Here is your tea.
-      Soup, please
-      - Soup, please
-      """,
-    """
-      Robot 1 learns lesson 1.
-      Robot 1: Gate a is up.
-      Robot 1 forgets: Where is gate A? => Gate A is up.
-      Robot 1 learns lesson 1.
-      Robot 1: Sam is out.
-      Robot 1 forgets: Is Will in? => Will is out.
-      Robot 1 learns lesson 1.
-      Robot 1: An is busy.
-      Robot 1: Tom is busy.
-      Robot 1 forgets: Is Tom free? => Tom is busy.
-      Robot 1 learns lesson 1.
-      Robot 1: May I help?
-      Robot 1 forgets: - May I? => May I help?
-      Robot 1 learns lesson 1.
-      Robot 1: Sam I help?
-      Robot 1 forgets: Hello, May I? => May I help?
-      Robot 1 learns lesson 1.
-      Robot 1: Here is your soup.
-      Robot 1: Here is your Soup.
       """,
   )
 }

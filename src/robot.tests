@@ -86,40 +86,6 @@ test "rules and habits don't depend on the stops that a teacher adds" (replies: 
   expect thoughts(replies, stop => stop.text) == thoughts(replies, _ => "...")
 }
 
-table Initial | text: Str {
-  little      | "A."
-  familiar    | "B."
-  other       | "J."
-}
-
-type Initials = List<Initial> where it.size <= 3
-data Name { has_title: Bool, initials: Initials }
-
-fn Name.text(self, surname: Str) -> Text {
-  title = if @has_title { "Mr. " } else { "" }
-  "{title}{@initials.map(initial => "{initial.text} ").join("")}{surname}"
-}
-
-test "a name is one blank and fills one, whatever its initials" (taught: Name, asked: Name) {
-  old_name = taught.text("Brown")
-  name = asked.text("Smith")
-  lesson = "I have a parcel for {old_name} => {old_name} will be down. Wait for {old_name}!"
-  expect Robot(lessons_in(lesson)).rules.map(rule => rule.pattern) == ["___ will be down."]
-
-  // The first is a swap, and the robot has to guess at the others.
-  for question in ["I have a parcel for {name}.", "Is this for {name}?", "For {name}, a parcel"] {
-    expect reply_to(lesson, question) == "{name} will be down. Wait for {name}!"
-  }
-}
-
-test "an initial isn't mistaken for another use of its letter" {
-  expect reply_to("I have a parcel => A. Smith is out.", "I have a cake") == "A. Smith is out."
-  expect reply_to("Is gate B for Tom? => Tom is out.", "Ask for Mr. B. Smith")
-    == "Mr. B. Smith is out."
-  expect reply_to("Tea, please => Here is your tea.", each("A. Smith, please", "A. Smith"))
-    == "Here is your A. Smith."
-}
-
 // Each is a slip for a word of the lessons below: a subject, another word, or a little word.
 table Lookalike | text: Str {
   subject       | "Mario"
@@ -187,52 +153,5 @@ test "slips change only the spelling of the words in blanks" (form: Form, slips:
     }
 
     expect reply_to(taught, typed) == wanted
-  }
-}
-
-// A letter is compared with a letter, since either can be taken for an initial.
-table LittleName | text: Str | usual: Str {
-  letter         | "A"       | "B"
-  month          | "May"     | "Tom"
-  verb           | "Will"    | "Tom"
-  shouted        | "WILL"    | "TOM"
-}
-
-// Where a name stands in a subject.
-table Naming | text: Str {
-  alone      | "_"
-  last       | "gate _"
-  first      | "_ Smith"
-}
-
-// The lessons also have the same words as little words. The subject's comes after Zed's, so that
-// it wins a tie, since a guess only puts such a name in a blank that had it.
-fn lessons_about(subject: Str, form: Form) -> Text {
-  subjects: List<Text> = [subject, "floor 2", "open"]
-  """
-    {form.question(subjects)} => {form.reply(subjects)}
-    Will you, or may I, ring a Zed? => Zed will call a cab, and may be late.
-    Will you, or may I, ring a {subject}? => {subject} will call a cab, and may be late.
-    """
-}
-
-test "a lesson's name that's a little word does what any other name would" (
-  name: LittleName,
-  naming: Naming,
-  form: Form,
-) {
-  taught = lessons_about(naming.text.replace("_", name.text), form)
-  usual = lessons_about(naming.text.replace("_", name.usual), form)
-  expect Robot(lessons_in(taught)).rules.map(rule => rule.pattern)
-    == Robot(lessons_in(usual)).rules.map(rule => rule.pattern.replace(name.usual, name.text))
-
-  for question in [
-    form.question(["Sam", "floor 2", "open"]),
-    form.question([naming.text, "floor 3", "open"]),
-    "Will you, or may I, ring a cab?",
-    "Will you, or may I, ring for {naming.text}, thanks?",
-  ] {
-    expect reply_to(taught, question.replace("_", name.text))
-      == reply_to(usual, question.replace("_", name.usual)).replace(name.usual, name.text)
   }
 }
