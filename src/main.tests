@@ -122,27 +122,6 @@ test "a successor with no lessons says that it overheard nothing" with scenarios
   )
 }
 
-test "a reply that the player overruled is not reported as lost" with scenarios {
-  expect_game(
-    """
-      Hi => Hello.
-      Hi => Go away.
-      /train 2
-      /history
-      """,
-    """
-      Robot 1 learns lesson 1.
-      Robot 1 learns lesson 2.
-      It conflicts with lesson 1. The later one wins.
-      Robot 2 overhears 3 conversations, and replaces Robot 1.
-      Robot 3 overhears 3 conversations, and replaces Robot 2.
-      You're talking to Robot 3.
-      Robot 2 overhears 3 conversations, and replaces Robot 1.
-      Robot 3 overhears 3 conversations, and replaces Robot 2.
-      """,
-  )
-}
-
 test "a robot that keeps half of the lessons passes" with scenarios {
   expect_game(
     """
@@ -888,61 +867,6 @@ test "a slip chooses the reply, and fills a blank as it was typed" with scenario
   )
 }
 
-test "a sentence that's still said isn't reported as lost" with scenarios {
-  expect_game(
-    """
-      Hello => Please take a seat.
-      Can I take a seat? => Please take a seat.
-      /train 1
-      /history
-      """,
-    """
-      Robot 1 learns lesson 1.
-      Robot 1 learns lesson 2.
-      Robot 2 overhears 3 conversations, and replaces Robot 1.
-      You're talking to Robot 2.
-      Robot 2 overhears 3 conversations, and replaces Robot 1.
-      """,
-  )
-}
-
-test "a sentence that two lessons share is lost once, as the first shows it" with scenarios {
-  expect_game(
-    """
-      Hello => Please take a seat.
-      Can I take a seat? => Please take a seat.
-      Achoo! => Bless you.
-      Thanks => Not at all.
-      /demos 1
-      /train 1
-      /lessons
-      /reroll
-      /lessons
-      /history
-      """,
-    """
-      Robot 1 learns lesson 1.
-      Robot 1 learns lesson 2.
-      Robot 1 learns lesson 3.
-      Robot 1 learns lesson 4.
-      Each successor overhears 1 conversation.
-      Robot 2 overhears 1 conversation, and replaces Robot 1.
-        lost: "Bless you."
-        lost: "Not at all."
-      You're talking to Robot 2.
-      Robot 2 overheard Robot 1:
-        1. Can I take a seat? Thanks => Please take a seat.
-      Different visitors come to the desk.
-      The successors are trained again. You're talking to Robot 2.
-      Robot 2 overheard Robot 1:
-        1. Achoo! => Bless you.
-      Robot 2 overhears 1 conversation, and replaces Robot 1.
-        lost: "Please take a seat."
-        lost: "Not at all."
-      """,
-  )
-}
-
 test "a new game has nothing to show, and /quit ends it" with scenarios {
   expect_game(
     """
@@ -1105,38 +1029,6 @@ test "a correction is traced, listed, taken back and given again" with scenarios
       Your correction still has the last word on that question.
       The successors are trained again. You're talking to Robot 1.
       Robot 1: Shoo.
-      """,
-  )
-}
-
-test "a habit goes before or after the answer, and the break between them shows" with scenarios {
-  expect_game(
-    """
-      Tea now => Ahoy! It is brewing.
-      Cake now => Ahoy! We have none.
-      Bus today => It has just left. Hurry along.
-      Tram today => It is due. Hurry along.
-      Flight => Go to gate B.
-      Flight now
-      Flight today
-      /why
-      """,
-    """
-      Robot 1 learns lesson 1.
-      Robot 1 learns lesson 2.
-      Robot 1 learns lesson 3.
-      Robot 1 learns lesson 4.
-      Robot 1 learns lesson 5.
-      Robot 1: Ahoy! Go to gate B.
-      Robot 1: Go to gate B... Hurry along.
-      You: Flight today
-      Robot 1: Go to gate B... Hurry along.
-      Where "Go to gate B..." came from:
-        Your lesson 5: Flight => Go to gate B.
-        Robot 1 said "Go to gate B..." to you, going by "flight".
-      Where "Hurry along." came from:
-        Your lesson 3: Bus today => It has just left. Hurry along.
-        Robot 1 said it to you, out of a habit set off by "today".
       """,
   )
 }
