@@ -184,27 +184,3 @@ test "a pinned answer lasts, though other visitors are made to ask the same word
     expect said(generation, "Hello? Any tea?") == "Shoo."
   }
 }
-
-test "a visitor's slip is forgiven, and is overheard as it was asked" {
-  taught = lessons_in("""
-    Hello => Good day.
-    Helo => Come again?
-    Excuse me => One moment.
-    Pardon me => One moment.
-    """)
-  var forgiven = 0
-  for seed in 1..=10 {
-    line = trained(Plan { taught, demonstrations: 4, seed, pins: [pin_for(taught[0])] }, 4)
-    for at in 1..5 {
-      teacher = line.generations[at - 1].robot
-      if teacher.lessons.any(lesson => lesson.text().contains("Helo")) { continue }
-      for lesson in line.generations[at].robot.lessons {
-        if lesson.question != taught[1].question { continue }
-        expect lesson.text() == "Helo => Good day."
-        forgiven += 1
-      }
-    }
-  }
-
-  expect forgiven > 0
-}

@@ -561,312 +561,6 @@ test "a pin passes on a correction, and leaves it its place" with scenarios {
   )
 }
 
-test "a slip of the finger is forgiven" with scenarios {
-  expect_game(
-    """
-      Where is the cafe? => The cafe is down the hall.
-      Hello => Good day.
-      Thanks! => Not at all.
-      Achoo! => Bless you.
-      Helo
-      thnaks
-      ACHOOO!
-      (Hellp)
-      Hello
-      """,
-    """
-      Robot 1 learns lesson 1.
-      Robot 1 learns lesson 2.
-      Robot 1 learns lesson 3.
-      Robot 1 learns lesson 4.
-      Robot 1: Good day.
-      Robot 1: Not at all.
-      Robot 1: Bless you.
-      Robot 1: Good day.
-      Robot 1: Good day.
-      """,
-  )
-}
-
-test "a word that only looks like a slip isn't forgiven" with scenarios {
-  expect_game(
-    """
-      Hello => Good day.
-      Taxi! => Outside.
-      Where? => Upstairs.
-      Music? => We have a cello.
-      Excuse me => One moment.
-      Pardon me => One moment.
-      Jello
-      Cello
-      Hlelp
-      Hell0
-      Héllo
-      Taxo!
-      Were?
-      There?
-      Wehre?
-      """,
-    """
-      Robot 1 learns lesson 1.
-      Robot 1 learns lesson 2.
-      Robot 1 learns lesson 3.
-      Robot 1 learns lesson 4.
-      Robot 1 learns lesson 5.
-      Robot 1 learns lesson 6.
-      Robot 1: Good day.
-      Robot 1: One moment.
-      Robot 1: One moment.
-      Robot 1: One moment.
-      Robot 1: One moment.
-      Robot 1: One moment.
-      Robot 1: One moment.
-      Robot 1: One moment.
-      Robot 1: Upstairs.
-      """,
-  )
-}
-
-test "a word that two known words fit is no slip, until one is forgotten" with scenarios {
-  expect_game(
-    """
-      Paint? => Still wet.
-      Print? => Out of ink.
-      Excuse me => One moment.
-      Pardon me => One moment.
-      Pant?
-      Prnit?
-      Point?
-      /forget 1
-      Point?
-      """,
-    """
-      Robot 1 learns lesson 1.
-      Robot 1 learns lesson 2.
-      Robot 1 learns lesson 3.
-      Robot 1 learns lesson 4.
-      Robot 1: Still wet.
-      Robot 1: Out of ink.
-      Robot 1: One moment.
-      Robot 1 forgets: Paint? => Still wet.
-      Robot 1: Out of ink.
-      """,
-  )
-}
-
-test "a forgiven question chooses its lesson, and still fills its blanks" with scenarios {
-  expect_game(
-    """
-      I have a parcel for Tom. => Leave it here for Tom.
-      I have a question for Tom. => Ask Tom yourself.
-      What is the wifi password? => Ask the goose.
-      What is the dress code? => Hats.
-      I have a parcle for Sam.
-      I have a qestion for Sam.
-      What is the pasword?
-      What is the dres?
-      """,
-    """
-      Robot 1 learns lesson 1.
-      Robot 1 learns lesson 2.
-      Robot 1 learns lesson 3.
-      Robot 1 learns lesson 4.
-      Robot 1: Leave it here for Sam.
-      Robot 1: Ask Sam yourself.
-      Robot 1: Ask the goose.
-      Robot 1: Hats.
-      """,
-  )
-}
-
-test "each of several slips is forgiven, and /why shows the question as it was asked"
-    with scenarios {
-  expect_game(
-    """
-      Visitor parking? => Round the back.
-      Staff parking? => Underground.
-      Visitor badge? => Sign here.
-      Staff badge? => Ask upstairs.
-      Vistor parkign?
-      /why
-      Staf parking?
-      Vistor bagde?
-      """,
-    """
-      Robot 1 learns lesson 1.
-      Robot 1 learns lesson 2.
-      Robot 1 learns lesson 3.
-      Robot 1 learns lesson 4.
-      Robot 1: Round the back.
-      You: Vistor parkign?
-      Robot 1: Round the back.
-      Where "Round the back." came from:
-        Your lesson 1: Visitor parking? => Round the back.
-        Robot 1 repeated that word for word.
-      Robot 1: Underground.
-      Robot 1: Sign here.
-      """,
-  )
-}
-
-test "a lesson, a correction and a pin keep their questions as they were typed" with scenarios {
-  expect_game(
-    """
-      Achoo! => Bless you.
-      Hello => Good day.
-      Helo
-      /correct Mind your spelling.
-      Hello
-      Hellp
-      /uncorrect
-      Helo => Come again?
-      Helo
-      Hello
-      /pin 2
-      /pin 3
-      /inspect
-      """,
-    """
-      Robot 1 learns lesson 1.
-      Robot 1 learns lesson 2.
-      Robot 1: Good day.
-      You slip Robot 1 a note: Helo => Mind your spelling.
-        Robot 1: Mind your spelling.
-      Robot 1: Good day.
-      Robot 1: Good day.
-      Robot 1 never got your note.
-      Robot 1 learns lesson 3.
-      Robot 1: Come again?
-      Robot 1: Good day.
-      Pinned: Hello
-      Pinned: Helo
-      The inspector visits Robot 1.
-        1. kept: Achoo! => Bless you.
-        2. kept, pinned: Hello => Good day.
-        3. kept, pinned: Helo => Come again?
-      Robot 1 passes: 3 kept, 0 drifted, 0 lost.
-      """,
-  )
-}
-
-test "a successor that has lost a word no longer forgives a slip for it" with scenarios {
-  expect_game(
-    """
-      /samples
-      /train 9
-      /all Acho!
-      """,
-    """
-      {samples.listing}
-      {samples.five_handovers}
-      Robot 7 overhears 15 conversations, and replaces Robot 6.
-      Robot 8 overhears 15 conversations, and replaces Robot 7.
-        lost: "Bless you."
-        new habit: on hearing "when", say "Please take a seat."
-      Robot 9 overhears 15 conversations, and replaces Robot 8.
-        new habit: on hearing "lost", say "Have a biscuit."
-      Robot 10 overhears 15 conversations, and replaces Robot 9.
-      You're talking to Robot 10.
-      Robot 1: Bless you.
-      Robot 2: Bless you.
-      Robot 3: Bless you.
-      Robot 4: Bless you.
-      Robot 5: Bless you.
-      Robot 6: Bless you.
-      Robot 7: Bless you.
-      Robot 8: Priya will be right down. Sign here.
-      Robot 9: Priya will be right down. Sign here.
-      Robot 10: Priya will be right down. Sign here.
-      """,
-  )
-}
-
-test "a robot that forgives a slip answers as it does to the right spelling" with scenarios {
-  expect_game(
-    """
-      Hello => Good day.
-      Thanks => Not at all.
-      Thank you => A pleasure.
-      /demos 2
-      /train 3
-      /reroll
-      /lessons
-      /inspect 3
-      /all Helo
-      """,
-    """
-      Robot 1 learns lesson 1.
-      Robot 1 learns lesson 2.
-      Robot 1 learns lesson 3.
-      Each successor overhears 2 conversations.
-      Robot 2 overhears 2 conversations, and replaces Robot 1.
-        lost: "Good day."
-      Robot 3 overhears 2 conversations, and replaces Robot 2.
-      Robot 4 overhears 2 conversations, and replaces Robot 3.
-        lost: "Not at all."
-      You're talking to Robot 4.
-      Different visitors come to the desk.
-      The successors are trained again. You're talking to Robot 4.
-      Robot 4 overheard Robot 3:
-        1. Hello => A pleasure.
-        2. Thank you => Not at all.
-      The inspector visits Robot 3.
-        1. lost, last kept by Robot 1: Hello => A pleasure.
-        2. kept: Thanks => Not at all.
-        3. lost, last kept by Robot 2: Thank you => Not at all.
-      Robot 3 fails: 1 kept, 0 drifted, 2 lost.
-      Robot 1: Good day.
-      Robot 2: A pleasure.
-      Robot 3: A pleasure.
-      Robot 4: A pleasure.
-      """,
-  )
-}
-
-test "a new name isn't taken for the one that it resembles" with scenarios {
-  expect_game(
-    """
-      I am here to see Maria. => Maria will be right down.
-      I am here to see Mario.
-      I am here to see Maria.
-      /train 2
-      /all I am here to see Mario.
-      """,
-    """
-      Robot 1 learns lesson 1.
-      Robot 1: Mario will be right down.
-      Robot 1: Maria will be right down.
-      Robot 2 overhears 2 conversations, and replaces Robot 1.
-      Robot 3 overhears 2 conversations, and replaces Robot 2.
-      You're talking to Robot 3.
-      Robot 1: Mario will be right down.
-      Robot 2: Mario will be right down.
-      Robot 3: Mario will be right down.
-      """,
-  )
-}
-
-test "a slip chooses the reply, and fills a blank as it was typed" with scenarios {
-  expect_game(
-    """
-      /samples
-      I'm here to see Marcel.
-      I have a parcel for Mr Fitch.
-      Where is the libary?
-      Can I borow a pencil?
-      Acho!
-      """,
-    """
-      {samples.listing}
-      Robot 1: Marcel will be right down. Please take a seat.
-      Robot 1: I will take the parcel to Mr Fitch. Sign here.
-      Robot 1: The libary is down the hall. Mind the goose.
-      Robot 1: You may have one pencil. Do not tell the others.
-      Robot 1: Bless you.
-      """,
-  )
-}
-
 test "a new game has nothing to show, and /quit ends it" with scenarios {
   expect_game(
     """
@@ -918,58 +612,6 @@ test "a line can have tabs, control characters, a second arrow or no ending" wit
         2. Hi => Ho \u{fffd} there.
       Robot 1: Left => right.
       Robot 1: Ho \u{fffd} there.
-      """,
-  )
-}
-
-test "a question with a slip is recognized, and one with a new name gets the policy too"
-    with scenarios {
-  expect_game(
-    """
-      Is Maria in? => Maria is out. Sorry!
-      Tea? => It is brewing. Sign here.
-      Cake? => We have none. Sign here.
-      Taxi? => One is coming. Sign here.
-      Is Mario in?
-      /why
-      Is Sam in?
-      /why
-      /mind
-      """,
-    """
-      Robot 1 learns lesson 1.
-      Robot 1 learns lesson 2.
-      Robot 1 learns lesson 3.
-      Robot 1 learns lesson 4.
-      Robot 1: Mario is out. Sorry!
-      You: Is Mario in?
-      Robot 1: Mario is out. Sorry!
-      Where "Mario is out." came from:
-        Your lesson 1: Is Maria in? => Maria is out. Sorry!
-        Robot 1 said "Mario is out." to you, taking the question for one that it knew.
-          It copied "Mario" from your question.
-      Where "Sorry!" came from:
-        Your lesson 1: Is Maria in? => Maria is out. Sorry!
-        Robot 1 repeated that word for word.
-      Robot 1: Sam is out. Sorry! Sign here.
-      You: Is Sam in?
-      Robot 1: Sam is out. Sorry! Sign here.
-      Where "Sam is out." came from:
-        Your lesson 1: Is Maria in? => Maria is out. Sorry!
-        Robot 1 said "Sam is out." to you, going by "is", "in".
-          It copied "Sam" from your question.
-      Where "Sorry!" came from:
-        Your lesson 1: Is Maria in? => Maria is out. Sorry!
-        Robot 1 said it to you, since it came with the answer.
-      Where "Sign here." came from:
-        Your lesson 2: Tea? => It is brewing. Sign here.
-        Robot 1 said it to you, as a matter of policy.
-      Robot 1 has worked out:
-        [maria is in] => ___ is out.
-        [tea] => It is brewing.
-        [cake] => We have none.
-        [taxi] => One is coming.
-        policy: tell everyone "Sign here."
       """,
   )
 }

@@ -544,66 +544,6 @@ test "after any moves, taking every pin back gives the robots of a game without 
   expect game.line == without_pins.line
 }
 
-test "a slip fills a blank as it was typed, like any other new subject" {
-  expect last_output("/samples\nWhere is the libary?")
-    == "Robot 1: The libary is down the hall. Mind the goose."
-  expect last_output("/samples\nI have a meeting with Dr Okafro.")
-    == "Robot 1: Dr Okafro will be right down."
-  expect last_output("Is Maria in? => Maria is out.\nIs Marie in?") == "Robot 1: Marie is out."
-  expect last_output("Is Maria in? => Maria is out.\nIs Martin in?") == "Robot 1: Martin is out."
-}
-
-const fallback = "Excuse me => One moment.\nPardon me => One moment."
-
-test "a word that only one robot has heard is forgiven by that robot alone" {
-  corrected = "{fallback}\n/train 2\n/correct Hello => Good day."
-  expect last_output("{corrected}\n/all Helo")
-    == "Robot 1: One moment.\nRobot 2: One moment.\nRobot 3: Good day."
-}
-
-// Robot 2 only hears the pinned questions and one other, which isn't "Helo".
-test "the inspector's question is forgiven too, and is listed as it was taught" {
-  taught = "Helo => Come again?\nHello => Good day.\n{fallback}"
-  game = "{taught}\n/demos 4\n/pin 2\n/pin 3\n/pin 4\n/train 1"
-  expect not last_output("{game}\n/lessons").contains("Helo")
-  expect last_output("{game}\n/inspect").lines()[1]
-    == "  1. lost, last kept by Robot 1: Helo => Good day."
-}
-
-fn origins_in(story: [Text]) -> List<Text> { story.filter(line => line.starts_with("  Your ")) }
-
-test "/why tells the same stories as for the right spelling, until a slip is copied" (seed: Int) {
-  var game = Session { line: Lineage(Plan { taught: samples.all(), seed }) }
-  _ = game.run(:train(3))
-  for robot in 1..=4 {
-    known = game.line.generations[robot - 1].robot.lessons
-    for question in ["Wehre is the libary?", "Has Pirya my umbrela?", "When do you clsoe?"] {
-      _ = game.run(commands.parse(helpers.spelled_right(known, question)))
-      expected = game.run(:explain(robot))
-      _ = game.run(commands.parse(question))
-      printed = game.run(:explain(robot))
-      if printed[1] == expected[1] { expect printed == ["You: {question}"] + expected[1..] }
-      expect origins_in(printed) == origins_in(expected)
-    }
-  }
-}
-
-test "/why says that a slip in a blank was copied, though the rest is a lesson's" {
-  expect last_output("Is Maria in? => Maria is out. Sorry!\nIs Mario in?\n/why") == """
-    You: Is Mario in?
-    Robot 1: Mario is out. Sorry!
-    Where "Mario is out." came from:
-      Your lesson 1: Is Maria in? => Maria is out. Sorry!
-      Robot 1 said "Mario is out." to you, taking the question for one that it knew.
-        It copied "Mario" from your question.
-    Where "Sorry!" came from:
-      Your lesson 1: Is Maria in? => Maria is out. Sorry!
-      Robot 1 repeated that word for word.
-    """
-}
-
-test "a visitor's name isn't taken for a word of another lesson" {
-  game = "/samples\nIs Marcel in? => Marcel is out.\n/reroll\n/train 2\nIs Marcel in?"
-  expect last_output(game).starts_with("Robot 3: Marcel is out.")
-  expect not last_output("{game}\n/why").contains("Parcel")
-}
+// These two let other subjects' tests reach a game's robots.
+pub fn game_with(plan: Plan) -> Session { Session { line: Lineage(plan) } }
+pub fn line_of(game: Session) -> Lineage { game.line }

@@ -1,4 +1,9 @@
+// Which words are slips. forgiving.tests has how a question with slips is answered.
+import server/scenarios
 import ./helpers { lessons_in, spelled_right }
+import ./main { expect_game }
+
+// ## What a finger can do
 
 test is_one_slip {
   "helo", "hello"   => true
@@ -30,7 +35,9 @@ test "one slip is just what a finger can do to a short word" {
   }
 }
 
-const desk = """
+// ## Known words
+
+const lobby = """
   Hello, is Priya in? => Priya is out. Try the cello room.
   Where is the LIBRARY, please? => Upstairs.
   Is this McDonald? => No.
@@ -40,7 +47,7 @@ const desk = """
   """
 
 fn forgiven(question: Str) -> Text {
-  words.show(Vocabulary(lessons_in(desk)).forgive(words.parse(question)))
+  words.show(Vocabulary(lessons_in(lobby)).forgive(words.parse(question)))
 }
 
 test "each slip is spelled right, inside its own punctuation" {
@@ -85,6 +92,74 @@ test forgiven {
   "rPiya"    => "priya"
   "McDonlad" => "Mcdonald"
 }
+
+test "a word that only looks like a slip isn't forgiven" with scenarios {
+  expect_game(
+    """
+      Hello => Good day.
+      Taxi! => Outside.
+      Where? => Upstairs.
+      Music? => We have a cello.
+      Excuse me => One moment.
+      Pardon me => One moment.
+      Jello
+      Cello
+      Hlelp
+      Hell0
+      Héllo
+      Taxo!
+      Were?
+      There?
+      Wehre?
+      """,
+    """
+      Robot 1 learns lesson 1.
+      Robot 1 learns lesson 2.
+      Robot 1 learns lesson 3.
+      Robot 1 learns lesson 4.
+      Robot 1 learns lesson 5.
+      Robot 1 learns lesson 6.
+      Robot 1: Good day.
+      Robot 1: One moment.
+      Robot 1: One moment.
+      Robot 1: One moment.
+      Robot 1: One moment.
+      Robot 1: One moment.
+      Robot 1: One moment.
+      Robot 1: One moment.
+      Robot 1: Upstairs.
+      """,
+  )
+}
+
+test "a word that two known words fit is no slip, until one is forgotten" with scenarios {
+  expect_game(
+    """
+      Paint? => Still wet.
+      Print? => Out of ink.
+      Excuse me => One moment.
+      Pardon me => One moment.
+      Pant?
+      Prnit?
+      Point?
+      /forget 1
+      Point?
+      """,
+    """
+      Robot 1 learns lesson 1.
+      Robot 1 learns lesson 2.
+      Robot 1 learns lesson 3.
+      Robot 1 learns lesson 4.
+      Robot 1: Still wet.
+      Robot 1: Out of ink.
+      Robot 1: One moment.
+      Robot 1 forgets: Paint? => Still wet.
+      Robot 1: Out of ink.
+      """,
+  )
+}
+
+// ## Against a model
 
 // Words that are a slip or two from each other, or that only look it.
 table Near     | text: Str {
