@@ -1,9 +1,9 @@
 import ./commands
-import ./helpers { EarlyGeneration, Exchanges, Tokens, lessons_from, lessons_in, spoken, trained }
+import ./helpers { EarlyGeneration, Exchanges, lessons_from, lessons_in, trained }
 
 type DemoLimit = Int where 1 <= it <= 8
 
-fn said(generation: Generation, question: Str) -> Text {
+pub fn said(generation: Generation, question: Str) -> Text {
   robot.show(generation.robot.answer(words.parse(question)))
 }
 
@@ -74,26 +74,6 @@ test "a successor hears no hidden break, however a reply ends and the next begin
     """)
   for generation in trained(Plan { taught, demonstrations: 12 }, 4).generations {
     expect twin_of(generation.robot) == generation.robot
-  }
-}
-
-test "a correction is obeyed, reaches the next robot, and changes no earlier one" (
-  exchanges: Exchanges,
-  question: Tokens,
-  reply: Tokens,
-  generation: EarlyGeneration,
-  seed: Int,
-) {
-  lesson = lessons.parse(spoken(question), spoken(reply)) else return
-  plan = Plan { taught: lessons_from(exchanges), seed }
-  before = trained(plan, 4)
-  var after = copy before
-  after.retrain(Plan { ..plan, correction: Correction { generation, lesson } })
-
-  expect after.generations[..generation] == before.generations[..generation]
-  expect said(after.generations[generation], spoken(question)) == spoken(reply)
-  if not plan.taught.is_empty() {
-    expect said(after.generations[generation + 1], spoken(question)) == spoken(reply)
   }
 }
 

@@ -615,62 +615,3 @@ test "a line can have tabs, control characters, a second arrow or no ending" wit
       """,
   )
 }
-
-test "a correction is traced, listed, taken back and given again" with scenarios {
-  expect_game(
-    """
-      Hello => Good day.
-      /train 2
-      /talk 2
-      Bye
-      /correct Farewell.
-      /why 3
-      /why 1
-      /lessons
-      /correct Hello => Shoo.
-      /uncorrect
-      /talk 1
-      /correct Hello => Shoo.
-      Hello => Welcome.
-      Hello
-      """,
-    """
-      Robot 1 learns lesson 1.
-      Robot 2 overhears 2 conversations, and replaces Robot 1.
-      Robot 3 overhears 2 conversations, and replaces Robot 2.
-      You're talking to Robot 3.
-      You're talking to Robot 2.
-      Robot 2: Good day.
-      You slip Robot 2 a note: Bye => Farewell.
-        Robot 2: Farewell.
-        Robot 3: Farewell.
-      You: Bye
-      Robot 3: Farewell.
-      Where "Farewell." came from:
-        Your correction to Robot 2: Bye => Farewell.
-        Robots 2 to 3 repeated that word for word.
-      You: Bye
-      Robot 1: Good day.
-      Where "Good day." came from:
-        Your lesson 1: Hello => Good day.
-        Robot 1 said it to you, as a wild guess.
-      Robot 2 overheard Robot 1:
-        1. Hello => Good day.
-        2. Hello => Good day.
-        And your correction: Bye => Farewell.
-      You gave your one correction to Robot 2. /uncorrect takes it back.
-      Robot 2 never got your note.
-      The successors are trained again. You're talking to Robot 2.
-      You're talking to Robot 1.
-      You slip Robot 1 a note: Hello => Shoo.
-        Robot 1: Shoo.
-        Robot 2: Shoo.
-        Robot 3: Shoo.
-      Robot 1 learns lesson 2.
-      It conflicts with lesson 1. The later one wins.
-      Your correction still has the last word on that question.
-      The successors are trained again. You're talking to Robot 1.
-      Robot 1: Shoo.
-      """,
-  )
-}

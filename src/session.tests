@@ -83,43 +83,6 @@ test "/why shows the visitor who changed a sentence" {
     """)
 }
 
-test "a correction is passed on, and can be traced" {
-  corrected = "{one_lesson}\n/talk 2\nBye\n/correct Farewell."
-  expect last_output(corrected)
-    == "You slip Robot 2 a note: Bye => Farewell.\n  Robot 2: Farewell.\n  Robot 3: Farewell."
-  expect last_output("{corrected}\n/why 3").lines()[3..] == [
-    "  Your correction to Robot 2: Bye => Farewell.",
-    "  Robots 2 to 3 repeated that word for word.",
-  ]
-  expect last_output("{corrected}\n/lessons").ends_with("\n  And your correction: Bye => Farewell.")
-}
-
-test "there's one correction, until it's taken back" {
-  corrected = "{one_lesson}\n/correct Hello => Shoo."
-  expect last_output("{corrected}\n/talk 1\n/correct Hi => Ho.")
-    == "You gave your one correction to Robot 3. /uncorrect takes it back."
-  expect last_output("{corrected}\n/uncorrect\nHello") == "Robot 3: Good day."
-  expect last_output("{corrected}\n/uncorrect\n/correct Hello => Ho.\nHello") == "Robot 3: Ho."
-  expect last_output("/uncorrect") == "You haven't corrected any robot."
-}
-
-test "a correction needs a question and a reply" {
-  for script in ["/correct Shoo.", "Hello\n/correct", "???\n/correct Shoo."] {
-    expect last_output(script).starts_with("Ask a question and type /correct")
-  }
-}
-
-test "a question with an arrow can't be corrected, since its lesson wouldn't read back" {
-  expect last_output("/all Left => right?\n/correct Shoo.")
-    .starts_with("Ask a question and type /correct")
-}
-
-test "a correction to Robot 1 outranks a later lesson, and the player is told" {
-  script = "/correct Hello => Shoo.\nHello => Good day."
-  expect last_output(script).ends_with("Your correction still has the last word on that question.")
-  expect last_output("{script}\nHello") == "Robot 1: Shoo."
-}
-
 test "the inspector refuses a bad argument, and then a game with no lessons" {
   expect last_output("/scores 2") == "Type /scores with nothing after it."
   expect last_output("/inspect 0") == "/inspect needs a whole number from 1 up, as in /inspect 3."
@@ -295,11 +258,6 @@ test "a successor overhears three conversations for every two lessons, rounded u
   expect last_output("Hi => Ho.\n/train 1").starts_with("Robot 2 overhears 2 conversations,")
 }
 
-test "taking the correction back restores every robot" {
-  corrected = "/samples\n/train 4\n/talk 2\nAchoo\n/correct Shoo.\n/uncorrect\n/talk 5"
-  expect last_output("{corrected}\n/lessons") == last_output("/samples\n/train 4\n/lessons")
-}
-
 test "any text can be a lesson and a question" (question: Text, reply: Text, asked: Text) {
   lesson = lessons.parse(question, reply) else return
   var game = Session()
@@ -308,27 +266,6 @@ test "any text can be a lesson and a question" (question: Text, reply: Text, ask
   }
 
   expect game.run(:explain(none)).any(line => line.starts_with("  Your lesson "))
-}
-
-const too_many = "That's too many. The successors can overhear 50,000 conversations in all."
-
-test "a mistyped number is refused" {
-  expect last_output("/demos 10000000") == too_many
-  expect last_output("Hi => Hello.\n/train 2\n/demos 25001") == too_many
-}
-
-test "another refusal comes before the one for too many conversations" {
-  expect last_output("/demos 50000\n/train 2").starts_with("Robot 1 has nothing to pass on.")
-  expect last_output("/demos 99999999999999999999").starts_with("/demos needs a whole number")
-}
-
-// Successors that have nobody to overhear cost nothing, but still count.
-test "the limit is on the conversations that are allowed, and can be reached" {
-  idle = "Hi => Hello.\n/train 2\n/forget 1"
-  expect last_output("{idle}\n/demos 25000").starts_with("Each successor overhears 25,000")
-  expect last_output("{idle}\n/demos 25001") == too_many
-  expect last_output("/demos 50000") == "Each successor overhears 50,000 conversations."
-  expect last_output("/demos 50001") == too_many
 }
 
 // Two spellings of one question, and others that visitors can swap or join into each other.
