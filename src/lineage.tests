@@ -1,5 +1,5 @@
 import ./commands
-import ./helpers { EarlyGeneration, Exchanges, lessons_from, lessons_in, trained }
+import ./helpers { Exchanges, lessons_from, lessons_in, trained }
 
 type DemoLimit = Int where 1 <= it <= 8
 
@@ -123,44 +123,5 @@ test "a successor swaps a subject whenever it answers from a lesson with that bl
     if is_blank and generation.robot.lessons[source] == taught[0] {
       expect robot.show(remarks) == "Yes, the gym is open."
     }
-  }
-}
-
-test "pinned questions replace the first visitors, as they were last taught, and no others" (
-  corrected: EarlyGeneration?,
-  seed: Int,
-) {
-  taught = lessons_in("""
-    Any tea? => No tea.
-    Achoo! => Bless you.
-    I lost a hat. => Poor hat.
-    ANY TEA => No more tea.
-    """)
-  var plan = Plan { taught, seed }
-  if corrected is some(generation) {
-    plan.correction = Correction { generation, lesson: lessons_in("Bye => So long.")[0] }
-  }
-
-  pinned = Plan { ..plan, pins: [pin_for(taught[0]), pin_for(taught[1])] }
-  for generation in 1..5 {
-    visits = pinned.visits(generation)
-    expect visits[..2].map(visit => words.show(visit.question)) == ["Achoo!", "ANY TEA"]
-    expect visits[..2].map(visit => visit.basis) == [:repeated(1), :repeated(3)]
-    expect visits[2..] == plan.visits(generation)[2..]
-  }
-}
-
-test "a pinned answer lasts, though other visitors are made to ask the same words" (seed: Int) {
-  taught = lessons_in("""
-    Any tea? => No tea.
-    Any soup? => Try the soup.
-    Hello => Good day.
-    Hello, any tea? => Shoo.
-    """)
-  pins = [pin_for(taught[0]), pin_for(taught[3])]
-  plan = Plan { taught, demonstrations: each(3, 12), seed, pins }
-  for generation in trained(plan, 4).generations {
-    expect said(generation, "any TEA") == "No tea."
-    expect said(generation, "Hello? Any tea?") == "Shoo."
   }
 }

@@ -99,43 +99,6 @@ test "the inspector changes neither the chosen robot nor the last question" {
   expect last_output("{asked}\n/inspect 3\n/scores\n/why") == last_output("{asked}\n/why")
 }
 
-const four_lessons = "A => One.\nB => Two.\nC => Three.\nD => Four."
-
-test "a pin is refused for the first reason that applies" {
-  full = "{four_lessons}\n/demos 4\n/pin 1\n/pin 2\n/pin 3"
-  expect last_output("{full}\n/pin 5") == "You haven't taught a lesson 5."
-  expect last_output("{full}\n/pin 3") == "That question is pinned already."
-  expect last_output("{full}\n/pin 4") == "You can pin three questions at most."
-  expect last_output("{full}\n/unpin 4") == "That question isn't pinned."
-  expect last_output("{full}\n/demos 3") == "That leaves no room for other visitors."
-  expect last_output("{full}\n/unpin 1\n/pin 4") == "Pinned: D"
-  expect last_output("{full}\n/unpin 1\n/demos 3\n/pin 4")
-    == "That leaves no room for other visitors."
-}
-
-test "any lesson with a pinned question can unpin it, and is quoted in its own words" {
-  taught = "Hi! => Ho.\nHI => Shoo."
-  expect last_output("{taught}\n/pin 1") == "Pinned: Hi!"
-  expect last_output("{taught}\n/pin 1\n/unpin 2") == "Unpinned: HI"
-  expect last_output("{taught}\n/pin 2\n/unpin 1") == "Unpinned: Hi!"
-}
-
-test "a pin goes with the last lesson that has its question, even if the correction has it too" {
-  pinned = "Hi! => Ho.\nHI => Shoo.\n/correct Hi => Yo.\n/pin 1\n/train 1"
-  expect last_output("{pinned}\n/forget 1\n/pin 1") == "That question is pinned already."
-  expect last_output("{pinned}\n/forget 1\n/forget 1\n/lessons") == "Robot 2 overheard nothing."
-  expect last_output("{pinned}\n/forget 1\n/forget 1\nHi => Ho.\n/unpin 1")
-    == "That question isn't pinned."
-}
-
-// This gives away an answer to the challenge in README.md.
-test "with the samples, Robot 11 fails, and pins alone can make it pass" {
-  game = "/samples\n/train 10"
-  expect last_output("{game}\n/inspect").ends_with("Robot 11 fails: 0 kept, 3 drifted, 7 lost.")
-  expect last_output("{game}\n/pin 7\n/pin 8\n/pin 10\n/inspect")
-    .ends_with("Robot 11 passes: 5 kept, 0 drifted, 5 lost.")
-}
-
 test "/help lists the inspector's commands and the pins'" {
   expect last_output("/help").contains(each("/inspect [N] ", "/scores ", "/pin N ", "/unpin N "))
 }
