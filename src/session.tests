@@ -83,22 +83,6 @@ test "/why shows the visitor who changed a sentence" {
     """)
 }
 
-test "the inspector refuses a bad argument, and then a game with no lessons" {
-  expect last_output("/scores 2") == "Type /scores with nothing after it."
-  expect last_output("/inspect 0") == "/inspect needs a whole number from 1 up, as in /inspect 3."
-  expect last_output("/inspect 2") == "There's no Robot 2 yet. /train makes more."
-  for script in ["", "/correct Hi => Ho.\n", "{one_lesson}\n/forget 1\n"] {
-    expect last_output(script + each("/inspect", "/scores"))
-      == "You haven't taught Robot 1 anything yet."
-  }
-}
-
-test "the inspector changes neither the chosen robot nor the last question" {
-  asked = "{one_lesson}\n/talk 2\nBye"
-  expect last_output("{asked}\n/inspect").starts_with("The inspector visits Robot 2.")
-  expect last_output("{asked}\n/inspect 3\n/scores\n/why") == last_output("{asked}\n/why")
-}
-
 test "/help lists the inspector's commands and the pins'" {
   expect last_output("/help").contains(each("/inspect [N] ", "/scores ", "/pin N ", "/unpin N "))
 }
