@@ -1,4 +1,5 @@
 // The lines that a player can type, for the tests that generate whole games.
+import ./helpers { plain_words }
 
 // Generated words for a question or a reply.
 pub trait Typable { typed(self) -> Text }
@@ -49,3 +50,5 @@ pub fn Move.typed<Q: Typable, R: Typable, N: Shown>(self) -> Text {
 
 // A lesson as a model keeps it, without the game's own parsing.
 pub data TypedLesson { question: Text, reply: Text }
+
+pub fn TypedLesson.topic(self) -> List<Text> { plain_words(@question) }
