@@ -1,10 +1,38 @@
-// These tests read /why as a player would, and check each line against what /lessons prints.
 import ./helpers {
-  EarlyGeneration, Exchanges, Tokens, lessons_from, lessons_in, spelled_right, spoken, trained,
+  EarlyGeneration, Exchanges, Tokens, last_output, lessons_from, lessons_in, spelled_right, spoken,
+  trained,
 }
 import ./lessons { Lesson }
 import ./lineage { Correction, Plan }
 import ./samples
+
+// ## Examples
+
+test "/why traces each sentence, and says which words were copied" {
+  expect last_output("/why") == "Ask a robot something first."
+  expect last_output("Any tea? => No tea. Sorry!\n/train 3\nAny soup?\n/why") == """
+    You: Any soup?
+    Robot 4: No soup. Sorry!
+    Where "No soup." came from:
+      Your lesson 1: Any tea? => No tea. Sorry!
+      Robots 1 to 3 repeated that word for word.
+      Robot 4 said "No soup." to you, going by "any".
+        It copied "soup" from your question.
+    Where "Sorry!" came from:
+      Your lesson 1: Any tea? => No tea. Sorry!
+      Robots 1 to 3 repeated that word for word.
+      Robot 4 said it to you, out of a habit set off by "any".
+    """
+}
+
+test "/why shows the visitor who changed a sentence" {
+  expect last_output("/samples\n/train 7\n/all Where is my mum?\n/why 7").contains("""
+      Robot 5 said "The cafe is down the hall." when asked "Where is the cafe?", going by "where", "is", "the".
+        It copied "cafe" from that visitor, whose words are from your lesson 1.
+    """)
+}
+
+// ## Reading /why as a player would, and checking each line against what /lessons prints
 
 // A sentence in a robot's lessons, and the question that it answered there.
 data Learned { question: List<Text>, sentence: Text }

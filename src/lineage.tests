@@ -1,11 +1,18 @@
 import ./commands
-import ./helpers { Exchanges, lessons_from, lessons_in, trained }
-
-type DemoLimit = Int where 1 <= it <= 8
+import ./helpers { Exchanges, last_output, lessons_from, lessons_in, trained }
 
 pub fn said(generation: Generation, question: Str) -> Text {
   robot.show(generation.robot.answer(words.parse(question)))
 }
+
+// ## What a successor hears
+
+test "a successor overhears three conversations for every two lessons, rounded up" {
+  expect last_output("/samples\n/train 1").starts_with("Robot 2 overhears 15 conversations,")
+  expect last_output("Hi => Ho.\n/train 1").starts_with("Robot 2 overhears 2 conversations,")
+}
+
+type DemoLimit = Int where 1 <= it <= 8
 
 test "a successor's lessons are a transcript of what its teacher says" (
   exchanges: Exchanges,
@@ -24,6 +31,22 @@ test "a successor's lessons are a transcript of what its teacher says" (
     expect transcript.map(lesson => lesson.text())
       == line.generations[at].robot.lessons.map(lesson => lesson.text())
   }
+}
+
+// ## A successor is its printed lessons
+
+test "a successor answers like a new Robot 1 that's taught its /lessons line for line" {
+  game = """
+    When do you close? => We close at 5 p.m.
+    Where is the cafe? => The cafe is upstairs. Mind the step.
+    Where is the gym? => The gym is upstairs. Mind the step.
+    /train 1
+    """
+  listed = last_output("{game}\n/lessons")
+  twin = listed.lines()[1..].map(line => "{line.cut_text(". ").1 else panic("no number")}")
+  expect last_output("{game}\nWhen do you open?") == "Robot 2: We close at 5 p.m. Mind the step."
+  expect last_output("{twin.join("\n")}\nWhen do you open?")
+    == "Robot 1: We close at 5 p.m. Mind the step."
 }
 
 // A new robot that's taught this one's lessons as they're printed.
@@ -63,6 +86,20 @@ test "a successor is its printed lessons, whatever characters they have" (a: Phr
   }
 }
 
+test "a successor is its printed lessons, as initials and signs move between blanks" (seed: Int) {
+  taught = lessons_in("""
+    Is the lift open? => Use the -lift today. Go to gate B
+    Is the 5 open? => Dial 5# now. Go to gate B.
+    Is the C# open? => No C#. J. Smith has it.
+    Is the -1 open? => Try -1. Go to gate B
+    Is Mr X in? => Ask for Mr X
+    Is A. Smith in? => A. Smith is out.
+    """)
+  for generation in trained(Plan { taught, seed }, 4).generations {
+    expect twin_of(generation.robot) == generation.robot
+  }
+}
+
 test "a successor hears no hidden break, however a reply ends and the next begins" {
   answer = each("We close at 5 p.m.", "We close at six", "Close to Main St", "Ask the Dr.", "At 5,")
   courtesy = each("Mind the step.", "mind the step", "- Mind the step!", "Back at 9 a.m.")
@@ -77,6 +114,8 @@ test "a successor hears no hidden break, however a reply ends and the next begin
   }
 }
 
+// ## Subjects, over the generations
+
 test "a subject that overlaps another doesn't snowball from one robot to the next" {
   taught = lessons_in("""
     When do you close? => We close at six.
@@ -89,20 +128,6 @@ test "a subject that overlaps another doesn't snowball from one robot to the nex
     .flat_map(generation => generation.robot.lessons)
     .flat_map(lesson => lesson.reply)
   expect (sentences.map(sentence => sentence.size).max() else 0) <= 11 + 20
-}
-
-test "a successor is its printed lessons, as initials and signs move between blanks" (seed: Int) {
-  taught = lessons_in("""
-    Is the lift open? => Use the -lift today. Go to gate B
-    Is the 5 open? => Dial 5# now. Go to gate B.
-    Is the C# open? => No C#. J. Smith has it.
-    Is the -1 open? => Try -1. Go to gate B
-    Is Mr X in? => Ask for Mr X
-    Is A. Smith in? => A. Smith is out.
-    """)
-  for generation in trained(Plan { taught, seed }, 4).generations {
-    expect twin_of(generation.robot) == generation.robot
-  }
 }
 
 test "a successor swaps a subject whenever it answers from a lesson with that blank" (seed: Int) {

@@ -1,41 +1,13 @@
-// These tests run the real main on a simulated machine.
+// Reading lines and commands. These tests run the real main on a simulated machine.
 import server/scenarios { CommandResult, becomes_true, run_command, start_command }
+import ./helpers { last_output }
 
+// Checks all that a game prints after its welcome. The tests of other subjects use this too.
 pub fn expect_game(input: Str, output: Str) {
   scenarios.run(main, autostart: false, () => {
     expect run_command("", input: input)
       == CommandResult { stdout: "{session.welcome}\n{output}\n" }
   })
-}
-
-test "teaching, chatting and forgetting" with scenarios {
-  expect_game(
-    """
-      /lessons
-      Hello => Good day.
-
-      /teach hello! => Go away.
-      Hello
-      /lessons
-      /forget 2
-      Hello
-      /quit
-      Hello
-      """,
-    """
-      You haven't taught Robot 1 anything yet.
-      Robot 1 learns lesson 1.
-      Robot 1 learns lesson 2.
-      It conflicts with lesson 1. The later one wins.
-      Robot 1: Go away.
-      You taught Robot 1:
-        1. Hello => Good day.
-        2. hello! => Go away.
-      Robot 1 forgets: hello! => Go away.
-      Robot 1: Good day.
-      The lobby lights go out.
-      """,
-  )
 }
 
 test "a mistake is explained, and the game goes on" with scenarios {
@@ -97,30 +69,6 @@ test "a sign stays with its word" with scenarios {
   )
 }
 
-test "a successor with no lessons says that it overheard nothing" with scenarios {
-  expect_game(
-    """
-      Hi => Hello.
-      /train 2
-      /forget 1
-      /lessons
-      /talk 1
-      /lessons
-      """,
-    """
-      Robot 1 learns lesson 1.
-      Robot 2 overhears 2 conversations, and replaces Robot 1.
-      Robot 3 overhears 2 conversations, and replaces Robot 2.
-      You're talking to Robot 3.
-      Robot 1 forgets: Hi => Hello.
-      The successors are trained again. You're talking to Robot 3.
-      Robot 3 overheard nothing.
-      You're talking to Robot 1.
-      You haven't taught Robot 1 anything yet.
-      """,
-  )
-}
-
 test "a new game has nothing to show, and /quit ends it" with scenarios {
   expect_game(
     """
@@ -174,4 +122,8 @@ test "a line can have tabs, control characters, a second arrow or no ending" wit
       Robot 1: Ho \u{fffd} there.
       """,
   )
+}
+
+test "/help lists the inspector's commands and the pins'" {
+  expect last_output("/help").contains(each("/inspect [N] ", "/scores ", "/pin N ", "/unpin N "))
 }

@@ -1,3 +1,5 @@
+import ./helpers { last_output }
+
 // What /samples prints in a new game.
 pub const listing = """
   You taught Robot 1:
@@ -30,3 +32,8 @@ pub const five_handovers = """
     new habit: on hearing "help", say "Have a biscuit."
     new habit: on hearing "meeting", say "Mind the goose."
   """
+
+test "the samples are added once, and don't overrule the player" {
+  expect last_output("Achoo => Cover your mouth.\n/samples\n/samples").lines().size == 11
+  expect last_output("Achoo => Cover your mouth.\n/samples\nAchoo") == "Robot 1: Cover your mouth."
+}
