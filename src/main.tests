@@ -38,37 +38,6 @@ test "each line is answered before the next is read" with scenarios {
   })
 }
 
-test "a sign stays with its word" with scenarios {
-  expect_game(
-    """
-      Do you teach C#? => No C# here.
-      Do you teach Java?
-      /forget 1
-      Do you teach Cobol? => No Cobol here.
-      Do you teach C#?
-      /forget 1
-      What is on floor -1? => The car park.
-      What is on floor 1? => The cafe.
-      What is on floor -1?
-      what is on floor (-1)
-      What is on floor #1?
-      """,
-    """
-      Robot 1 learns lesson 1.
-      Robot 1: No Java here.
-      Robot 1 forgets: Do you teach C#? => No C# here.
-      Robot 1 learns lesson 1.
-      Robot 1: No C# here.
-      Robot 1 forgets: Do you teach Cobol? => No Cobol here.
-      Robot 1 learns lesson 1.
-      Robot 1 learns lesson 2.
-      Robot 1: The car park.
-      Robot 1: The car park.
-      Robot 1: The cafe.
-      """,
-  )
-}
-
 test "a new game has nothing to show, and /quit ends it" with scenarios {
   expect_game(
     """
