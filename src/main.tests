@@ -10,6 +10,56 @@ pub fn expect_game(input: Str, output: Str) {
   })
 }
 
+test "the short game in README.md runs as shown" with scenarios {
+  expect_game(
+    """
+      Where is the cafe? => The cafe is down the hall. Mind the goose.
+      Achoo! => Bless you.
+      Where is the gym?
+      /demos 2
+      /train 3
+      /all Achoo!
+      /why
+      /correct Bless you.
+      """,
+    """
+      Robot 1 learns lesson 1.
+      Robot 1 learns lesson 2.
+      Robot 1: The gym is down the hall. Mind the goose.
+      Each successor overhears 2 conversations.
+      Robot 2 overhears 2 conversations, and replaces Robot 1.
+      Robot 3 overhears 2 conversations, and replaces Robot 2.
+        lost: "Bless you."
+        new habit: on hearing "where", say "Mind the goose."
+      Robot 4 overhears 2 conversations, and replaces Robot 3.
+      You're talking to Robot 4.
+      Robot 1: Bless you.
+      Robot 2: Bless you.
+      Robot 3: The cafe is down the hall. Mind the goose.
+      Robot 4: The cafe is down the hall. Mind the goose.
+      You: Achoo!
+      Robot 4: The cafe is down the hall. Mind the goose.
+      Where "The cafe is down the hall." came from:
+        Your lesson 1: Where is the cafe? => The cafe is down the hall. Mind the goose.
+        Robot 1 said it when asked "Where is the cafe? Achoo!", going by "where", "cafe", "is".
+        Robots 2 to 3 repeated that word for word.
+        Robot 4 said it to you, going by "achoo".
+      Where "Mind the goose." came from:
+        Your lesson 1: Where is the cafe? => The cafe is down the hall. Mind the goose.
+        Robot 1 said it when asked "Where is the cafe? Achoo!", since it came with the answer.
+        Robots 2 to 3 repeated that word for word.
+        Robot 4 said it to you, since it came with the answer.
+      You slip Robot 4 a note: Achoo! => Bless you.
+        Robot 4: Bless you.
+      """,
+  )
+}
+
+test "so does its longer game" {
+  expect last_output("/samples\n/train\nWhere is the toilet?")
+    == "Robot 6: The toilet is down the hall. Mind the goose. Sign here."
+}
+
 test "a mistake is explained, and the game goes on" with scenarios {
   expect_game(
     "/dance\n/forget 0\n/forget 1\n/quit now\n??? => What?\nHello =>",
