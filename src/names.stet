@@ -1,12 +1,14 @@
 // What counts as a name. That matters most for a little word, such as the "A" of "gate A", which
 // can only be a blank or a subject if it's a name. Lessons and askers have different rules:
 //
-//                           in a lesson     in an asker's new subject
-//   which little words      A, May, Will    all but I
-//   with no capital         no              no
-//   starting a sentence     no              no
-//   after its opening "-"   no              yes
-//   in all capitals         no              yes
+//   The question       In a lesson   In an asker's new subject
+//   Is May in?         a name        a name
+//   Is may in?         no            no           It has no capital.
+//   May I?             no            no           It starts a sentence.
+//   - May I?           no            a name       A lone dash comes first.
+//   IS MAY IN?         no            a name       The question is all capitals.
+//   Is An in?          no            a name       It isn't A, May or Will.
+//   Can I come?        no            no           "I" always has a capital.
 //
 // A robot that's guessing only takes an asker's little word for a name if a blank had that very
 // name. It then goes by the lessons' rule, or by the word's neighbour in that blank.
